@@ -1,0 +1,123 @@
+// The shot folder, and the work folder beside it. No other module changes a file.
+//
+//   SHOT/                      whole frames, and nothing else
+//   SHOT.racer/scratch/RUN.*/  a folder for each attempt that's under way
+//   SHOT.racer/RUN/            the logs and the report of one run
+import error
+import file_details
+import io
+import system
+import ./frames { FrameNumber, NamePattern }
+
+pub type Shot {
+  folder: Path,
+  work: Path,
+  names: NamePattern,
+  run_name: Text,
+  pub readonly lock: io.Lock,
+}
+
+// The files of one attempt at a frame.
+pub type Scratch {
+  pub readonly frame: FrameNumber,
+  pub readonly folder: Path,
+  pub readonly output: Path,
+  // It's outside the scratch folder, so that it can be kept.
+  pub readonly log: Path,
+}
+
+// The processes of a run that was killed hold the lock until they're gone, which takes a moment.
+const lock_wait = 5s
+
+// Makes the folders and locks them. `run_name` has to differ from that of any earlier run, so that
+// even a process that outlived one can't write to this run's outputs.
+pub fn Shot.open(folder: Path, names: NamePattern, run_name: Str) -> Shot {
+  io.make_folders(folder)
+
+  // Every way to spell the shot folder has to lead to the same lock.
+  work = system.any_path("{io.real_path(folder)}.racer")
+  io.make_folders(work)
+  if io.is_within(work, folder) or not is_same_mount(work, folder) {
+    fail error.other("frames can't be moved in atomically from {work}, so use a subfolder")
+  }
+
+  lock = io.lock("{work}/", lock_wait) catch io.Error { reason: :busy, .. } {
+    fail error.other("another run is rendering into {folder}")
+  }
+
+  io.make_folders("{work}/{run_name}")
+  Shot { folder, work, names, run_name, lock }
+}
+
+fn is_same_mount(a: Path, b: Path) -> Bool { mount_of(io.open(a)) == mount_of(io.open(b)) }
+
+// Returns the device and the mount. Linux doesn't give the mount before 5.8.
+fn mount_of(folder: io.File) -> (Int, Int?) {
+  mount = if FileInfo.id_of(folder.handle) is :ok(identity) { some(identity.mount) } else { none }
+  (folder.stat().device, mount)
+}
+
+fn Shot.path_of(self, frame: FrameNumber) -> Path { "{@folder}/{@names.name_of(frame)}" }
+
+pub fn Shot.has(self, frame: FrameNumber) -> Bool { io.exists(@path_of(frame)) }
+
+// Makes an empty folder for a frame's `attempt`th attempt.
+pub fn Shot.make_scratch(self, frame: FrameNumber, attempt: Int) -> Scratch {
+  name = "{@run_name}.{frame}.{attempt}"
+  folder: Path = "{@work}/scratch/{name}"
+  io.make_folders(folder, durable: false)
+  log_name = "frame{frame}-attempt{attempt}.log"
+  output: Path = "{folder}/{@names.name_of(frame)}"
+  Scratch { frame, folder, output, log: "{@work}/{@run_name}/{log_name}" }
+}
+
+// Why an output can't be a frame.
+pub table Flaw | description: Str {
+  missing      | "wrote nothing to $OUTPUT"
+  empty        | "left $OUTPUT empty"
+  not_files    | "left a link or a special file in $OUTPUT"
+}
+
+// An output is a file, or a folder of them. A link might lead back into the scratch folder, and so
+// to nothing once that's swept.
+pub fn Scratch.flaw(self) -> Flaw? {
+  output = io.stat_no_follow(@output) else return :missing
+  parts: List<io.Stat> = if output.kind is :folder {
+    io.walk(@output, enter: _ => true).map(entry => entry.stat)
+  } else {
+    [output]
+  }
+
+  if parts.any(part => part.kind is not :file | :folder) { return :not_files }
+  if parts.any(part => part.kind is :file and part.size > 0) { none } else { :empty }
+}
+
+// Moves an output into the shot folder, by one rename that can't replace anything. Returns false
+// if the frame is already there.
+pub fn Shot.publish(self, scratch: Scratch) -> Bool {
+  // A rename syncs a file's contents first, but not those of the files in a folder.
+  if io.stat_no_follow(scratch.output)?.kind == :folder { io.sync_tree(scratch.output) }
+  io.rename_new(scratch.output, @path_of(scratch.frame)) catch io.Error { reason: :exists, .. } {
+    return false
+  }
+
+  true
+}
+
+pub fn Scratch.sweep(self) { remove_all(@folder) }
+
+// Removes every scratch folder, including those of a run that was killed.
+pub fn Shot.sweep_all(self) { remove_all("{@work}/scratch") }
+
+fn remove_all(folder: Path) {
+  io.remove_tree(folder, durable: false) catch io.Error { reason: :denied, .. } {
+    // A renderer may have made read-only folders, as by unpacking an archive.
+    file_details.chmod(folder, 0o700)
+    _ = io.walk(folder, enter: below => {
+      if folder.inside(below) is some(subfolder) { file_details.chmod(subfolder, 0o700) }
+      true
+    })
+
+    io.remove_tree(folder, durable: false)
+  }
+}

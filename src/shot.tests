@@ -1,0 +1,81 @@
+import file_details
+import io
+import system { FakeDisk }
+
+with Fs, Disk, FileInfo, FileControl = FakeDisk.new()
+
+fn open_shot(run_name: Str = "monday", folder: Path = "shot") -> Shot {
+  Shot.open(folder, NamePattern.read("f.##") else panic("it's a pattern"), run_name)
+}
+
+// Writes without syncing, as a renderer does.
+fn write(path: Path, contents: Str) { io.save(path, contents, durable: false) }
+
+fn rendered(shot: Shot, attempt: Int, contents: Str) -> Scratch {
+  scratch = shot.make_scratch(7, attempt)
+  write(scratch.output, contents)
+  scratch
+}
+
+test "the first output to be published stays, and the second is refused" {
+  shot = open_shot()
+  (first, second) = (rendered(shot, 1, "first"), rendered(shot, 2, "second"))
+  expect not shot.has(7)
+  expect shot.publish(first) and not shot.publish(second)
+  expect shot.has(7) and io.read_text("shot/f.07") == "first"
+}
+
+test "an output has to be a file, or a folder of files, with something in it" {
+  scratch = open_shot().make_scratch(7, 1)
+  expect scratch.flaw() == :missing
+  write(scratch.output, "")
+  expect scratch.flaw() == :empty
+  write(scratch.output, "pixels")
+  expect scratch.flaw() is none
+
+  io.remove(scratch.output)
+  io.make_folders("{scratch.output}/passes")
+  expect scratch.flaw() == :empty
+  write("{scratch.output}/passes/depth", "pixels")
+  expect scratch.flaw() is none
+  file_details.make_symlink("passes/depth", "{scratch.output}/z")
+  expect scratch.flaw() == :not_files
+}
+
+test "a frame of several files is whole or absent, whenever the power fails" {
+  shot = open_shot()
+  scratch = shot.make_scratch(7, 1)
+  io.make_folders(scratch.output, durable: false)
+  for pass in ["beauty", "depth"] { write("{scratch.output}/{pass}", pass) }
+
+  Disk.power_loss_after = each(0..10)
+  is_published = shot.publish(scratch) catch _ { false }
+  Disk.restart(each(0..10))
+
+  if is_published or io.exists("shot/f.07") {
+    for pass in ["beauty", "depth"] { expect io.read_text("shot/f.07/{pass}") == pass }
+  }
+}
+
+test "a sweep removes one attempt's files, even from a read-only folder" {
+  shot = open_shot()
+  (loser, other) = (rendered(shot, 1, "half"), rendered(shot, 2, "half"))
+  io.make_folders("{loser.folder}/cache")
+  write("{loser.folder}/cache/texture", "texels")
+  file_details.chmod("{loser.folder}/cache", 0o500)
+  loser.sweep()
+  expect not io.exists(loser.folder) and io.exists(other.output)
+}
+
+test "a later run doesn't reuse an earlier run's scratch folders, and can sweep them" {
+  left = rendered(open_shot(), 1, "half")
+  shot = open_shot("tuesday")
+  expect shot.make_scratch(7, 1).flaw() == :missing
+  shot.sweep_all()
+  expect not io.exists(left.folder)
+}
+
+test "a second run is refused, however it spells the shot folder" {
+  _first = open_shot()
+  expect open_shot("tuesday", each<Path>("shot", "shot/", "./shot/.")) fails error.Error { .. }
+}
