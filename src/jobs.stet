@@ -1,0 +1,88 @@
+// Runs one of the artist's commands as a tree of processes, which all end together. That includes
+// helpers that left the process group, and holds even if the runner is killed.
+import exec
+import io
+import net
+import system
+import tasks
+import ./shot { Scratch }
+
+// How long helpers have to finish once their command has exited.
+const helper_grace = 2s
+
+// How long a job has between SIGTERM and SIGKILL, as to hand back a license.
+const stop_grace = 3s
+
+// What every job of a run is started with.
+pub type Launcher { launch_folder: Text, lock: net.Conn }
+
+// Each job gets a copy of `lock`, so that the next run waits for this one's processes to be gone.
+pub fn Launcher.new(lock: io.Lock) -> Launcher {
+  copy_of_lock = match Exec.from_file(lock.file, 0) {
+    :ok(conn) => conn
+    :failed(reason) => fail reason
+  }
+
+  Launcher { launch_folder: io.real_path("."), lock: copy_of_lock }
+}
+
+pub type Job { child: exec.Child, kill_at: MonotonicTime? = none }
+
+// `killed_helpers` says that the command exited while processes of its own were still running.
+pub data Ending { status: exec.StopResult, killed_helpers: Bool = false }
+
+pub fn Launcher.start(self, shell_line: Str, scratch: Scratch) -> Job {
+  options = exec.Start {
+    output: :file(scratch.log, :append),
+    error: :same_as_output,
+    folder: scratch.folder.any_links(),
+    group: :tree(helper_grace),
+    extra_fds: [@lock.id()],
+    input_permit: exec.any_input(),
+    settings: [
+      exec.any_env("FRAME", "{scratch.frame}"),
+      exec.any_env("OUTPUT", scratch.output.display()),
+      exec.any_env("TMPDIR", scratch.folder.display()),
+      exec.any_env("LAUNCH_DIR", @launch_folder),
+    ],
+  }
+
+  match exec.start(exec.any_shell("/bin/sh", shell_line), options) {
+    :started(child) => Job { child }
+    :not_runnable => fail io.error("/bin/sh", :invalid)
+    :failed(reason) => fail io.error("/bin/sh", reason)
+  }
+}
+
+// Asks the job to stop. `poll` kills it if it's still there after the grace period.
+pub fn Job.stop(edit self, now: MonotonicTime) {
+  if @kill_at is not none { return }
+  _ = Exec.signal(@child, :term, true)  // This fails if it has just ended.
+  @kill_at = now + stop_grace
+}
+
+// Returns how the job ended, once all of its processes are gone.
+pub fn Job.poll(self, now: MonotonicTime) -> Ending? {
+  if Exec.has_ended(@child) {
+    killed_helpers = Exec.killed_leftovers(@child)
+    return Ending { status: exec.wait_for_end(@child), killed_helpers }
+  }
+
+  if now < try @kill_at { return none }
+  Ending { status: exec.stop(@child, :kill, 0s) }
+}
+
+pub fn Job.id(self) -> exec.ChildId { @child.id() }
+
+// Waits until one of the jobs may have ended, but no longer than `limit`.
+pub fn wait_for_any(jobs: [exec.ChildId], limit: Duration) {
+  if jobs.is_empty() {
+    _ = tasks.sleep(limit)
+    return
+  }
+
+  targets: List<exec.Awaited> = jobs.map(job => :child(job))
+  if tasks.limit_waits(limit, () => Exec.wait_for_any(targets)) is :unknown {
+    _ = tasks.sleep(min(limit, 50ms))
+  }
+}
