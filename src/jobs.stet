@@ -1,5 +1,6 @@
 // Runs one of the artist's commands as a tree of processes, which all end together. That includes
 // helpers that left the process group, and holds even if the runner is killed.
+import error
 import exec
 import io
 import net
@@ -40,7 +41,8 @@ pub fn Launcher.start(self, shell_line: Str, scratch: Scratch) -> Job {
     extra_fds: [@lock.id()],
     input_permit: exec.any_input(),
     settings: [
-      exec.any_env("FRAME", "{scratch.frame}"),
+      exec.any_env("FRAME", "{scratch.ticket.frame}"),
+      exec.any_env("ROUND", "{scratch.ticket.round}"),
       exec.any_env("OUTPUT", scratch.output.display()),
       exec.any_env("TMPDIR", scratch.folder.display()),
       exec.any_env("LAUNCH_DIR", @launch_folder),
@@ -49,8 +51,8 @@ pub fn Launcher.start(self, shell_line: Str, scratch: Scratch) -> Job {
 
   match exec.start(exec.any_shell("/bin/sh", shell_line), options) {
     :started(child) => Job { child }
-    :not_runnable => fail io.error("/bin/sh", :invalid)
-    :failed(reason) => fail io.error("/bin/sh", reason)
+    :not_runnable => fail error.other("/bin/sh isn't a program")
+    :failed(reason) => fail error.other("/bin/sh: {reason}")
   }
 }
 

@@ -1,6 +1,7 @@
 import exec { FakeExec, FakeStreams, Script, Scripts }
 import system { FakeDisk }
 import ./frames { NamePattern }
+import ./schedule { Ticket }
 import ./shot { Shot }
 
 with Fs, Disk, FileInfo, FileControl = FakeDisk.new(),
@@ -10,7 +11,7 @@ with Fs, Disk, FileInfo, FileControl = FakeDisk.new(),
 fn start(script: Script) -> Job {
   Exec.register("/bin/sh", script)
   shot = Shot.open("shot", NamePattern.read("f.##") else panic("it's a pattern"), "monday")
-  Launcher.new(shot.lock).start("render", shot.make_scratch(7, 1))
+  Launcher.new(shot.lock).start("render", shot.make_scratch(Ticket { frame: 7, round: 1 }))
 }
 
 fn poll_after(job: Job, limit: Duration) -> exec.StopResult? {

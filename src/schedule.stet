@@ -7,6 +7,8 @@ pub data Allowance { slots: Size, retries: Size, retry_delay: Duration }
 // The right to use a slot for one attempt. `round` is 1 at first, and one more for each retry.
 pub data Ticket { frame: FrameNumber, round: Int }
 
+pub fn Ticket.label(self) -> Text { "frame{@frame}-round{@round}" }
+
 type Turn { ticket: Ticket, not_before: MonotonicTime }
 
 pub type Schedule {
@@ -65,6 +67,8 @@ pub fn Schedule.start_next(edit self, now: MonotonicTime) -> Ticket? {
   @running.push(ticket)
   ticket
 }
+
+pub fn Schedule.is_won(self, frame: FrameNumber) -> Bool { @won.has(frame) }
 
 // Notes that a frame is in the shot folder.
 pub fn Schedule.win(edit self, frame: FrameNumber) { @won.add(frame) }

@@ -8,6 +8,7 @@ import file_details
 import io
 import system
 import ./frames { FrameNumber, NamePattern }
+import ./schedule { Ticket }
 
 pub type Shot {
   folder: Path,
@@ -19,7 +20,7 @@ pub type Shot {
 
 // The files of one attempt at a frame.
 pub type Scratch {
-  pub readonly frame: FrameNumber,
+  pub readonly ticket: Ticket,
   pub readonly folder: Path,
   pub readonly output: Path,
   // It's outside the scratch folder, so that it can be kept.
@@ -61,14 +62,13 @@ fn Shot.path_of(self, frame: FrameNumber) -> Path { "{@folder}/{@names.name_of(f
 
 pub fn Shot.has(self, frame: FrameNumber) -> Bool { io.exists(@path_of(frame)) }
 
-// Makes an empty folder for a frame's `attempt`th attempt.
-pub fn Shot.make_scratch(self, frame: FrameNumber, attempt: Int) -> Scratch {
-  name = "{@run_name}.{frame}.{attempt}"
+pub fn Shot.make_scratch(self, ticket: Ticket) -> Scratch {
+  name = "{@run_name}.{ticket.label()}"
   folder: Path = "{@work}/scratch/{name}"
   io.make_folders(folder, durable: false)
-  log_name = "frame{frame}-attempt{attempt}.log"
-  output: Path = "{folder}/{@names.name_of(frame)}"
-  Scratch { frame, folder, output, log: "{@work}/{@run_name}/{log_name}" }
+  log_name = "{ticket.label()}.log"
+  output: Path = "{folder}/{@names.name_of(ticket.frame)}"
+  Scratch { ticket, folder, output, log: "{@work}/{@run_name}/{log_name}" }
 }
 
 // Why an output can't be a frame.
@@ -97,7 +97,10 @@ pub fn Scratch.flaw(self) -> Flaw? {
 pub fn Shot.publish(self, scratch: Scratch) -> Bool {
   // A rename syncs a file's contents first, but not those of the files in a folder.
   if io.stat_no_follow(scratch.output)?.kind == :folder { io.sync_tree(scratch.output) }
-  io.rename_new(scratch.output, @path_of(scratch.frame)) catch io.Error { reason: :exists, .. } {
+  io.rename_new(
+    scratch.output,
+    @path_of(scratch.ticket.frame),
+  ) catch io.Error { reason: :exists, .. } {
     return false
   }
 

@@ -11,8 +11,8 @@ fn open_shot(run_name: Str = "monday", folder: Path = "shot") -> Shot {
 // Writes without syncing, as a renderer does.
 fn write(path: Path, contents: Str) { io.save(path, contents, durable: false) }
 
-fn rendered(shot: Shot, attempt: Int, contents: Str) -> Scratch {
-  scratch = shot.make_scratch(7, attempt)
+fn rendered(shot: Shot, round: Int, contents: Str) -> Scratch {
+  scratch = shot.make_scratch(Ticket { frame: 7, round })
   write(scratch.output, contents)
   scratch
 }
@@ -26,7 +26,7 @@ test "the first output to be published stays, and the second is refused" {
 }
 
 test "an output has to be a file, or a folder of files, with something in it" {
-  scratch = open_shot().make_scratch(7, 1)
+  scratch = open_shot().make_scratch(Ticket { frame: 7, round: 1 })
   expect scratch.flaw() == :missing
   write(scratch.output, "")
   expect scratch.flaw() == :empty
@@ -44,7 +44,7 @@ test "an output has to be a file, or a folder of files, with something in it" {
 
 test "a frame of several files is whole or absent, whenever the power fails" {
   shot = open_shot()
-  scratch = shot.make_scratch(7, 1)
+  scratch = shot.make_scratch(Ticket { frame: 7, round: 1 })
   io.make_folders(scratch.output, durable: false)
   for pass in ["beauty", "depth"] { write("{scratch.output}/{pass}", pass) }
 
@@ -70,7 +70,7 @@ test "a sweep removes one attempt's files, even from a read-only folder" {
 test "a later run doesn't reuse an earlier run's scratch folders, and can sweep them" {
   left = rendered(open_shot(), 1, "half")
   shot = open_shot("tuesday")
-  expect shot.make_scratch(7, 1).flaw() == :missing
+  expect shot.make_scratch(Ticket { frame: 7, round: 1 }).flaw() == :missing
   shot.sweep_all()
   expect not io.exists(left.folder)
 }
