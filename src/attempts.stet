@@ -4,14 +4,16 @@ import ./schedule { Ticket }
 import ./shot { Flaw, Scratch, Shot }
 
 // What all of a run's attempts have in common.
-pub data Setup { shot: Shot, launcher: Launcher, render: Text }
+pub data Setup { shot: Shot, launcher: Launcher, render: Text, check: Text? }
+
+pub type Phase = render | check
 
 pub type Outcome = won | lost | interrupted | failed(Failure)
 
 pub type Failure =
-  | exited(Int)
-  | killed(Int)
-  | vanished
+  | exited(Phase, Int)
+  | killed(Phase, Int)
+  | vanished(Phase)
   | cut_off
   | flawed(Flaw)
   // The runner couldn't do its own part, as on a full disk.
@@ -23,10 +25,10 @@ pub Outcome is Shown {
       :won => "done"
       :lost => "lost the race"
       :interrupted => "interrupted"
-      :failed(:exited(code)) => "the render exited with {code}"
-      :failed(:killed(signal)) => "the render was killed by signal {signal}"
-      :failed(:vanished) => "the render ended with no exit status"
-      :failed(:cut_off) => "the render exited before its helpers, so the output may be partial"
+      :failed(:exited(phase, code)) => "the {phase.name} exited with {code}"
+      :failed(:killed(phase, signal)) => "the {phase.name} was killed by signal {signal}"
+      :failed(:vanished(phase)) => "the {phase.name} ended with no exit status"
+      :failed(:cut_off) => "the render exited before its helpers did, and there's no --check"
       :failed(:flawed(flaw)) => "the render {flaw.description}"
       :failed(:trouble(message)) => message
     }
@@ -34,22 +36,34 @@ pub Outcome is Shown {
 }
 
 // An attempt that's stopping already has its outcome.
-type Stage = rendering | stopping(Outcome)
+type Stage = running(Phase) | stopping(Outcome)
 
-type Step = publish | end(Outcome)
+type Step = check | publish | end(Outcome)
 
 // Decides what follows the end of an attempt's command.
-fn next_step(stage: Stage, ending: Ending) -> Step {
+fn next_step(stage: Stage, ending: Ending, has_check: Bool) -> Step {
+  claim (result is :check)
+    == (has_check and stage is :running(:render) and ending.status is :exited(0))
   claim (result is :publish)
-    == (stage is :rendering and ending.status is :exited(0) and not ending.killed_helpers)
+    == (ending.status is :exited(0)
+      and (stage is :running(:check)
+        or (stage is :running(:render) and not has_check and not ending.killed_helpers)))
 
-  // A renderer may save what it has and exit with 0 when it's told to stop.
-  if stage is :stopping(outcome) { return :end(outcome) }
+  phase = match stage {
+    :running(running) => running
+    // A renderer may save what it has and exit with 0 when it's told to stop.
+    :stopping(outcome) => return :end(outcome)
+  }
+
   match ending.status {
-    :exited(0) => if ending.killed_helpers { :end(:failed(:cut_off)) } else { :publish }
-    :exited(code) => :end(:failed(:exited(code)))
-    :killed(signal) => :end(:failed(:killed(signal)))
-    :gone | :timed_out => :end(:failed(:vanished))
+    :exited(0) if phase is :check => :publish
+    :exited(0) if has_check => :check
+    // A helper may have been writing the output, and there's no check to tell.
+    :exited(0) if ending.killed_helpers => :end(:failed(:cut_off))
+    :exited(0) => :publish
+    :exited(code) => :end(:failed(:exited(phase, code)))
+    :killed(signal) => :end(:failed(:killed(phase, signal)))
+    :gone | :timed_out => :end(:failed(:vanished(phase)))
   }
 }
 
@@ -58,7 +72,7 @@ pub type Attempt { pub readonly scratch: Scratch, pub readonly job: Job, stage: 
 pub fn Attempt.start(setup: Setup, ticket: Ticket) -> Attempt {
   scratch = setup.shot.make_scratch(ticket)
   job = setup.launcher.start(setup.render, scratch)
-  Attempt { scratch, job, stage: :rendering }
+  Attempt { scratch, job, stage: :running(:render) }
 }
 
 pub fn Attempt.stop(edit self, outcome: Outcome, now: MonotonicTime) {
@@ -74,7 +88,17 @@ pub fn Attempt.advance(edit self, setup: Setup, now: MonotonicTime) -> Outcome? 
 }
 
 fn Attempt.follow(edit self, ending: Ending, setup: Setup) -> Outcome? {
-  if next_step(@stage, ending) is :end(outcome) { return outcome }
+  step = next_step(@stage, ending, setup.check is not none)
+  if step is :end(outcome) { return outcome }
+
+  // This is asked again after the check, which could have damaged the output.
   if @scratch.flaw() is some(flaw) { return :failed(:flawed(flaw)) }
+
+  if step is :check {
+    @job = setup.launcher.start(setup.check else panic("there's a check"), @scratch)
+    @stage = :running(:check)
+    return none
+  }
+
   if setup.shot.publish(@scratch) { :won } else { :lost }
 }

@@ -20,6 +20,7 @@ data Options {
   name: NamePattern,         // what a frame is called, such as beauty.####.exr
   slots: Slots,              // how many attempts may run at once
   render: ShellLine,         // renders frame $FRAME to the file or folder $OUTPUT
+  check: ShellLine?,         // exits with 0 if $OUTPUT is good
   retries: Retries = 2,      // how many more tries a failing frame gets
   retry_delay: Delay = 30s,  // the wait before each of those
 }
@@ -29,6 +30,7 @@ Options is cli.Cli {
   frames as "--frames FIRST-LAST"
   name as "--name PATTERN"
   render as "--render COMMAND"
+  check as "--check COMMAND"
 }
 
 type Slots = Size where it >= 1, "has to be at least 1"
@@ -59,7 +61,7 @@ fn run(options: Options, folder: Path) -> u8 {
     retry_delay: options.retry_delay,
   }
 
-  setup = Setup { shot, launcher, render: options.render }
+  setup = Setup { shot, launcher, render: options.render, check: options.check }
   if runner.render(setup, missing, allowance) { 0 } else { 1 }
 }
 

@@ -48,6 +48,25 @@ test "a failing frame is retried, and doesn't hold up the others" with scenarios
   })
 }
 
+test "a frame that fails the check stays out of the shot folder" with scenarios {
+  with_workstation(() => {
+    result = race("--frames 1-3 --slots 2 --render 10,1.1=black,2=black --check check")
+    expect result.exit_code == 1 and winners() == "1.2 3.1" and is_swept()
+    expect result.stderr.count("the check exited with 1") == 4
+  })
+}
+
+test "whatever fails, the shot folder has whole frames, and another run completes it"
+    with scenarios {
+  with_workstation(() => {
+    options = "--frames 1-2 --slots 2 --render 2 --check check --retry-delay 1s"
+    _ = simulate(() => race(options))
+    before = winners()
+    expect race(options).exit_code == 0 and is_swept()
+    expect winners().words().count() == 2 and before.words().all(kept => winners().contains(kept))
+  })
+}
+
 test "a frame that's in the shot folder is left alone" with scenarios {
   with_workstation(() => {
     write_file("shot/f2", "old top, old bottom")

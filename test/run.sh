@@ -16,3 +16,11 @@ echo scene > scene
 test "$(ls -A shot/ | xargs)" = 'f.09 f.10 f.11'
 cmp scene shot/f.10
 test ! -e 'big disk/a shot.racer/scratch'
+
+# A helper that has to be killed may have been writing, so only a check can accept the output.
+render='echo pixels > "$OUTPUT"; setsid sleep 60 & echo $! > "$LAUNCH_DIR/helper"'
+"$PROGRAM" --shot helped --frames 1 --name f# --slots 1 --retries 0 --render "$render" && exit 1
+test ! -e helped/f1
+"$PROGRAM" --shot helped --frames 1 --name f# --slots 1 --render "$render" \
+  --check 'test ! -e "/proc/$(cat "$LAUNCH_DIR/helper")" && grep -q pixels "$OUTPUT"'
+test -e helped/f1
