@@ -1,0 +1,90 @@
+// Decides whether a frame is unusually slow, by comparing it with its neighbors.
+import ./frames { FrameNumber }
+import ./meter { Cost, Reading }
+
+// How many finished frames on each side a frame is compared with.
+const reach = 2
+
+// A frame is overdue after this many times as long as its slowest finished neighbor.
+const overdue_factor = 2
+
+// An overdue frame is stalled if its load is this many times below every finished neighbor's.
+const stalled_factor = 4
+
+// It's a runaway if it has used this many times as much processor time as any neighbor.
+const runaway_factor = 4
+
+// With no finished frame to go by, it has to be idle for this many times the patience.
+const unmeasured_factor = 10
+
+pub data FrameCost { frame: FrameNumber, cost: Cost }
+
+// `running` has what the neighbors that are still at work have cost so far. They're the only
+// witnesses to a heavy sequence until its first frame is finished.
+pub data Neighbors { finished: List<Cost>, running: List<Cost> }
+
+// What each frame of this run cost its winning attempt, in order of frame.
+pub type Timings { finished: List<FrameCost> = [] }
+
+pub fn Timings.new() -> Timings { Timings {} }
+
+fn Timings.position_of(self, frame: FrameNumber) -> Size {
+  @finished.partition_point(other => other.frame < frame)
+}
+
+pub fn Timings.add(edit self, frame: FrameNumber, cost: Cost) {
+  @finished.insert(@position_of(frame), FrameCost { frame, cost })
+}
+
+// A running frame is a neighbor unless a finished one lies in between.
+pub fn Timings.neighbors_of(self, frame: FrameNumber, running: [FrameCost]) -> Neighbors {
+  position = @position_of(frame)
+  nearest = @finished[..position].last_items(reach) + @finished[position..].first_items(reach)
+  beside = running.filter(other => other.frame != frame and @position_of(other.frame) == position)
+  Neighbors { finished: nearest.map(other => other.cost), running: beside.map(other => other.cost) }
+}
+
+pub table Suspicion | description: Str {
+  stalled           | "stalled"
+  runaway           | "used far more processor time than its neighbors"
+}
+
+// Returns why an attempt deserves a duplicate, if it does.
+pub fn suspect(reading: Reading, neighbors: Neighbors, patience: Duration) -> Suspicion? {
+  // A heavy frame is left alone: one that keeps over a quarter of a core busy, beside a frame that
+  // has needed a quarter as much processor time.
+  claim if reading.load is some(busy)
+      and busy > 250
+      and (neighbors.finished.any(other => other.cpu * 4 >= reading.cost.cpu)
+        or neighbors.running.any(other => other.cpu * 4 >= reading.cost.cpu)) {
+    result is none
+  }
+
+  // So is a young frame, and one that hasn't taken twice as long as a finished neighbor.
+  claim if reading.cost.wall < patience { result is none }
+  claim if neighbors.finished.any(other => reading.cost.wall <= other.wall * 2) { result is none }
+
+  // A late frame that's doing nothing is always noticed.
+  claim if reading.load == 0
+      and reading.cost.wall >= patience
+      and not neighbors.finished.is_empty()
+      and neighbors.finished.all(other => reading.cost.wall > other.wall * 2) {
+    result == :stalled
+  }
+
+  load = try reading.load
+  Cost { wall, cpu } = reading.cost
+  if wall < patience { return none }
+  if neighbors.finished.is_empty() {
+    is_silent = load == 0 and reading.idle_for >= patience * unmeasured_factor
+    return if is_silent { :stalled } else { none }
+  }
+
+  if neighbors.finished.any(other => wall <= other.wall * overdue_factor) { return none }
+  if neighbors.finished.all(other => load * stalled_factor <= other.load()) { return :stalled }
+
+  // A frame that's only slow because the machine is busy has used no more than its neighbors.
+  if neighbors.finished.any(other => cpu <= other.cpu * runaway_factor) { return none }
+  if neighbors.running.any(other => cpu <= other.cpu * runaway_factor) { return none }
+  :runaway
+}
