@@ -5,9 +5,12 @@ import ./frames { FrameNumber }
 pub data Allowance { slots: Size, retries: Size, retry_delay: Duration }
 
 // The right to use a slot for one attempt. `round` is 1 at first, and one more for each retry.
-pub data Ticket { frame: FrameNumber, round: Int }
+// A round has its original attempt, and at most one duplicate.
+pub data Ticket { frame: FrameNumber, round: Int, is_duplicate: Bool = false }
 
-pub fn Ticket.label(self) -> Text { "frame{@frame}-round{@round}" }
+pub fn Ticket.label(self) -> Text {
+  "frame{@frame}-round{@round}{if @is_duplicate { "-duplicate" } else { "" }}"
+}
 
 type Turn { ticket: Ticket, not_before: MonotonicTime }
 
@@ -16,10 +19,15 @@ pub type Schedule {
   // Every retry has the same delay, so the turn at the front is the first to be due.
   waiting: Deque<Turn> = Deque(),
   running: List<Ticket> = [],
+  // The originals that have had their duplicate.
+  raced: Set<Ticket> = Set(),
   won: Set<FrameNumber> = Set(),
   given_up: Set<FrameNumber> = Set(),
 }
   claim @running.size <= @allowance.slots
+  claim every method {
+    every ticket in old @raced { @raced.has(ticket) }
+  }
   // No frame is forgotten.
   claim every method {
     every frame: FrameNumber {
@@ -68,12 +76,47 @@ pub fn Schedule.start_next(edit self, now: MonotonicTime) -> Ticket? {
   ticket
 }
 
+// Gives a spare slot to a duplicate of a running attempt.
+pub fn Schedule.start_duplicate(edit self, original: Ticket) -> Ticket? {
+  claim if result is some(started) {
+    (old @waiting).is_empty()
+      and not @won.has(started.frame)
+      and started == Ticket { ..original, is_duplicate: true }
+      and @running == old @running + [started]
+  }
+
+  // An original is raced once at most, and a duplicate never is.
+  claim if result is not none {
+    not original.is_duplicate and not (old @raced).has(original) and @raced.has(original)
+  }
+
+  claim (result is not none)
+    == old (@waiting.is_empty()
+      and @running.size < @allowance.slots
+      and @running.has(original)
+      and not original.is_duplicate
+      and not @raced.has(original)
+      and not @won.has(original.frame))
+
+  if not @has_spare_slot() or not @running.has(original) { return none }
+  if original.is_duplicate or @raced.has(original) or @won.has(original.frame) { return none }
+  duplicate = Ticket { ..original, is_duplicate: true }
+  @raced.add(original)
+  @running.push(duplicate)
+  duplicate
+}
+
+pub fn Schedule.has_spare_slot(self) -> Bool {
+  @waiting.is_empty() and @running.size < @allowance.slots
+}
+
 pub fn Schedule.is_won(self, frame: FrameNumber) -> Bool { @won.has(frame) }
 
 // Notes that a frame is in the shot folder.
 pub fn Schedule.win(edit self, frame: FrameNumber) { @won.add(frame) }
 
-// Frees an attempt's slot. If that leaves its frame with no result, it's retried or given up.
+// Frees an attempt's slot. If that leaves its frame with no result and no rival that might give
+// one, the frame is retried or given up.
 pub fn Schedule.finish(edit self, ticket: Ticket, now: MonotonicTime) {
   // A frame is only given up once its last retry has failed.
   claim every frame in @given_up {
@@ -86,7 +129,7 @@ pub fn Schedule.finish(edit self, ticket: Ticket, now: MonotonicTime) {
 
   position = @running.find(ticket) else panic("only a running attempt can finish")
   _ = @running.remove(position)
-  if @won.has(ticket.frame) { return }
+  if @won.has(ticket.frame) or @running.any(rival => rival.frame == ticket.frame) { return }
 
   if ticket.round > @allowance.retries {
     @given_up.add(ticket.frame)

@@ -32,3 +32,63 @@ test "a failed frame is retried after the others and after a delay, and then giv
   schedule.finish(retry, now + 30s)
   expect schedule.is_over() and schedule.given_up.keys() == [1]
 }
+
+test "a duplicate waits for a slot that no frame wants, and there's only one" {
+  var schedule = schedule_of([1, 2, 3], slots: 3)
+  (first, second) = (schedule.start(), schedule.start())
+  expect schedule.start_duplicate(first) is none
+  third = schedule.start()
+  expect schedule.start_duplicate(first) is none
+
+  for ticket in [second, third] {
+    schedule.win(ticket.frame)
+    schedule.finish(ticket, Clock.monotonic())
+  }
+
+  duplicate = schedule.start_duplicate(first) else panic("there are spare slots")
+  expect schedule.start_duplicate(each(first, duplicate)) is none
+}
+
+type Event = start | race(u8) | succeed(u8) | crash(u8)
+
+test "in any order of events, each frame is won or has all its rounds, with two attempts at most" (
+  events: List<Event>,
+) {
+  frames: List<FrameNumber> = [1, 2, 3]
+  var schedule = schedule_of(frames, slots: 4), now = Clock.monotonic()
+  var started = List<Ticket>(), running = List<Ticket>(), won = Set<FrameNumber>()
+
+  // After the generated events, everything that's left fails.
+  var script = copy events
+  for _ in 0..12 { script.extend([Event.start, :crash(0)]) }
+
+  for event in script {
+    now += 1m
+    ticket = match event {
+      :start => schedule.start_next(now)
+      _ if running.is_empty() => none
+      :race(choice) => schedule.start_duplicate(running[Int(choice) % running.size])
+      :succeed(choice) | :crash(choice) => {
+        ended = running.remove(Int(choice) % running.size)
+        if event is :succeed(_) {
+          won.add(ended.frame)
+          schedule.win(ended.frame)
+        }
+
+        schedule.finish(ended, now)
+        none
+      }
+    }
+
+    new = ticket else continue
+    expect not won.has(new.frame) and not started.has(new) and new.round <= 2
+    expect running.count(rival => rival.frame == new.frame) == if new.is_duplicate { 1 } else { 0 }
+    started.push(new)
+    running.push(new)
+  }
+
+  expect schedule.is_over()
+  for frame in frames {
+    expect won.has(frame) or started.has(Ticket { frame, round: 2 })
+  }
+}
