@@ -4,7 +4,7 @@ stet 55 sha384:26ddffcae810c9e652173bd82c143449b901fbec22662ef3d37be99e9c436ea6b
 limits src/main.stet
   // The work folder is beside the shot folder.
   may edit $--shot, $--shot/..
-  may read .
+  may read ., /proc
   may run /bin/sh -c *
   only src/shot may use files except files.read
   only src/jobs may use programs

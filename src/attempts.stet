@@ -1,10 +1,12 @@
 // One attempt at a frame, from the start of its render to its outcome.
 import ./jobs { Ending, Job, Launcher }
+import ./meter { Cost, Meter }
+import ./proc { Snapshot }
 import ./schedule { Ticket }
 import ./shot { Flaw, Scratch, Shot }
 
 // What all of a run's attempts have in common.
-pub data Setup { shot: Shot, launcher: Launcher, render: Text, check: Text? }
+pub data Setup { shot: Shot, launcher: Launcher, render: Text, check: Text?, patience: Duration }
 
 pub type Phase = render | check
 
@@ -67,16 +69,38 @@ fn next_step(stage: Stage, ending: Ending, has_check: Bool) -> Step {
   }
 }
 
-pub type Attempt { pub readonly scratch: Scratch, pub readonly job: Job, stage: Stage }
+pub type Attempt {
+  pub readonly scratch: Scratch,
+  pub readonly job: Job,
+  pub readonly meter: Meter,
+  stage: Stage,
+  started: MonotonicTime,
+  // The processor time of the render, once that has ended.
+  earlier_cpu: Duration = 0s,
+}
 
 pub fn Attempt.start(setup: Setup, ticket: Ticket) -> Attempt {
   scratch = setup.shot.make_scratch(ticket)
   job = setup.launcher.start(setup.render, scratch)
-  Attempt { scratch, job, stage: :running(:render) }
+  Attempt {
+    scratch,
+    job,
+    meter: Meter.new(setup.patience),
+    stage: :running(:render),
+    started: Clock.monotonic(),
+  }
+}
+
+pub fn Attempt.ticket(self) -> Ticket { @scratch.ticket }
+pub fn Attempt.is_stopping(self) -> Bool { @stage is :stopping(_) }
+
+pub fn Attempt.measure(edit self, processes: Snapshot, now: MonotonicTime) {
+  cpu = processes.cpu_of_job(@job.pid()) else return
+  @meter.record(Cost { wall: now - @started, cpu: @earlier_cpu + cpu })
 }
 
 pub fn Attempt.stop(edit self, outcome: Outcome, now: MonotonicTime) {
-  if @stage is :stopping(_) { return }
+  if @is_stopping() { return }
   @stage = :stopping(outcome)
   @job.stop(now)
 }
@@ -84,6 +108,10 @@ pub fn Attempt.stop(edit self, outcome: Outcome, now: MonotonicTime) {
 // Moves the attempt on if its command has ended. Returns its outcome once it has no processes.
 pub fn Attempt.advance(edit self, setup: Setup, now: MonotonicTime) -> Outcome? {
   ending = try @job.poll(now)
+
+  // The kernel's total is up to date, but /proc may have shown helpers that it leaves out.
+  @earlier_cpu = max(@earlier_cpu + (ending.cpu else 0s), @meter.reading.cost.cpu)
+  @meter.record(Cost { wall: now - @started, cpu: @earlier_cpu })
   @follow(ending, setup) catch e { Outcome.failed(:trouble("{e}")) }
 }
 

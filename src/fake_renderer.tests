@@ -1,9 +1,11 @@
 // Stands in for /bin/sh on the simulated machine. A "command" is a list of plans, such as
-// `10,3=fail,4.1=hang`. The last one that matches the frame, or the frame and round, is played.
+// `10,3=fail,4.1=hang,4.1d=spin`. The last one that matches the frame, or the attempt, is played.
+// There 4.1 is frame 4's first round, 4.1d its duplicate, and a number is seconds of work.
 // The command `check` refuses a frame that's black or incomplete.
 import io
 import system
 import tasks
+import unix
 
 fn variable(name: Literal) -> Text { "{Env.get(name) else panic("{name} should be set")}" }
 
@@ -19,6 +21,22 @@ fn plan_for(command: Str, frame: Str, attempt: Str) -> Text {
   chosen
 }
 
+// Shows this process in /proc, under a keeper of its own.
+fn show_cpu(seconds: Int) {
+  pid = Process.pid()
+  io.make_folders("/proc/{pid}", durable: false)
+  line = "{pid} (sh) R {pid + 1_000_000} 1 1 0 -1 0 0 0 0 0 {seconds * 100} 0 0 0"
+  io.save("/proc/{pid}/stat", line, durable: false)
+}
+
+// Each second is shown as it begins, since the fake kernel has no total to give at the exit.
+fn work(seconds: Int) {
+  for second in 1..=seconds {
+    show_cpu(second)
+    _ = tasks.sleep(1s)
+  }
+}
+
 // Writes the two halves of a frame, each signed by the attempt, with the work in between.
 fn render(plan: Str, output: Path, attempt: Str) -> u8 {
   if plan == "nothing" { return 0 }
@@ -30,7 +48,15 @@ fn render(plan: Str, output: Path, attempt: Str) -> u8 {
     return 3
   }
 
-  _ = tasks.sleep(if plan.to_int() is some(seconds) { 1s * seconds } else { forever })
+  match plan {
+    "hang" => {
+      work(1)
+      _ = tasks.sleep(forever)
+    }
+    "spin" => work(Int.max_value())
+    else => work(plan.to_int() else panic("there's no plan {plan}"))
+  }
+
   file.add("{attempt} bottom")
   0
 }
@@ -42,7 +68,7 @@ fn check(output: Path) -> u8 {
 
 pub fn fake_shell(_program: Str) -> u8 {
   frame = variable("FRAME")
-  attempt = "{frame}.{variable("ROUND")}"
+  attempt = "{frame}.{variable("ROUND")}{if variable("DUPLICATE") == "1" { "d" } else { "" }}"
   command = "{Env.args().last() else panic("there's a command")}"
   output = system.any_path(variable("OUTPUT"))
   {

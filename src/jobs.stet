@@ -6,6 +6,7 @@ import io
 import net
 import system
 import tasks
+import unix
 import ./shot { Scratch }
 
 // How long helpers have to finish once their command has exited.
@@ -14,8 +15,12 @@ const helper_grace = 2s
 // How long a job has between SIGTERM and SIGKILL, as to hand back a license.
 const stop_grace = 3s
 
+// How much nicer than the runner a duplicate is.
+const duplicate_niceness = 10
+const max_niceness = 19
+
 // What every job of a run is started with.
-pub type Launcher { launch_folder: Text, lock: net.Conn }
+pub type Launcher { launch_folder: Text, lock: net.Conn, low_priority: i8 }
 
 // Each job gets a copy of `lock`, so that the next run waits for this one's processes to be gone.
 pub fn Launcher.new(lock: io.Lock) -> Launcher {
@@ -24,13 +29,18 @@ pub fn Launcher.new(lock: io.Lock) -> Launcher {
     :failed(reason) => fail reason
   }
 
-  Launcher { launch_folder: io.real_path("."), lock: copy_of_lock }
+  low_priority = match Process.priority() {
+    :ok(own) => i8(min(own + duplicate_niceness, max_niceness))
+    :failed(reason) => fail reason
+  }
+
+  Launcher { launch_folder: io.real_path("."), lock: copy_of_lock, low_priority }
 }
 
 pub type Job { child: exec.Child, kill_at: MonotonicTime? = none }
 
 // `killed_helpers` says that the command exited while processes of its own were still running.
-pub data Ending { status: exec.StopResult, killed_helpers: Bool = false }
+pub data Ending { status: exec.StopResult, killed_helpers: Bool = false, cpu: Duration? = none }
 
 pub fn Launcher.start(self, shell_line: Str, scratch: Scratch) -> Job {
   options = exec.Start {
@@ -38,11 +48,13 @@ pub fn Launcher.start(self, shell_line: Str, scratch: Scratch) -> Job {
     error: :same_as_output,
     folder: scratch.folder.any_links(),
     group: :tree(helper_grace),
+    priority: if scratch.ticket.is_duplicate { @low_priority } else { none },
     extra_fds: [@lock.id()],
     input_permit: exec.any_input(),
     settings: [
       exec.any_env("FRAME", "{scratch.ticket.frame}"),
       exec.any_env("ROUND", "{scratch.ticket.round}"),
+      exec.any_env("DUPLICATE", if scratch.ticket.is_duplicate { "1" } else { "0" }),
       exec.any_env("OUTPUT", scratch.output.display()),
       exec.any_env("TMPDIR", scratch.folder.display()),
       exec.any_env("LAUNCH_DIR", @launch_folder),
@@ -67,13 +79,20 @@ pub fn Job.stop(edit self, now: MonotonicTime) {
 pub fn Job.poll(self, now: MonotonicTime) -> Ending? {
   if Exec.has_ended(@child) {
     killed_helpers = Exec.killed_leftovers(@child)
-    return Ending { status: exec.wait_for_end(@child), killed_helpers }
+    cpu = if Exec.resource_usage(@child) is :ok(user, kernel, _) {
+      some(1us * user + 1us * kernel)
+    } else {
+      none
+    }
+
+    return Ending { status: exec.wait_for_end(@child), killed_helpers, cpu }
   }
 
   if now < try @kill_at { return none }
   Ending { status: exec.stop(@child, :kill, 0s) }
 }
 
+pub fn Job.pid(self) -> Int { Exec.pid(@child) }
 pub fn Job.id(self) -> exec.ChildId { @child.id() }
 
 // Waits until one of the jobs may have ended, but no longer than `limit`.

@@ -1,5 +1,6 @@
 import exec { FakeExec, FakeStreams, Script, Scripts }
 import system { FakeDisk }
+import unix
 import ./frames { NamePattern }
 import ./schedule { Ticket }
 import ./shot { Shot }
@@ -10,6 +11,7 @@ with Fs, Disk, FileInfo, FileControl = FakeDisk.new(),
 
 fn start(script: Script) -> Job {
   Exec.register("/bin/sh", script)
+  Process.priority.answer_next(:ok(0))
   shot = Shot.open("shot", NamePattern.read("f.##") else panic("it's a pattern"), "monday")
   Launcher.new(shot.lock).start("render", shot.make_scratch(Ticket { frame: 7, round: 1 }))
 }

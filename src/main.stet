@@ -21,6 +21,7 @@ data Options {
   slots: Slots,              // how many attempts may run at once
   render: ShellLine,         // renders frame $FRAME to the file or folder $OUTPUT
   check: ShellLine?,         // exits with 0 if $OUTPUT is good
+  patience: Patience = 30s,  // no frame is raced sooner than this
   retries: Retries = 2,      // how many more tries a failing frame gets
   retry_delay: Delay = 30s,  // the wait before each of those
 }
@@ -35,6 +36,7 @@ Options is cli.Cli {
 
 type Slots = Size where it >= 1, "has to be at least 1"
 type Retries = Size
+type Patience = Duration where it >= 1s, "has to be at least 1s"
 type Delay = Duration where it >= 0s, "can't be negative"
 type ShellLine = Text where not it.is_blank(), "can't be blank"
 
@@ -61,7 +63,14 @@ fn run(options: Options, folder: Path) -> u8 {
     retry_delay: options.retry_delay,
   }
 
-  setup = Setup { shot, launcher, render: options.render, check: options.check }
+  setup = Setup {
+    shot,
+    launcher,
+    render: options.render,
+    check: options.check,
+    patience: options.patience,
+  }
+
   if runner.render(setup, missing, allowance) { 0 } else { 1 }
 }
 

@@ -1,11 +1,18 @@
 // These tests run the real main on a simulated machine, where fake_renderer.tests plays the shell.
+import exec
 import server/scenarios {
   CommandResult, main_host, read_file, run_command, start_command, wait, write_file,
 }
 import ./fake_renderer { fake_shell }
 
 fn with_workstation(scene: fn()) {
-  scenarios.run(main, autostart: false, other_programs: fake_shell, scene)
+  scenarios.run(
+    main,
+    autostart: false,
+    files: [("/proc/uptime", "")],
+    other_programs: fake_shell,
+    scene,
+  )
 }
 
 fn command(options: Str) -> Text { "--shot shot --name f# {options}" }
@@ -89,5 +96,53 @@ test "options that make no sense are refused" with scenarios {
   with_workstation(() => {
     options = each("--frames 2-1 --slots 1", "--frames 1 --slots 0", "--slots 1")
     expect race("{options} --render 10").exit_code == 2 and winners() == ""
+  })
+}
+
+test "a duplicate beats a frame that hangs or spins, and the loser is swept away" with scenarios {
+  with_workstation(() => {
+    result = race("--frames 1-6 --slots 2 --render 10,2.1={each("hang", "spin")} --check check")
+    expect result.exit_code == 0 and winners() == "1.1 2.1d 3.1 4.1 5.1 6.1" and is_swept()
+    expect result.stderr.contains("frame2-round1: lost the race")
+    expect Exec.start_settings.count(start => start.priority == 10) == 2  // Its render and check.
+  })
+}
+
+test "one rival wins and the other loses, however close they finish" with scenarios {
+  with_workstation(() => {
+    // The duplicate starts after about 41 seconds.
+    seconds = each(49..=54)
+    result = race("--frames 1-2 --slots 2 --render 10,2.1={seconds} {each("", "--check check")}")
+    expect result.stderr.contains("being raced") and result.stderr.count("lost the race") == 1
+    expect result.exit_code == 0 and result.stderr.count(": done") == 2 and is_swept()
+    expect winners() is "1.1 2.1" | "1.1 2.1d"
+    if seconds == 49 { expect winners() == "1.1 2.1" }
+    if seconds == 54 { expect winners() == "1.1 2.1d" }
+  })
+}
+
+test "a duplicate that finishes first but fails the check doesn't stop the original"
+    with scenarios {
+  with_workstation(() => {
+    result = race("--frames 1-2 --slots 2 --render 10,2.1=100,2.1d=black --check check")
+    expect result.exit_code == 0 and winners() == "1.1 2.1"
+    expect result.stderr.count("being raced") == 1
+  })
+}
+
+test "an explosion isn't rendered twice, even with slots to spare" with scenarios {
+  with_workstation(() => {
+    result = race("--frames 1-8 --slots {each(2, 3, 8, 16)} --render 10,4=200,5=260,6=300,7=240")
+    expect result.exit_code == 0 and not result.stderr.contains("being raced")
+  })
+}
+
+test "whatever fails during a race, each frame is whole and from one attempt" with scenarios {
+  with_workstation(() => {
+    options = "--frames 1-2 --slots 2 --patience 1s --retries 0 --render 1"
+    _ = simulate(() => race("{options},2.1=6"))
+    before = winners()
+    expect race(options).exit_code == 0 and is_swept()
+    expect winners().words().count() == 2 and before.words().all(kept => winners().contains(kept))
   })
 }

@@ -4,16 +4,30 @@ import tasks
 import ./attempts { Attempt, Outcome, Setup }
 import ./frames { FrameNumber }
 import ./jobs
+import ./pace { FrameCost, Timings }
+import ./proc { Snapshot }
 import ./schedule { Allowance, Schedule, Ticket }
 
-// The longest that the loop sleeps.
-const tick = 250ms
+// How often /proc is read, and so the longest that the loop sleeps.
+const tick = 1s
 
-type Runner { setup: Setup, schedule: Schedule, attempts: List<Attempt> = [] }
+type Runner {
+  setup: Setup,
+  schedule: Schedule,
+  attempts: List<Attempt> = [],
+  timings: Timings,
+  next_measurement: MonotonicTime,
+}
 
 // Renders the frames, or stops early if the task is canceled. Returns whether all were rendered.
 pub fn render(take setup: Setup, frames: [FrameNumber], allowance: Allowance) -> Bool {
-  var runner = Runner { setup, schedule: Schedule.new(allowance) }
+  var runner = Runner {
+    setup,
+    schedule: Schedule.new(allowance),
+    timings: Timings.new(),
+    next_measurement: Clock.monotonic(),
+  }
+
   for frame in frames { runner.schedule.add(frame, Clock.monotonic()) }
   runner.sweep_all()
 
@@ -35,6 +49,35 @@ fn Runner.wait(self) {
 fn Runner.step(edit self) {
   @advance_attempts()
   while @schedule.start_next(Clock.monotonic()) is some(ticket) { @start(ticket) }
+  if Clock.monotonic() < @next_measurement { return }
+
+  @next_measurement = Clock.monotonic() + tick
+  @measure() catch e { return Log.line("couldn't read {e}") }
+  @race_slow_frames()
+}
+
+fn Runner.measure(edit self) {
+  processes = Snapshot.read()
+  now = Clock.monotonic()
+  for edit attempt in @attempts { attempt.measure(processes, now) }
+}
+
+fn Runner.race_slow_frames(edit self) {
+  if not @schedule.has_spare_slot() { return }
+  readings = @attempts.filter_map(attempt => {
+    if attempt.is_stopping() { none } else { some((attempt.ticket(), attempt.meter.reading)) }
+  })
+
+  running =
+    readings.map(((ticket, reading)) => FrameCost { frame: ticket.frame, cost: reading.cost })
+
+  for (ticket, reading) in readings {
+    neighbors = @timings.neighbors_of(ticket.frame, running)
+    suspicion = pace.suspect(reading, neighbors, @setup.patience) else continue
+    duplicate = @schedule.start_duplicate(ticket) else continue
+    announce(ticket, "{suspicion.description}, so it's being raced")
+    @start(duplicate)
+  }
 }
 
 fn Runner.start(edit self, ticket: Ticket) {
@@ -51,7 +94,8 @@ fn Runner.advance_attempts(edit self) {
     if @attempts[position].advance(@setup, Clock.monotonic()) is some(outcome) {
       ended = @attempts.remove(position)
       ended.scratch.sweep() catch e { Log.line("couldn't sweep {e}") }
-      @conclude(ended.scratch.ticket, outcome)
+      if outcome is :won { @timings.add(ended.ticket().frame, ended.meter.reading.cost) }
+      @conclude(ended.ticket(), outcome)
     } else {
       position += 1
     }
@@ -59,9 +103,19 @@ fn Runner.advance_attempts(edit self) {
 }
 
 fn Runner.conclude(edit self, ticket: Ticket, outcome: Outcome) {
-  Log.line("{system.unquoted_line("{ticket.label()}: {outcome}")}")
-  if outcome is :won | :lost { @schedule.win(ticket.frame) }
+  announce(ticket, "{outcome}")
+  if outcome is :won | :lost {
+    @schedule.win(ticket.frame)
+    for edit rival in @attempts {
+      if rival.ticket().frame == ticket.frame { rival.stop(:lost, Clock.monotonic()) }
+    }
+  }
+
   @schedule.finish(ticket, Clock.monotonic())
+}
+
+fn announce(ticket: Ticket, news: Str) {
+  Log.line(system.unquoted_line("{ticket.label()}: {news}"))
 }
 
 fn Runner.wind_down(edit self) {

@@ -1,0 +1,64 @@
+#!/bin/sh
+# Races real processes with the built program, $PROGRAM. It runs in an empty folder.
+set -eu
+
+expect_gone() {
+  test -s "$1"
+  for pid in $(cat "$1"); do
+    if [ -e "/proc/$pid" ]; then echo "process $pid from $1 is still there"; exit 1; fi
+  done
+}
+
+# Frame 2 hangs with half an output. It ignores SIGTERM, and has a helper in a session of its own.
+"$PROGRAM" --shot stuck --frames 1-3 --name f# --slots 2 --patience 1s --render '
+  echo "top $DUPLICATE" > "$OUTPUT"
+  if [ "$FRAME$DUPLICATE" = 20 ]; then
+    trap "" TERM
+    setsid sleep 100 &
+    echo $$ $! > "$LAUNCH_DIR/losers"
+    sleep 100
+  fi
+  echo "nice $(nice)" >> "$OUTPUT"'
+low_priority=$(nice -n 10 nice)
+test "$(xargs < stuck/f1)" = "top 0 nice $(nice)"
+test "$(xargs < stuck/f2)" = "top 1 nice $low_priority"
+test "$(ls -A stuck | xargs)" = 'f1 f2 f3'
+test ! -e stuck.racer/scratch
+expect_gone losers
+
+# Frames 3 and 4 are heavy, and do their work in a detached helper while their own shell sleeps.
+"$PROGRAM" --shot heavy --frames 1-4 --name f# --slots 6 --patience 2s --render '
+  if [ "$FRAME" -ge 3 ]; then
+    (setsid timeout 7 sh -c "while :; do :; done" &)
+    sleep 7
+  else
+    timeout 0.3 sh -c "while :; do :; done"
+    sleep 0.7
+  fi
+  echo "$DUPLICATE" > "$OUTPUT"' 2> heavy.log
+if grep raced heavy.log; then exit 1; fi
+
+# Both rivals wait for each other, and then exit together, with outputs of several files.
+"$PROGRAM" --shot tie --frames 1-2 --name f# --slots 2 --patience 1s --render '
+  mkdir "$OUTPUT"
+  for pass in beauty depth; do echo "$DUPLICATE" > "$OUTPUT/$pass"; done
+  if [ "$FRAME" = 2 ]; then
+    gate=$LAUNCH_DIR/gate
+    if [ "$DUPLICATE" = 0 ]; then mkfifo "$gate"; cat "$gate"; else : > "$gate"; fi
+  fi' 2> tie.log
+cmp tie/f2/beauty tie/f2/depth
+test "$(grep -c 'frame2.*done' tie.log) $(grep -c 'frame2.*lost' tie.log)" = '1 1'
+
+# A runner that's killed takes its processes with it, and the next run sweeps up and carries on.
+"$PROGRAM" --shot killed --frames 1-2 --name f# --slots 1 --render '
+  echo first > "$OUTPUT"
+  if [ "$FRAME" = 2 ]; then setsid sleep 100 & echo $$ $! > "$LAUNCH_DIR/victims"; sleep 100; fi' &
+runner=$!
+for _ in $(seq 300); do test -s victims || sleep 0.1; done
+kill -KILL $runner
+wait $runner || true
+test "$(ls -A killed)" = f1
+"$PROGRAM" --shot killed --frames 1-2 --name f# --slots 1 --render 'echo second > "$OUTPUT"'
+expect_gone victims
+test "$(cat killed/* | xargs)" = 'first second'
+test ! -e killed.racer/scratch
