@@ -6,7 +6,15 @@ import ./schedule { Ticket }
 import ./shot { Flaw, Scratch, Shot }
 
 // What all of a run's attempts have in common.
-pub data Setup { shot: Shot, launcher: Launcher, render: Text, check: Text?, patience: Duration }
+pub data Setup {
+  shot: Shot,
+  launcher: Launcher,
+  render: Text,
+  check: Text?,
+  patience: Duration,
+  hang_limit: Duration,
+  timeout: Duration,
+}
 
 pub type Phase = render | check
 
@@ -17,6 +25,8 @@ pub type Failure =
   | killed(Phase, Int)
   | vanished(Phase)
   | cut_off
+  | hung
+  | timed_out
   | flawed(Flaw)
   // The runner couldn't do its own part, as on a full disk.
   | trouble(Text)
@@ -31,6 +41,8 @@ pub Outcome is Shown {
       :failed(:killed(phase, signal)) => "the {phase.name} was killed by signal {signal}"
       :failed(:vanished(phase)) => "the {phase.name} ended with no exit status"
       :failed(:cut_off) => "the render exited before its helpers did, and there's no --check"
+      :failed(:hung) => "used no processor time for the whole --hang-limit"
+      :failed(:timed_out) => "ran past the --timeout"
       :failed(:flawed(flaw)) => "the render {flaw.description}"
       :failed(:trouble(message)) => message
     }
@@ -107,12 +119,21 @@ pub fn Attempt.stop(edit self, outcome: Outcome, now: MonotonicTime) {
 
 // Moves the attempt on if its command has ended. Returns its outcome once it has no processes.
 pub fn Attempt.advance(edit self, setup: Setup, now: MonotonicTime) -> Outcome? {
-  ending = try @job.poll(now)
+  ending = @job.poll(now) else {
+    @enforce_limits(setup, now)
+    return none
+  }
 
   // The kernel's total is up to date, but /proc may have shown helpers that it leaves out.
   @earlier_cpu = max(@earlier_cpu + (ending.cpu else 0s), @meter.reading.cost.cpu)
   @meter.record(Cost { wall: now - @started, cpu: @earlier_cpu })
   @follow(ending, setup) catch e { Outcome.failed(:trouble("{e}")) }
+}
+
+// A race can't help if the duplicate is stuck too, or if stuck frames hold every slot.
+fn Attempt.enforce_limits(edit self, setup: Setup, now: MonotonicTime) {
+  if @meter.reading.idle_for >= setup.hang_limit { @stop(:failed(:hung), now) }
+  if now - @started >= setup.timeout { @stop(:failed(:timed_out), now) }
 }
 
 fn Attempt.follow(edit self, ending: Ending, setup: Setup) -> Outcome? {

@@ -21,7 +21,9 @@ data Options {
   slots: Slots,              // how many attempts may run at once
   render: ShellLine,         // renders frame $FRAME to the file or folder $OUTPUT
   check: ShellLine?,         // exits with 0 if $OUTPUT is good
-  patience: Patience = 30s,  // no frame is raced sooner than this
+  patience: Period = 30s,    // no frame is raced sooner than this
+  hang_limit: Period = 30m,  // stop an attempt that has been idle for this long
+  timeout: Period?,          // stop an attempt that has run for this long
   retries: Retries = 2,      // how many more tries a failing frame gets
   retry_delay: Delay = 30s,  // the wait before each of those
 }
@@ -36,7 +38,7 @@ Options is cli.Cli {
 
 type Slots = Size where it >= 1, "has to be at least 1"
 type Retries = Size
-type Patience = Duration where it >= 1s, "has to be at least 1s"
+type Period = Duration where it >= 1s, "has to be at least 1s"
 type Delay = Duration where it >= 0s, "can't be negative"
 type ShellLine = Text where not it.is_blank(), "can't be blank"
 
@@ -69,6 +71,8 @@ fn run(options: Options, folder: Path) -> u8 {
     render: options.render,
     check: options.check,
     patience: options.patience,
+    hang_limit: options.hang_limit,
+    timeout: options.timeout else forever,
   }
 
   if runner.render(setup, missing, allowance) { 0 } else { 1 }

@@ -146,3 +146,25 @@ test "whatever fails during a race, each frame is whole and from one attempt" wi
     expect winners().words().count() == 2 and before.words().all(kept => winners().contains(kept))
   })
 }
+
+test "a hung frame is retried even if no slot is ever spare" with scenarios {
+  with_workstation(() => {
+    result = race("--frames 1-2 --slots 1 --hang-limit 2m --render 10,1.1=hang,2=300")
+    expect result.exit_code == 0 and winners() == "1.2 2.1" and is_swept()
+  })
+}
+
+test "a frame that hangs every time is given up, so that the run ends" with scenarios {
+  with_workstation(() => {
+    result = race("--frames 1-3 --slots 2 --hang-limit 2m --retries 1 --render 10,2=hang")
+    expect result.exit_code == 1 and winners() == "1.1 3.1" and is_swept()
+    expect result.stderr.count("used no processor time") == 4
+  })
+}
+
+test "a frame that spins is stopped at the timeout" with scenarios {
+  with_workstation(() => {
+    result = race("--frames 1 --slots 1 --timeout 1m --render 59,1.1=spin")
+    expect result.exit_code == 0 and winners() == "1.2"
+  })
+}

@@ -24,3 +24,9 @@ test ! -e helped/f1
 "$PROGRAM" --shot helped --frames 1 --name f# --slots 1 --render "$render" \
   --check 'test ! -e "/proc/$(cat "$LAUNCH_DIR/helper")" && grep -q pixels "$OUTPUT"'
 test -e helped/f1
+
+# A renderer that saves what it has and exits with 0 when it's stopped hasn't finished its frame.
+"$PROGRAM" --shot stopped --frames 1 --name f# --slots 1 --retries 0 --patience 1s --hang-limit 1s \
+  --render 'echo half > "$OUTPUT"; trap "exit 0" TERM; sleep 100 & wait' 2> stopped.log && exit 1
+grep -q 'used no processor time' stopped.log
+test ! -e stopped/f1
