@@ -51,6 +51,7 @@ fn render(plan: Str, output: Path, attempt: Str) -> u8 {
   match plan {
     "hang" => {
       work(1)
+      Log.line("waiting for textures")
       _ = tasks.sleep(forever)
     }
     "spin" => work(Int.max_value())

@@ -7,6 +7,8 @@ pub type FrameNumber = Int where -9_999_999 <= it <= 9_999_999
 // Both ends are included. It's written as 1001-1240, or as 1001 for a single frame.
 pub data FrameRange { first: FrameNumber, last: FrameNumber } where first <= last
 
+pub fn FrameRange.size(self) -> Int { @last - @first + 1 }
+
 pub FrameRange is Shown {
   fn text(self) -> Text { "{@first}-{@last}" }
 }

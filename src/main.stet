@@ -3,11 +3,13 @@ import cli
 import io
 import sockets
 import system
+import tasks
 import time
 import unix
 import ./attempts { Setup }
-import ./frames { FrameNumber, FrameRange, NamePattern }
+import ./frames { FrameRange, NamePattern }
 import ./jobs { Launcher }
+import ./report { Report }
 import ./runner
 import ./schedule { Allowance }
 import ./shot { Shot }
@@ -54,11 +56,7 @@ fn run_name() -> Text {
 fn run(options: Options, folder: Path) -> u8 {
   shot = Shot.open(folder, options.name, run_name())
   launcher = Launcher.new(shot.lock)
-  var missing = List<FrameNumber>()
-  for frame in options.frames.first..=options.frames.last {
-    if not shot.has(frame) { missing.push(frame) }
-  }
-
+  wanted = shot.missing(options.frames)
   allowance = Allowance {
     slots: options.slots,
     retries: options.retries,
@@ -75,7 +73,34 @@ fn run(options: Options, folder: Path) -> u8 {
     timeout: options.timeout else forever,
   }
 
-  if runner.render(setup, missing, allowance) { 0 } else { 1 }
+  started = Clock.monotonic()
+  history = runner.render(setup, wanted, allowance)
+  was_interrupted = tasks.is_canceled()
+  tasks.uncanceled(forever, () => {
+    report = Report {
+      range: options.frames,
+      skipped: options.frames.size() - wanted.size,
+      missing: setup.shot.missing(options.frames),
+      elapsed: Clock.monotonic() - started,
+      was_interrupted,
+      history,
+      log_folder: setup.shot.run_folder().display(),
+    }
+
+    deliver(report.text(), setup.shot)
+    if report.missing.is_empty() { 0 } else { 1 }
+  })
+}
+
+// By morning the terminal may be gone or the disk full, so each copy is tried whatever became of
+// the other.
+fn deliver(report: Str, shot: Shot) {
+  shot.save_report(report) catch e {
+    io.write_stdout(report)
+    fail e
+  }
+
+  io.write_stdout(report)
 }
 
 fn main() -> u8 {

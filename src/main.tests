@@ -35,6 +35,8 @@ fn winners() -> Text {
     .join(" ")
 }
 
+fn saved_report() -> Text? { read_file(try paths_with("/report.txt").first()) }
+
 fn is_swept() -> Bool { paths_with("/scratch/").is_empty() }
 
 test "frames are rendered as many at a time as there are slots" with scenarios {
@@ -89,6 +91,10 @@ test "Ctrl-C stops and sweeps the attempts, and keeps the finished frames" with 
     process.signal(:int)
     expect process.wait_for_exit(5s) == 130
     expect winners() == "1.1 2.1" and is_swept()
+    expect saved_report() is some(report)
+      and report.starts_with(
+        "INTERRUPTED: the shot folder has 2 of 9 frames (1-9).\nMissing: 3-9\n"
+      )
   })
 }
 
@@ -166,5 +172,30 @@ test "a frame that spins is stopped at the timeout" with scenarios {
   with_workstation(() => {
     result = race("--frames 1 --slots 1 --timeout 1m --render 59,1.1=spin")
     expect result.exit_code == 0 and winners() == "1.2"
+  })
+}
+
+test "the morning report says what's missing, and what became of each troubled frame"
+    with scenarios {
+  with_workstation(() => {
+    write_file("shot/f1", "old top, old bottom")
+    result = race("--frames 1-6 --slots 2 --retries 1 --render 10,3.1=hang,4=fail,6=15")
+    expect result.exit_code == 1 and saved_report() == result.stdout
+    expect result.stdout.lines().filter(line => not line.starts_with("Logs: ")).join("\n") == """
+      INCOMPLETE: the shot folder has 5 of 6 frames (1-6).
+      Missing: 4
+      Rendered 4 in 0:00:51, and skipped 1 already there.
+      The median frame took 0:00:10, and the slowest was 6 at 0:00:15.
+      Duplicates won 1 of 1 race. Losers used 0:00:01 of processor time.
+
+      Frame  Round  Attempt       Time      CPU  Outcome
+          3      1  original   0:00:51  0:00:01  stalled; lost the race; last said: waiting for textures
+          3      1  duplicate  0:00:10  0:00:10  done
+          4      1  original   0:00:00  0:00:00  the render exited with 3; last said: out of licenses
+          4      2  original   0:00:00  0:00:00  the render exited with 3; last said: out of licenses
+      """
+
+    // The loser's log goes with the rest of its files.
+    expect paths_with(".log").size == 6 and paths_with("frame3-round1.log").is_empty()
   })
 }

@@ -4,23 +4,26 @@ import tasks
 import ./attempts { Attempt, Outcome, Setup }
 import ./frames { FrameNumber }
 import ./jobs
+import ./meter { Cost }
 import ./pace { FrameCost, Timings }
 import ./proc { Snapshot }
+import ./report { History, Record }
 import ./schedule { Allowance, Schedule, Ticket }
 
 // How often /proc is read, and so the longest that the loop sleeps.
 const tick = 1s
 
 type Runner {
-  setup: Setup,
+  setup: read Setup,
+  history: History = History {},
   schedule: Schedule,
   attempts: List<Attempt> = [],
   timings: Timings,
   next_measurement: MonotonicTime,
 }
 
-// Renders the frames, or stops early if the task is canceled. Returns whether all were rendered.
-pub fn render(take setup: Setup, frames: [FrameNumber], allowance: Allowance) -> Bool {
+// Renders the frames, or stops early if the task is canceled.
+pub fn render(setup: Setup, frames: [FrameNumber], allowance: Allowance) -> History {
   var runner = Runner {
     setup,
     schedule: Schedule.new(allowance),
@@ -39,7 +42,7 @@ pub fn render(take setup: Setup, frames: [FrameNumber], allowance: Allowance) ->
   }
 
   tasks.uncanceled(forever, () => runner.wind_down())
-  frames.all(frame => runner.schedule.is_won(frame))
+  runner.history
 }
 
 fn Runner.wait(self) {
@@ -76,13 +79,15 @@ fn Runner.race_slow_frames(edit self) {
     suspicion = pace.suspect(reading, neighbors, @setup.patience) else continue
     duplicate = @schedule.start_duplicate(ticket) else continue
     announce(ticket, "{suspicion.description}, so it's being raced")
+    @history.raced[ticket] = suspicion
     @start(duplicate)
   }
 }
 
 fn Runner.start(edit self, ticket: Ticket) {
   attempt = Attempt.start(@setup, ticket) catch e {
-    return @conclude(ticket, :failed(:trouble("couldn't start: {e}")))
+    outcome = Outcome.failed(:trouble("couldn't start: {e}"))
+    return @conclude(Record { ticket, outcome, cost: Cost { wall: 0s, cpu: 0s } })
   }
 
   @attempts.push(attempt)
@@ -93,17 +98,32 @@ fn Runner.advance_attempts(edit self) {
   while position < @attempts.size {
     if @attempts[position].advance(@setup, Clock.monotonic()) is some(outcome) {
       ended = @attempts.remove(position)
-      ended.scratch.sweep() catch e { Log.line("couldn't sweep {e}") }
-      if outcome is :won { @timings.add(ended.ticket().frame, ended.meter.reading.cost) }
-      @conclude(ended.ticket(), outcome)
+      @conclude(clear_away(ended, outcome))
     } else {
       position += 1
     }
   }
 }
 
-fn Runner.conclude(edit self, ticket: Ticket, outcome: Outcome) {
+// Removes an attempt's files, apart from the log of one that won or failed.
+fn clear_away(ended: Attempt, outcome: Outcome) -> Record {
+  var record = Record { ticket: ended.ticket(), outcome, cost: ended.meter.reading.cost }
+  {
+    ended.scratch.sweep()
+    if outcome is not :won { record.last_words = ended.scratch.last_words() }
+    if outcome is :lost | :interrupted { ended.scratch.discard_log() }
+  } catch e {
+    announce(record.ticket, "couldn't clear away {e}")
+  }
+
+  record
+}
+
+fn Runner.conclude(edit self, record: Record) {
+  Record { ticket, outcome, cost, .. } = record
   announce(ticket, "{outcome}")
+  @history.records.push(record)
+  if outcome is :won { @timings.add(ticket.frame, cost) }
   if outcome is :won | :lost {
     @schedule.win(ticket.frame)
     for edit rival in @attempts {
@@ -130,6 +150,7 @@ fn Runner.wind_down(edit self) {
   @sweep_all()
 }
 
-fn Runner.sweep_all(self) {
-  @setup.shot.sweep_all() catch e { Log.line("couldn't sweep {e}") }
+fn Runner.sweep_all(edit self) {
+  @history.sweep_failure = none
+  @setup.shot.sweep_all() catch e { @history.sweep_failure = "{e}" }
 }

@@ -110,8 +110,6 @@ pub fn Schedule.has_spare_slot(self) -> Bool {
   @waiting.is_empty() and @running.size < @allowance.slots
 }
 
-pub fn Schedule.is_won(self, frame: FrameNumber) -> Bool { @won.has(frame) }
-
 // Notes that a frame is in the shot folder.
 pub fn Schedule.win(edit self, frame: FrameNumber) { @won.add(frame) }
 

@@ -7,7 +7,7 @@ import error
 import file_details
 import io
 import system
-import ./frames { FrameNumber, NamePattern }
+import ./frames { FrameNumber, FrameRange, NamePattern }
 import ./schedule { Ticket }
 
 pub type Shot {
@@ -29,6 +29,9 @@ pub type Scratch {
 
 // The processes of a run that was killed hold the lock until they're gone, which takes a moment.
 const lock_wait = 5s
+
+// The most of a log that the report quotes.
+const max_quote_bytes = 200
 
 // Makes the folders and locks them. `run_name` has to differ from that of any earlier run, so that
 // even a process that outlived one can't write to this run's outputs.
@@ -60,7 +63,19 @@ fn mount_of(folder: io.File) -> (Int, Int?) {
 
 fn Shot.path_of(self, frame: FrameNumber) -> Path { "{@folder}/{@names.name_of(frame)}" }
 
-pub fn Shot.has(self, frame: FrameNumber) -> Bool { io.exists(@path_of(frame)) }
+pub fn Shot.run_folder(self) -> Path { "{@work}/{@run_name}" }
+pub fn Shot.save_report(self, report: Str) { io.save("{@run_folder()}/report.txt", report) }
+
+pub fn Shot.missing(self, range: FrameRange) -> List<FrameNumber> {
+  var missing = List<FrameNumber>()
+  for frame in range.first..=range.last {
+    if not @has(frame) { missing.push(frame) }
+  }
+
+  missing
+}
+
+fn Shot.has(self, frame: FrameNumber) -> Bool { io.exists(@path_of(frame)) }
 
 pub fn Shot.make_scratch(self, ticket: Ticket) -> Scratch {
   name = "{@run_name}.{ticket.label()}"
@@ -68,7 +83,7 @@ pub fn Shot.make_scratch(self, ticket: Ticket) -> Scratch {
   io.make_folders(folder, durable: false)
   log_name = "{ticket.label()}.log"
   output: Path = "{folder}/{@names.name_of(ticket.frame)}"
-  Scratch { ticket, folder, output, log: "{@work}/{@run_name}/{log_name}" }
+  Scratch { ticket, folder, output, log: "{@run_folder()}/{log_name}" }
 }
 
 // Why an output can't be a frame.
@@ -107,7 +122,15 @@ pub fn Shot.publish(self, scratch: Scratch) -> Bool {
   true
 }
 
+// Returns the last line of the attempt's log. A progress bar ends its lines with CR.
+pub fn Scratch.last_words(self) -> Text {
+  log = io.open(@log)
+  tail = log.reader(at: max(log.size() - max_quote_bytes, 0), max_bytes: max_quote_bytes).read_all()
+  tail.utf8_lossy().replace("\r", "\n").trim().lines().last() else ""
+}
+
 pub fn Scratch.sweep(self) { remove_all(@folder) }
+pub fn Scratch.discard_log(self) { io.remove(@log, durable: false) }
 
 // Removes every scratch folder, including those of a run that was killed.
 pub fn Shot.sweep_all(self) { remove_all("{@work}/scratch") }

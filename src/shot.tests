@@ -79,3 +79,11 @@ test "a second run is refused, however it spells the shot folder" {
   _first = open_shot()
   expect open_shot("tuesday", each<Path>("shot", "shot/", "./shot/.")) fails error.Error { .. }
 }
+
+test "the last words of a log are its last line, even that of a progress bar" {
+  scratch = open_shot().make_scratch(Ticket { frame: 7, round: 1 })
+  write(scratch.log, "")
+  expect scratch.last_words() == ""
+  write(scratch.log, "{"loading\n".repeat(100)}10%\r20%\r\n\n")
+  expect scratch.last_words() == "20%"
+}

@@ -1,0 +1,130 @@
+// The morning report: what's in the shot folder, what isn't, and every frame that gave trouble.
+import unicode
+import ./attempts { Outcome }
+import ./frames { FrameNumber, FrameRange }
+import ./meter { Cost }
+import ./pace { Suspicion }
+import ./schedule { Ticket }
+
+// `last_words` is the last line in the log of an attempt that didn't win.
+pub data Record { ticket: Ticket, outcome: Outcome, cost: Cost, last_words: Text = "" }
+
+pub data History {
+  records: List<Record> = [],
+  // Why each original that had a duplicate was given one.
+  raced: Map<Ticket, Suspicion> = Map(),
+  sweep_failure: Text? = none,
+}
+
+// `missing` is in order, and has the frames that the shot folder lacked at the end.
+pub data Report {
+  range: FrameRange,
+  skipped: Int,
+  missing: List<FrameNumber>,
+  elapsed: Duration,
+  was_interrupted: Bool,
+  history: History,
+  log_folder: Text,
+}
+
+pub fn Report.text(self) -> Text {
+  var lines = @summary()
+  if @history.sweep_failure is some(failure) { lines.push("Couldn't sweep {failure}") }
+  lines.push("Logs: {@log_folder}")
+  "{lines.join("\n")}\n{@history.troubles()}"
+}
+
+fn Report.summary(self) -> List<Text> {
+  total = @range.size()
+  verdict = if @missing.is_empty() {
+    "Complete"
+  } else if @was_interrupted {
+    "INTERRUPTED"
+  } else {
+    "INCOMPLETE"
+  }
+
+  var lines: List<Text> = [
+    "{verdict}: the shot folder has {total - @missing.size} of {total.with_noun("frame", "frames")} ({@range}).",
+  ]
+  if not @missing.is_empty() { lines.push("Missing: {as_ranges(@missing)}") }
+
+  winners =
+    @history.records.filter(record => record.outcome is :won).sorted_by(record => record.cost.wall)
+  lines.push(
+    "Rendered {winners.size} in {as_clock(@elapsed)}, and skipped {@skipped} already there."
+  )
+  if winners.last() is some(slowest) {
+    typical = winners[winners.size / 2].cost.wall
+    lines.push(
+      "The median frame took {as_clock(typical)}, and the slowest was {slowest.ticket.frame} at {as_clock(slowest.cost.wall)}."
+    )
+  }
+
+  if not @history.raced.is_empty() {
+    wins = winners.count(record => record.ticket.is_duplicate)
+    var wasted = 0s
+    for record in @history.records {
+      if record.outcome is :lost { wasted += record.cost.cpu }
+    }
+
+    lines.push(
+      "Duplicates won {wins} of {@history.raced.size.with_noun("race", "races")}. Losers used {as_clock(wasted)} of processor time."
+    )
+  }
+
+  lines
+}
+
+// Returns a table of all the attempts at each frame that had one that didn't win.
+fn History.troubles(self) -> Text {
+  troubled =
+    Set.of(@records.filter(record => record.outcome is not :won).map(record => record.ticket.frame))
+  if troubled.is_empty() { return "" }
+
+  listed = @records
+    .filter(record => troubled.has(record.ticket.frame))
+    .sorted_by(record => (record.ticket.frame, record.ticket.round, record.ticket.is_duplicate))
+  var rows: List<List<Text>> = [["Frame", "Round", "Attempt", "Time", "CPU", "Outcome"]]
+  for record in listed {
+    Ticket { frame, round, is_duplicate } = record.ticket
+    role = if is_duplicate { "duplicate" } else { "original" }
+    rows.push([
+      "{frame}",
+      "{round}",
+      role,
+      as_clock(record.cost.wall),
+      as_clock(record.cost.cpu),
+      @story_of(record),
+    ])
+  }
+
+  "\n{unicode.format_table(rows, [:right, :right, :left, :right, :right])}"
+}
+
+fn History.story_of(self, record: Record) -> Text {
+  var story = "{record.outcome}"
+  if @raced.get(record.ticket) is some(suspicion) { story = "{suspicion.description}; {story}" }
+  if not record.last_words.is_empty() { story += "; last said: {record.last_words}" }
+  story
+}
+
+// Returns text such as "3, 7-9".
+fn as_ranges(frames: [FrameNumber]) -> Text {
+  var runs = List<(Int, Int)>()
+  for frame in frames {
+    if edit runs.last() is some(run) and run.1 + 1 == frame {
+      run.1 = frame
+    } else {
+      runs.push((frame, frame))
+    }
+  }
+
+  runs.map(((first, last)) => if first == last { "{first}" } else { "{first}-{last}" }).join(", ")
+}
+
+// Returns text such as 7:05:09.
+fn as_clock(time: Duration) -> Text {
+  seconds = (time + 500ms).seconds()
+  "{seconds / 3600}:{(seconds / 60 % 60).zero_pad(2)}:{(seconds % 60).zero_pad(2)}"
+}
