@@ -7,4 +7,5 @@ limits src/main.stet
   may read ., /proc
   may run /bin/sh -c *
   only src/shot may use files except files.read
+  only src/attempts may use src/shot.Shot.publish
   only src/jobs may use programs

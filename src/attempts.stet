@@ -137,6 +137,18 @@ fn Attempt.enforce_limits(edit self, setup: Setup, now: MonotonicTime) {
 }
 
 fn Attempt.follow(edit self, ending: Ending, setup: Setup) -> Outcome? {
+  // Only the output of an attempt that has passed all of its tests is published.
+  claim before Shot.publish(_, _) {
+    ending.status is :exited(0)
+      and ((old @stage) is :running(:check)
+        or ((old @stage) is :running(:render) and setup.check is none))
+      and last Scratch.flaw returned none
+  }
+
+  claim if @stage != old @stage {
+    (old @stage) is :running(:render) and ending.status is :exited(0)
+  }
+
   step = next_step(@stage, ending, setup.check is not none)
   if step is :end(outcome) { return outcome }
 

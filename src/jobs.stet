@@ -30,7 +30,8 @@ pub fn Launcher.new(lock: io.Lock) -> Launcher {
   }
 
   low_priority = match Process.priority() {
-    :ok(own) => i8(min(own + duplicate_niceness, max_niceness))
+    :ok(own) if -20 <= own <= max_niceness => i8(min(own + duplicate_niceness, max_niceness))
+    :ok(_) => panic("niceness runs from -20 to 19")
     :failed(reason) => fail reason
   }
 

@@ -1,4 +1,6 @@
 // frame-racer --shot FOLDER --frames FIRST-LAST --name PATTERN --slots N --render COMMAND
+must only panic explicitly
+
 import cli
 import io
 import sockets

@@ -125,6 +125,15 @@ pub fn Schedule.finish(edit self, ticket: Ticket, now: MonotonicTime) {
   // A frame isn't rendered again once it's won, or has had its retries.
   claim if @won.has(ticket.frame) or ticket.round > @allowance.retries { @waiting == old @waiting }
 
+  // Otherwise, once both rivals have failed, it's queued for the next round.
+  claim if not @won.has(ticket.frame)
+      and ticket.round <= @allowance.retries
+      and not @running.any(rival => rival.frame == ticket.frame) {
+    @waiting.last() is some(turn)
+      and turn.ticket.frame == ticket.frame
+      and turn.ticket.round == ticket.round + 1
+  }
+
   position = @running.find(ticket) else panic("only a running attempt can finish")
   _ = @running.remove(position)
   if @won.has(ticket.frame) or @running.any(rival => rival.frame == ticket.frame) { return }

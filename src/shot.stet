@@ -110,6 +110,9 @@ pub fn Scratch.flaw(self) -> Flaw? {
 // Moves an output into the shot folder, by one rename that can't replace anything. Returns false
 // if the frame is already there.
 pub fn Shot.publish(self, scratch: Scratch) -> Bool {
+  claim never uses files except [files.read, io.sync_tree, io.rename_new]
+  claim io.rename_new.calls.size <= 1
+
   // A rename syncs a file's contents first, but not those of the files in a folder.
   if io.stat_no_follow(scratch.output)?.kind == :folder { io.sync_tree(scratch.output) }
   io.rename_new(
