@@ -28,7 +28,7 @@ data Options {
   patience: Period = 30s,    // no frame is raced sooner than this
   hang_limit: Period = 30m,  // stop an attempt that has been idle for this long
   timeout: Period?,          // stop an attempt that has run for this long
-  retries: Retries = 2,      // how many more tries a failing frame gets
+  retries: Size = 2,         // how many more tries a failing frame gets
   retry_delay: Delay = 30s,  // the wait before each of those
 }
 
@@ -40,8 +40,7 @@ Options is cli.Cli {
   check as "--check COMMAND"
 }
 
-type Slots = Size where it >= 1, "has to be at least 1"
-type Retries = Size
+type Slots = Int where 1 <= it <= Size.max_items()
 type Period = Duration where it >= 1s, "has to be at least 1s"
 type Delay = Duration where it >= 0s, "can't be negative"
 type ShellLine = Text where not it.is_blank(), "can't be blank"
@@ -52,7 +51,7 @@ const shutdown_limit = 5m
 // Returns a name such as 2027-01-06T221500Z-4711.
 fn run_name() -> Text {
   started = time.format(Moment.from_seconds(Clock.now().seconds()))
-  "{started.replace(":", "")}-{Process.pid()}"
+  "{started.replace(".000", "").replace(":", "")}-{Process.pid()}"
 }
 
 fn run(options: Options, folder: Path) -> u8 {

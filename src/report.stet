@@ -44,21 +44,18 @@ fn Report.summary(self) -> List<Text> {
     "INCOMPLETE"
   }
 
-  var lines: List<Text> = [
-    "{verdict}: the shot folder has {total - @missing.size} of {total.with_noun("frame", "frames")} ({@range}).",
-  ]
+  tally = "{(total - @missing.size).with_commas()} of {total.with_noun("frame", "frames")}"
+  var lines: List<Text> = ["{verdict}: the shot folder has {tally} ({@range})."]
   if not @missing.is_empty() { lines.push("Missing: {as_ranges(@missing)}") }
 
   winners =
     @history.records.filter(record => record.outcome is :won).sorted_by(record => record.cost.wall)
-  lines.push(
-    "Rendered {winners.size} in {as_clock(@elapsed)}, and skipped {@skipped} already there."
-  )
+  (rendered, skipped) = (winners.size.with_commas(), @skipped.with_commas())
+  lines.push("Rendered {rendered} in {as_clock(@elapsed)}, and skipped {skipped} already there.")
   if winners.last() is some(slowest) {
-    typical = winners[winners.size / 2].cost.wall
-    lines.push(
-      "The median frame took {as_clock(typical)}, and the slowest was {slowest.ticket.frame} at {as_clock(slowest.cost.wall)}."
-    )
+    median = as_clock(winners[winners.size / 2].cost.wall)
+    worst = "{slowest.ticket.frame} at {as_clock(slowest.cost.wall)}"
+    lines.push("The median frame took {median}, and the slowest was {worst}.")
   }
 
   if not @history.raced.is_empty() {
@@ -68,9 +65,8 @@ fn Report.summary(self) -> List<Text> {
       if record.outcome is :lost { wasted += record.cost.cpu }
     }
 
-    lines.push(
-      "Duplicates won {wins} of {@history.raced.size.with_noun("race", "races")}. Losers used {as_clock(wasted)} of processor time."
-    )
+    score = "{wins} of {@history.raced.size.with_noun("race", "races")}"
+    lines.push("Duplicates won {score}. Losers used {as_clock(wasted)} of processor time.")
   }
 
   lines

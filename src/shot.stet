@@ -39,12 +39,16 @@ pub fn Shot.open(folder: Path, names: NamePattern, run_name: Str) -> Shot {
   io.make_folders(folder)
 
   // Every way to spell the shot folder has to lead to the same lock.
-  work = system.any_path("{io.real_path(folder)}.racer")
-  io.make_folders(work)
-  if io.is_within(work, folder) or not is_same_mount(work, folder) {
+  real_path = io.real_path(folder)
+  work = system.any_path("{real_path}.racer")
+
+  // A rename can't cross mounts, and it's better to learn that before the first frame is rendered.
+  origin: Path = if io.exists(work) { work } else { "{folder}/.." }
+  if real_path == "/" or not is_same_mount(origin, folder) {
     fail error.other("frames can't be moved in atomically from {work}, so use a subfolder")
   }
 
+  io.make_folders(work)
   lock = io.lock("{work}/", lock_wait) catch io.Error { reason: :busy, .. } {
     fail error.other("another run is rendering into {folder}")
   }
@@ -67,15 +71,14 @@ pub fn Shot.run_folder(self) -> Path { "{@work}/{@run_name}" }
 pub fn Shot.save_report(self, report: Str) { io.save("{@run_folder()}/report.txt", report) }
 
 pub fn Shot.missing(self, range: FrameRange) -> List<FrameNumber> {
+  present = Set.of(io.list_names(@folder))
   var missing = List<FrameNumber>()
   for frame in range.first..=range.last {
-    if not @has(frame) { missing.push(frame) }
+    if not present.has(@names.name_of(frame)) { missing.push(frame) }
   }
 
   missing
 }
-
-fn Shot.has(self, frame: FrameNumber) -> Bool { io.exists(@path_of(frame)) }
 
 pub fn Shot.make_scratch(self, ticket: Ticket) -> Scratch {
   name = "{@run_name}.{ticket.label()}"

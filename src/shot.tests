@@ -20,9 +20,10 @@ fn rendered(shot: Shot, round: Int, contents: Str) -> Scratch {
 test "the first output to be published stays, and the second is refused" {
   shot = open_shot()
   (first, second) = (rendered(shot, 1, "first"), rendered(shot, 2, "second"))
-  expect not shot.has(7)
+  expect shot.missing(FrameRange { first: 6, last: 7 }) == [6, 7]
   expect shot.publish(first) and not shot.publish(second)
-  expect shot.has(7) and io.read_text("shot/f.07") == "first"
+  expect shot.missing(FrameRange { first: 6, last: 7 }) == [6]
+  expect io.read_text("shot/f.07") == "first"
 }
 
 test "an output has to be a file, or a folder of files, with something in it" {
