@@ -43,7 +43,7 @@ pub fn Shot.open(folder: Path, names: NamePattern, run_name: Str) -> Shot {
   work = system.any_path("{real_path}.racer")
 
   // A rename can't cross mounts, and it's better to learn that before the first frame is rendered.
-  origin: Path = if io.exists(work) { work } else { "{folder}/.." }
+  origin = if io.exists(work) { work } else { system.any_path("{real_path}/..") }
   if real_path == "/" or not is_same_mount(origin, folder) {
     fail error.other("frames can't be moved in atomically from {work}, so use a subfolder")
   }

@@ -88,3 +88,8 @@ test "the last words of a log are its last line, even that of a progress bar" {
   write(scratch.log, "{"loading\n".repeat(100)}10%\r20%\r\n\n")
   expect scratch.last_words() == "20%"
 }
+
+test "the work folder is beside the shot folder, however that's spelled" {
+  _ = open_shot(folder: each<Path>("shot", "shot/", "./shot/."))
+  expect io.exists("shot.racer") and io.list_names("shot").is_empty()
+}
