@@ -16,3 +16,24 @@
    has needed about as much processor time.
 6. An attempt that's over leaves no processes or partial files behind.
 7. No frame is forgotten: each is rendered, or is tried as often as I allowed and then reported.
+
+## Other rules
+- Whatever already has a frame's name in the shot folder is trusted, and isn't checked.
+- An output fails if it's missing or empty, or has a link or a special file in it.
+- Helpers get 2 seconds to finish after their command exits, and are then killed. With no `--check`,
+  that fails the attempt, since a helper may have been writing the output.
+- The check runs in its attempt's slot, at its priority, and counts toward its time.
+- A duplicate is 10 steps nicer than the runner, up to 19. It uses up no retry, carries on if its
+  original fails, and is never raced itself.
+- A retry goes behind the frames that are waiting.
+- Until a run has finished a frame, a frame is only raced after ten times `--patience` of idleness.
+- "Idle" and "no processor time" mean under a thousandth of a core, measured over each `--patience`.
+  Work that a daemon does for the render, as under Docker, isn't seen, so such a render looks
+  stalled when it's overdue, and needs a `--hang-limit` above its longest frame.
+- An attempt that's stopped gets SIGTERM, and SIGKILL 3 seconds later. It keeps its slot until then.
+- If the runner is killed, its attempts die with it. The next run sweeps their scratch folders.
+- Logs are kept for attempts that won or failed. Of a loser's, only the last line is, in the report.
+- A disk error during an attempt fails that attempt, and not the run.
+- One run at a time may use a shot folder. A second waits 5 seconds, and is then refused.
+- The shot folder's parent has to be writable and on the same mount, since SHOT.racer goes there.
+- Frame numbers have at most seven digits, and may be negative.
