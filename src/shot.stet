@@ -71,6 +71,8 @@ pub fn Shot.run_folder(self) -> Path { "{@work}/{@run_name}" }
 pub fn Shot.save_report(self, report: Str) { io.save("{@run_folder()}/report.txt", report) }
 
 pub fn Shot.missing(self, range: FrameRange) -> List<FrameNumber> {
+  // A move that was cut short may have left a name that a power failure would still take away.
+  io.sync(@folder)
   present = Set.of(io.list_names(@folder))
   var missing = List<FrameNumber>()
   for frame in range.first..=range.last {

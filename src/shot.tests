@@ -93,3 +93,13 @@ test "the work folder is beside the shot folder, however that's spelled" {
   _ = open_shot(folder: each<Path>("shot", "shot/", "./shot/."))
   expect io.exists("shot.racer") and io.list_names("shot").is_empty()
 }
+
+test "a frame that counts as present survives a power failure, even if its move was cut short" {
+  shot = open_shot()
+  scratch = rendered(shot, 1, "pixels")
+  io.sync(scratch.output)
+  io.rename(scratch.output, "shot/f.07", durable: false)
+  expect shot.missing(FrameRange { first: 7, last: 7 }).is_empty()
+  Disk.restart(each(0..10))
+  expect io.read_text("shot/f.07") == "pixels"
+}
