@@ -1,8 +1,10 @@
 // These tests run the real main on a simulated machine, where fake_renderer.tests plays the shell.
 import exec
 import server/scenarios {
-  CommandResult, main_host, read_file, run_command, start_command, wait, write_file,
+  CommandResult, HostProcess, becomes_true, main_host, power_loss, read_file, run_command,
+  start_command, wait, write_file,
 }
+import unix
 import ./fake_renderer { fake_shell }
 
 fn with_workstation(scene: fn()) {
@@ -150,6 +152,52 @@ test "whatever fails during a race, each frame is whole and from one attempt" wi
     before = winners()
     expect race(options).exit_code == 0 and is_swept()
     expect winners().words().count() == 2 and before.words().all(kept => winners().contains(kept))
+  })
+}
+
+// Frame 2 hangs. Its duplicate starts after about 43 seconds, renders for 10 and is checked for 1.
+fn start_race() -> HostProcess {
+  process = start_command(command("--frames 1-2 --slots 2 --render 10,2.1=hang --check check"))
+  expect becomes_true(1m, () => process.stderr().contains("being raced"))
+  process
+}
+
+fn expect_rerun_completes() {
+  expect race("--frames 1-2 --slots 2 --render 1").exit_code == 0 and is_swept()
+  expect winners() == "1.1 2.1"
+}
+
+test "a signal during a duplicate's render or check stops and sweeps both rivals" with scenarios {
+  with_workstation(() => {
+    process = start_race()
+    wait(each(0s, 5s, 10.5s))
+    signal = each<unix.SignalKind>(:int, :term, :hup)
+    process.signal(signal)
+    expect process.wait_for_exit(5s) == Int(signal.exit_code())
+    expect winners() == "1.1" and is_swept() and paths_with("frame2").is_empty()
+    expect process.stderr().count(": interrupted") == 2 and saved_report() == process.stdout()
+    expect_rerun_completes()
+  })
+}
+
+test "after a kill or a power cut in a race, neither rival's output is ever published"
+    with scenarios {
+  with_workstation(() => {
+    process = start_race()
+    wait(each(0s, 5s, 10.5s))
+    if each(true, false) { process.signal(:kill) } else { power_loss() }
+    wait(1m)
+    expect winners() == "1.1"
+    expect_rerun_completes()
+  })
+}
+
+test "a second run is refused during a race, and doesn't disturb it" with scenarios {
+  with_workstation(() => {
+    process = start_race()
+    second = race("--frames 1-2 --slots 2 --render 1")
+    expect second.exit_code == 2 and second.stderr.contains("another run is rendering")
+    expect process.wait_for_exit(1m) == 0 and winners() == "1.1 2.1d" and is_swept()
   })
 }
 

@@ -1,13 +1,7 @@
 #!/bin/sh
 # Races real processes with the built program, $PROGRAM. It runs in an empty folder.
 set -eu
-
-expect_gone() {
-  test -s "$1"
-  for pid in $(cat "$1"); do
-    if [ -e "/proc/$pid" ]; then echo "process $pid from $1 is still there"; exit 1; fi
-  done
-}
+. "$(dirname "$0")/helpers.sh"
 
 # Frame 2 hangs with half an output. It ignores SIGTERM, and has a helper in a session of its own.
 "$PROGRAM" --shot stuck --frames 1-3 --name f# --slots 2 --patience 1s --render '
@@ -54,7 +48,7 @@ test "$(grep -c 'frame2.*done' tie.log) $(grep -c 'frame2.*lost' tie.log)" = '1 
   echo first > "$OUTPUT"
   if [ "$FRAME" = 2 ]; then setsid sleep 100 & echo $$ $! > "$LAUNCH_DIR/victims"; sleep 100; fi' &
 runner=$!
-for _ in $(seq 300); do test -s victims || sleep 0.1; done
+eventually test -s victims
 kill -KILL $runner
 wait $runner || true
 test "$(ls -A killed)" = f1

@@ -1,0 +1,33 @@
+# What the scripts in this folder share.
+
+# Runs a command until it succeeds, for up to 30 seconds.
+eventually() {
+  for _ in $(seq 300); do
+    if "$@"; then return; fi
+    sleep 0.1
+  done
+  echo "this never came true: $*"
+  exit 1
+}
+
+# An orphan that has been killed stays a zombie until init gets around to it.
+is_running() { grep -qs '^State:.[^ZX]' "/proc/$1/status"; }
+
+# Takes a file of pids.
+are_gone() {
+  for pid in $(cat "$1"); do
+    if is_running "$pid"; then return 1; fi
+  done
+}
+
+expect_gone() {
+  test -s "$1"
+  are_gone "$1" || { echo "a process from $1 is still there"; exit 1; }
+}
+
+# Waits for the background job $1, and checks that its exit code is $2.
+expect_exit() {
+  code=0
+  wait "$1" || code=$?
+  test $code = "$2" || { echo "it exited with $code, and not with $2"; exit 1; }
+}
