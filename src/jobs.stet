@@ -1,13 +1,16 @@
 // Runs one of the artist's commands as a tree of processes, which all end together. That includes
 // helpers that left the process group, and holds even if the runner is killed.
+//
+// A keeper process sees to that. If the keeper is killed too, the job's processes become strays,
+// which are found by a mark that they inherit in their environment.
 import error
 import exec
 import io
-import net
 import system
 import tasks
 import unix
-import ./shot { Scratch }
+import ./proc
+import ./shot { Scratch, Shot }
 
 // How long helpers have to finish once their command has exited.
 const helper_grace = 2s
@@ -15,27 +18,29 @@ const helper_grace = 2s
 // How long a job has between SIGTERM and SIGKILL, as to hand back a license.
 const stop_grace = 3s
 
+// The variable that holds a job's mark, such as 2049:1311/frame7-round1/. It begins with the
+// shot's.
+const mark_variable = "FRAME_RACER_MARK"
+
+// How long strays have to be gone once they've been killed, and how often that's looked into.
+const stray_limit = 5s
+const stray_interval = 20ms
+
 // How much nicer than the runner a duplicate is.
 const duplicate_niceness = 10
 const max_niceness = 19
 
 // What every job of a run is started with.
-pub type Launcher { launch_folder: Text, lock: net.Conn, low_priority: i8 }
+pub type Launcher { launch_folder: Text, mark: Text, low_priority: i8 }
 
-// Each job gets a copy of `lock`, so that the next run waits for this one's processes to be gone.
-pub fn Launcher.new(lock: io.Lock) -> Launcher {
-  copy_of_lock = match Exec.from_file(lock.file, 0) {
-    :ok(conn) => conn
-    :failed(reason) => fail reason
-  }
-
+pub fn Launcher.new(shot: Shot) -> Launcher {
   low_priority = match Process.priority() {
     :ok(own) if -20 <= own <= max_niceness => i8(min(own + duplicate_niceness, max_niceness))
     :ok(_) => panic("niceness runs from -20 to 19")
     :failed(reason) => fail reason
   }
 
-  Launcher { launch_folder: io.real_path("."), lock: copy_of_lock, low_priority }
+  Launcher { launch_folder: io.real_path("."), mark: "{shot.id}/", low_priority }
 }
 
 pub type Job { child: exec.Child, kill_at: MonotonicTime? = none }
@@ -44,14 +49,13 @@ pub type Job { child: exec.Child, kill_at: MonotonicTime? = none }
 pub data Ending { status: exec.StopResult, killed_helpers: Bool = false, cpu: Duration? = none }
 
 pub fn Launcher.start(self, shell_line: Str, scratch: Scratch) -> Job {
+  mark = "{@mark}{scratch.ticket.label()}/"
   options = exec.Start {
     output: :file(scratch.log, :append),
     error: :same_as_output,
     folder: scratch.folder.any_links(),
     group: :tree(helper_grace),
     priority: if scratch.ticket.is_duplicate { @low_priority } else { none },
-    extra_fds: [@lock.id()],
-    input_permit: exec.any_input(),
     settings: [
       exec.any_env("FRAME", "{scratch.ticket.frame}"),
       exec.any_env("ROUND", "{scratch.ticket.round}"),
@@ -59,6 +63,7 @@ pub fn Launcher.start(self, shell_line: Str, scratch: Scratch) -> Job {
       exec.any_env("OUTPUT", scratch.output.display()),
       exec.any_env("TMPDIR", scratch.folder.display()),
       exec.any_env("LAUNCH_DIR", @launch_folder),
+      exec.any_env(mark_variable, mark),
     ],
   }
 
@@ -66,6 +71,30 @@ pub fn Launcher.start(self, shell_line: Str, scratch: Scratch) -> Job {
     :started(child) => Job { child }
     :not_runnable => fail error.other("/bin/sh isn't a program")
     :failed(reason) => fail error.other("/bin/sh: {reason}")
+  }
+}
+
+// Kills what's left of any run's jobs for this shot. This run mustn't have any under way.
+pub fn Launcher.kill_strays(self) { kill_marked(@mark) }
+
+// Kills the processes whose mark begins with `prefix`, and fails if some won't go.
+fn kill_marked(prefix: Str) {
+  deadline = Clock.monotonic() + stray_limit
+
+  // A stray may start another just before it's killed, so this goes on until none is found.
+  loop {
+    strays =
+      proc.with_variable("{mark_variable}={prefix}").filter(found => found.pid != Process.pid())
+    if strays.is_empty() { return }
+
+    // This fails if it has just ended.
+    for stray in strays {
+      _ = ProcessControl.signal_exact(stray.pid, stray.start_time, :kill)
+    }
+
+    if Clock.monotonic() >= deadline or tasks.sleep(stray_interval) is not :woke {
+      fail error.other("processes {strays.map(stray => stray.pid)}, which outlived their attempts")
+    }
   }
 }
 

@@ -56,7 +56,7 @@ fn run_name() -> Text {
 
 fn run(options: Options, folder: Path) -> u8 {
   shot = Shot.open(folder, options.name, run_name())
-  launcher = Launcher.new(shot.lock)
+  launcher = Launcher.new(shot)
   wanted = shot.missing(options.frames)
   allowance = Allowance {
     slots: options.slots,

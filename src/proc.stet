@@ -1,4 +1,5 @@
-// Reads from /proc how much processor time a tree of processes has used.
+// Reads from /proc how much processor time a tree of processes has used, and which processes have
+// a variable in their environment.
 import io
 
 // /proc counts in these on every processor that a workstation might have.
@@ -7,14 +8,22 @@ const clock_tick = 10ms
 // `cpu` includes that of the children that the process has waited for.
 data Entry { pid: Int, parent: Int, cpu: Duration }
 
-// Reads a /proc/PID/stat, as proc(5) describes it.
-fn parse_stat(pid: Int, line: [u8]) -> Entry? {
+// Returns the fields of a /proc/PID/stat that follow the process's name, as proc(5) describes them.
+fn stat_fields(line: [u8]) -> List<[u8]>? {
   // The name is in parentheses, and may itself have spaces, parentheses or any other bytes.
-  fields = (try line.cut_last(')').1).words().list()
+  (try line.cut_last(')').1).words().list()
+}
+
+fn parse_stat(pid: Int, line: [u8]) -> Entry? {
+  fields = try stat_fields(line)
   parent = try (try fields.get(1)).to_int()
   var cpu = 0s
   for column in 11..=14 { cpu += clock_tick * try (try fields.get(column)).to_int() }
   Entry { pid, parent, cpu }
+}
+
+fn pids() -> List<Int> {
+  io.list_names("/proc").filter_map(name => name.to_int()).sorted()
 }
 
 pub type Snapshot { entries: Map<Int, Entry>, children: Map<Int, List<Int>> }
@@ -23,7 +32,7 @@ pub fn Snapshot.read() -> Snapshot {
   var snapshot = Snapshot { entries: Map(), children: Map() }
 
   // Parents are read first, so that a child that's reaped meanwhile isn't counted twice.
-  for pid in io.list_names("/proc").filter_map(name => name.to_int()).sorted() {
+  for pid in pids() {
     // A process may exit at any time, and other users' may be hidden.
     line = io.read("/proc/{pid}/stat") catch _ { continue }
     entry = parse_stat(pid, line) else continue
@@ -48,4 +57,30 @@ pub fn Snapshot.cpu_of_job(self, leader: Int) -> Duration? {
   }
 
   total
+}
+
+// Names one process, even after its pid has been reused.
+pub data ProcessId { pid: Int, start_time: Int } where pid > 1
+
+// Returns the processes that were started with a NAME=value that begins with `prefix`. One that has
+// exited has no environment, even before it's reaped.
+pub fn with_variable(prefix: Str) -> List<ProcessId> {
+  var found = List<ProcessId>()
+  for pid in pids() {
+    if pid <= 1 { continue }
+
+    // The time is read first, so that it's never that of a process which took over the pid.
+    start_time = start_time_of(pid) else continue
+    environment = io.read("/proc/{pid}/environ") catch _ { continue }
+    if environment.split(0).any(variable => variable.starts_with(prefix)) {
+      found.push(ProcessId { pid, start_time })
+    }
+  }
+
+  found
+}
+
+fn start_time_of(pid: Int) -> Int? {
+  line = io.read("/proc/{pid}/stat") catch _ { return none }
+  (try (try stat_fields(line)).get(19)).to_int()
 }

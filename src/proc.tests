@@ -28,3 +28,18 @@ test "a job's time includes its detached helpers', and no other job's" {
   expect snapshot.cpu_of_job(21) == 15s and snapshot.cpu_of_job(31) == 50s
   expect snapshot.cpu_of_job(40) is none
 }
+
+fn set_environment(pid: Int, variables: [Text]) {
+  Fs.files["/proc/{pid}/environ"] = copy variables.map(variable => "{variable}\0").join("").bytes
+}
+
+test "a process is found by how one of its variables begins, and not by a likeness" {
+  for pid in [1, 20, 21, 22, 23, 24, 25] { add_process(pid, parent: 1, ticks: 0) }
+  set_environment(1, ["MARK=a/1/"])  // Init is never a stray.
+  set_environment(20, ["MARK=a/1/", "HOME=/root"])
+  set_environment(21, ["HOME=/root", "MARK=a/2/"])
+  set_environment(22, ["MARK=ab/1/", "OLD_MARK=a/1/", "NOTE=MARK=a/1/"])
+  set_environment(23, [])  // This one is a zombie, and 24 and 25 are another user's.
+  expect with_variable("MARK=a/") == [20, 21].map(pid => ProcessId { pid, start_time: 7283 })
+  expect with_variable("MARK=a/2/").map(found => found.pid) == [21]
+}

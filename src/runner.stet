@@ -152,5 +152,8 @@ fn Runner.wind_down(edit self) {
 
 fn Runner.sweep_all(edit self) {
   @history.sweep_failure = none
+
+  // Strays go first, or they could write again to what has been swept.
+  @setup.launcher.kill_strays() catch e { @history.sweep_failure = "{e}" }
   @setup.shot.sweep_all() catch e { @history.sweep_failure = "{e}" }
 }

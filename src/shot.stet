@@ -15,7 +15,9 @@ pub type Shot {
   work: Path,
   names: NamePattern,
   run_name: Text,
-  pub readonly lock: io.Lock,
+  lock: io.Lock,
+  // Names this shot on this machine, however its path is spelled.
+  pub readonly id: Text,
 }
 
 // The files of one attempt at a frame.
@@ -27,7 +29,7 @@ pub type Scratch {
   pub readonly log: Path,
 }
 
-// The processes of a run that was killed hold the lock until they're gone, which takes a moment.
+// A run that was killed holds the lock until it's gone, which takes a moment.
 const lock_wait = 5s
 
 // The most of a log that the report quotes.
@@ -54,7 +56,8 @@ pub fn Shot.open(folder: Path, names: NamePattern, run_name: Str) -> Shot {
   }
 
   io.make_folders("{work}/{run_name}")
-  Shot { folder, work, names, run_name, lock }
+  stat = io.open(work).stat()
+  Shot { folder, work, names, run_name, lock, id: "{stat.device}:{stat.inode}" }
 }
 
 fn is_same_mount(a: Path, b: Path) -> Bool { mount_of(io.open(a)) == mount_of(io.open(b)) }
