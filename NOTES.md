@@ -32,8 +32,9 @@
   stalled when it's overdue, and needs a `--hang-limit` above its longest frame.
 - An attempt that's stopped gets SIGTERM, and SIGKILL 3 seconds later. It keeps its slot until then.
 - If the runner is killed, its attempts die with it. The next run sweeps their scratch folders.
-- Each command runs under a keeper process, stet-exec. If that's killed along with the runner, the
-  command's helpers live on until the next run for that shot, which kills them before it starts.
+- Each command runs under a keeper process, stet-exec. If that's killed, the attempt fails and the
+  runner kills its helpers. If the runner is killed too, they live on until the next run for that
+  shot, which kills them before it starts.
 - Such strays are known by `$FRAME_RACER_MARK`, so one that has dropped it, as by `env -i`, is
   missed. It can't block a later run or write to its outputs. Strays that won't die are reported.
 - Logs are kept for attempts that won or failed. Of a loser's, only the last line is, in the report.

@@ -43,7 +43,7 @@ pub fn Launcher.new(shot: Shot) -> Launcher {
   Launcher { launch_folder: io.real_path("."), mark: "{shot.id}/", low_priority }
 }
 
-pub type Job { child: exec.Child, kill_at: MonotonicTime? = none }
+pub type Job { child: exec.Child, mark: Text, kill_at: MonotonicTime? = none }
 
 // `killed_helpers` says that the command exited while processes of its own were still running.
 pub data Ending { status: exec.StopResult, killed_helpers: Bool = false, cpu: Duration? = none }
@@ -68,7 +68,7 @@ pub fn Launcher.start(self, shell_line: Str, scratch: Scratch) -> Job {
   }
 
   match exec.start(exec.any_shell("/bin/sh", shell_line), options) {
-    :started(child) => Job { child }
+    :started(child) => Job { child, mark }
     :not_runnable => fail error.other("/bin/sh isn't a program")
     :failed(reason) => fail error.other("/bin/sh: {reason}")
   }
@@ -107,6 +107,18 @@ pub fn Job.stop(edit self, now: MonotonicTime) {
 
 // Returns how the job ended, once all of its processes are gone.
 pub fn Job.poll(self, now: MonotonicTime) -> Ending? {
+  ending = try @reap(now)
+
+  // A job whose keeper was killed looks like one that was killed itself. Only a keeper that has
+  // outlived all of its processes gives an exit code.
+  if ending.status is not :exited(_) {
+    kill_marked(@mark) catch e { Log.line("couldn't clear away {e}") }
+  }
+
+  ending
+}
+
+fn Job.reap(self, now: MonotonicTime) -> Ending? {
   if Exec.has_ended(@child) {
     killed_helpers = Exec.killed_leftovers(@child)
     cpu = if Exec.resource_usage(@child) is :ok(user, kernel, _) {

@@ -62,3 +62,11 @@ test "only this shot's strays are killed, and one that won't die doesn't hold up
   expect launcher.kill_strays() fails error.Error { .. }
   expect killed_pids() == [20] and 5s <= Clock.monotonic() - started < 6s
 }
+
+test "a job that was killed takes its strays with it, and not its rival's processes" {
+  var job = start(Script { steps: [:sleep(1h)] })
+  add_immortal(20, job.mark)
+  add_immortal(21, job.mark.replace("round1", "round1-duplicate"))
+  job.stop(Clock.monotonic())
+  expect poll_after(job, 1s) == :killed(15) and killed_pids() == [20]
+}

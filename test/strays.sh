@@ -5,9 +5,12 @@ set -eu
 . "$(dirname "$0")/helpers.sh"
 
 # The render has a helper in its own group, and one in a session of its own that keeps writing.
+# A second round only succeeds if both are gone.
 export HELPERS="$(cd "$(dirname "$0")" && pwd)/helpers.sh"
 export SCRIBBLE='while sleep 0.1; do mkdir -p "$TMPDIR"; echo half > "$OUTPUT"; done'
 render='
+  . "$HELPERS"
+  if [ "$ROUND" = 2 ]; then are_gone "$NOTES.helpers" && echo whole > "$OUTPUT"; exit; fi
   sleep 60 &
   echo $! > "$NOTES.helpers"
   setsid timeout 60 sh -c "$SCRIBBLE" &
@@ -16,8 +19,8 @@ render='
   wait'
 
 start() {
-  NOTES=$PWD/$1 "$PROGRAM" --shot "$1" --frames 1 --name f# --slots 1 --retry-delay 0s \
-    --render "$render" &
+  NOTES=$PWD/$1 "$PROGRAM" --shot "$1" --frames 1 --name f# --slots 1 --retries 1 \
+    --retry-delay 0s --render "$render" &
   runner=$!
   eventually test -s "$1.keeper"
 }
@@ -38,6 +41,14 @@ for pid in $(cat shot.helpers); do is_running "$pid"; done
 expect_gone shot.helpers
 test "$(cat shot/*)" = whole
 test ! -e shot.racer/scratch
+
+# A keeper is killed by itself. Its attempt fails, and leaves nothing behind for the retry to meet.
+start alone
+kill -KILL "$(cat alone.keeper)"
+expect_exit $runner 0
+expect_gone alone.helpers
+test "$(cat alone/*)" = whole
+test ! -e alone.racer/scratch
 
 for pid in $(cat other.helpers); do is_running "$pid"; done
 trap - EXIT
