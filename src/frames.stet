@@ -50,3 +50,8 @@ pub NamePattern is FromText {
 pub fn NamePattern.name_of(self, frame: FrameNumber) -> Text {
   "{@prefix}{frame.zero_pad(@width)}{@suffix}"
 }
+
+// No frame can take another's place in the shot folder.
+pub proof fn names_differ(names: NamePattern, a: FrameNumber, b: FrameNumber) {
+  claim if a != b { names.name_of(a) != names.name_of(b) }
+}

@@ -60,6 +60,19 @@ pub fn Shot.open(folder: Path, names: NamePattern, run_name: Str) -> Shot {
   Shot { folder, work, names, run_name, lock, id: "{stat.device}:{stat.inode}" }
 }
 
+// Whether `path` is reached from `folder` by `relative`, which only goes down. The invalid path
+// "\0" is allowed too, since no file call accepts it.
+spec fn is_at(path: Path, folder: Path, relative: Str) -> Bool {
+  system.is_joined_inside(path.bytes, folder.bytes, relative)
+}
+
+// A proof can follow this, where it can't follow "{folder}/{relative}".
+fn below(folder: Path, relative: Str) -> Path {
+  claim if succeeds { is_at(result, folder, relative) }
+
+  folder.inside(relative) else fail io.error(folder, :invalid)
+}
+
 fn is_same_mount(a: Path, b: Path) -> Bool { mount_of(io.open(a)) == mount_of(io.open(b)) }
 
 // Returns the device and the mount. Linux doesn't give the mount before 5.8.
@@ -68,12 +81,24 @@ fn mount_of(folder: io.File) -> (Int, Int?) {
   (folder.stat().device, mount)
 }
 
-fn Shot.path_of(self, frame: FrameNumber) -> Path { "{@folder}/{@names.name_of(frame)}" }
+fn Shot.path_of(self, frame: FrameNumber) -> Path { below(@folder, @names.name_of(frame)) }
 
 pub fn Shot.run_folder(self) -> Path { "{@work}/{@run_name}" }
 pub fn Shot.save_report(self, report: Str) { io.save("{@run_folder()}/report.txt", report) }
 
+// Returns the frames whose names the shot folder doesn't have.
 pub fn Shot.missing(self, range: FrameRange) -> List<FrameNumber> {
+  claim if succeeds {
+    any io.list_names(listed) returned present {
+      listed == @folder and every frame: FrameNumber {
+        result.has(frame)
+          == (range.first <= frame <= range.last and not present.has(@names.name_of(frame)))
+      }
+    }
+  }
+
+  claim before io.list_names(listed) { io.sync(listed) returned _ }
+
   // A move that was cut short may have left a name that a power failure would still take away.
   io.sync(@folder)
   present = Set.of(io.list_names(@folder))
@@ -120,6 +145,21 @@ pub fn Scratch.flaw(self) -> Flaw? {
 pub fn Shot.publish(self, scratch: Scratch) -> Bool {
   claim never uses files except [files.read, io.sync_tree, io.rename_new]
   claim io.rename_new.calls.size <= 1
+
+  // The attempt's own output goes to its own frame's name, and is on the disk before it does.
+  claim before io.rename_new(from, to, durable) {
+    from == scratch.output and is_at(to, @folder, @names.name_of(scratch.ticket.frame)) and durable
+  }
+
+  // A folder's files are synced first too.
+  claim before io.rename_new(from, _, _) {
+    io.sync_tree(from) returned _
+      or any io.stat_no_follow(asked) returned stat { asked == from and stat?.kind != :folder }
+  }
+
+  // True means that it was moved, and false that the name was taken.
+  claim (succeeds and result) == (io.rename_new returned _)
+  claim (succeeds and not result) == (io.rename_new failed io.Error { reason: :exists, .. })
 
   // A rename syncs a file's contents first, but not those of the files in a folder.
   if io.stat_no_follow(scratch.output)?.kind == :folder { io.sync_tree(scratch.output) }
