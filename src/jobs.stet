@@ -49,6 +49,11 @@ pub type Job { child: exec.Child, mark: Text, kill_at: MonotonicTime? = none }
 pub data Ending { status: exec.StopResult, killed_helpers: Bool = false, cpu: Duration? = none }
 
 pub fn Launcher.start(self, shell_line: Str, scratch: Scratch) -> Job {
+  claim never uses files except [exec.start]
+  claim before exec.start(_, start) {
+    start.output is :file(log, _) and log == scratch.log and start.error is :same_as_output
+  }
+
   mark = "{@mark}{scratch.ticket.label()}/"
   options = exec.Start {
     output: :file(scratch.log, :append),

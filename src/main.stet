@@ -14,7 +14,22 @@ import ./jobs { Launcher }
 import ./report { Report }
 import ./runner
 import ./schedule { Allowance }
-import ./shot { Shot }
+import ./shot { Scratch, Shot }
+
+// Only these functions change files, and each has claims that say where. Apart from making the shot
+// folder, and the rename in `publish`, they keep to the work folder.
+claim never uses files except [
+  files.read,
+  Shot.open,
+  Shot.save_report,
+  Shot.missing,
+  Shot.make_scratch,
+  Shot.publish,
+  Shot.sweep_all,
+  Scratch.sweep,
+  Scratch.discard_log,
+  Launcher.start,
+]
 
 // Renders a shot. Each command is a shell line that runs in a scratch folder, with $FRAME, $OUTPUT
 // and $LAUNCH_DIR set.

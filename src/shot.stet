@@ -38,11 +38,24 @@ const max_quote_bytes = 200
 // Makes the folders and locks them. `run_name` has to differ from that of any earlier run, so that
 // even a process that outlived one can't write to this run's outputs.
 pub fn Shot.open(folder: Path, names: NamePattern, run_name: Str) -> Shot {
+  claim never uses files except [files.read, io.make_folders, io.lock]
+  claim before io.make_folders(made, _) {
+    made == folder or any io.real_path(asked) returned real {
+      asked == folder and (made == work_folder(real) or is_at(made, work_folder(real), run_name))
+    }
+  }
+
+  claim if succeeds {
+    result.folder == folder and result.names == names and any io.real_path(asked) returned real {
+      asked == folder and result.work == work_folder(real)
+    }
+  }
+
   io.make_folders(folder)
 
   // Every way to spell the shot folder has to lead to the same lock.
   real_path = io.real_path(folder)
-  work = system.any_path("{real_path}.racer")
+  work = work_folder(real_path)
 
   // A rename can't cross mounts, and it's better to learn that before the first frame is rendered.
   origin = if io.exists(work) { work } else { system.any_path("{real_path}/..") }
@@ -55,15 +68,23 @@ pub fn Shot.open(folder: Path, names: NamePattern, run_name: Str) -> Shot {
     fail error.other("another run is rendering into {folder}")
   }
 
-  io.make_folders("{work}/{run_name}")
+  io.make_folders(below(work, run_name))
   stat = io.open(work).stat()
   Shot { folder, work, names, run_name, lock, id: "{stat.device}:{stat.inode}" }
 }
+
+fn work_folder(real_shot_folder: Str) -> Path { system.any_path("{real_shot_folder}.racer") }
 
 // Whether `path` is reached from `folder` by `relative`, which only goes down. The invalid path
 // "\0" is allowed too, since no file call accepts it.
 spec fn is_at(path: Path, folder: Path, relative: Str) -> Bool {
   system.is_joined_inside(path.bytes, folder.bytes, relative)
+}
+
+spec fn is_inside(path: Path, folder: Path) -> Bool {
+  (names, base) = (system.components_of(path.bytes), system.components_of(folder.bytes))
+  path.bytes == "\0"
+    or (base.is_prefix_of(names) and every i in base.size..names.size { names[i] != ".." })
 }
 
 // A proof can follow this, where it can't follow "{folder}/{relative}".
@@ -83,11 +104,18 @@ fn mount_of(folder: io.File) -> (Int, Int?) {
 
 fn Shot.path_of(self, frame: FrameNumber) -> Path { below(@folder, @names.name_of(frame)) }
 
-pub fn Shot.run_folder(self) -> Path { "{@work}/{@run_name}" }
-pub fn Shot.save_report(self, report: Str) { io.save("{@run_folder()}/report.txt", report) }
+pub fn Shot.run_folder(self) -> Path { below(@work, @run_name) }
+
+pub fn Shot.save_report(self, report: Str) {
+  claim never uses files except [io.save]
+  claim before io.save(path, _, _) { is_inside(path, @work) }
+
+  io.save(below(@run_folder(), "report.txt"), report)
+}
 
 // Returns the frames whose names the shot folder doesn't have.
 pub fn Shot.missing(self, range: FrameRange) -> List<FrameNumber> {
+  claim never uses files except [files.read, io.sync]
   claim if succeeds {
     any io.list_names(listed) returned present {
       listed == @folder and every frame: FrameNumber {
@@ -111,12 +139,19 @@ pub fn Shot.missing(self, range: FrameRange) -> List<FrameNumber> {
 }
 
 pub fn Shot.make_scratch(self, ticket: Ticket) -> Scratch {
-  name = "{@run_name}.{ticket.label()}"
-  folder: Path = "{@work}/scratch/{name}"
+  claim never uses files except [io.make_folders]
+  claim before io.make_folders(made, _) { is_inside(made, @work) }
+  claim if succeeds {
+    result.ticket == ticket
+      and is_inside(result.folder, @work)
+      and is_inside(result.log, @work)
+      and is_inside(result.output, result.folder)
+  }
+
+  folder = below(@work, "scratch/{@run_name}.{ticket.label()}")
   io.make_folders(folder, durable: false)
-  log_name = "{ticket.label()}.log"
-  output: Path = "{folder}/{@names.name_of(ticket.frame)}"
-  Scratch { ticket, folder, output, log: "{@run_folder()}/{log_name}" }
+  output = below(folder, @names.name_of(ticket.frame))
+  Scratch { ticket, folder, output, log: below(@run_folder(), "{ticket.label()}.log") }
 }
 
 // Why an output can't be a frame.
@@ -180,18 +215,40 @@ pub fn Scratch.last_words(self) -> Text {
   tail.utf8_lossy().replace("\r", "\n").trim().lines().last() else ""
 }
 
-pub fn Scratch.sweep(self) { remove_all(@folder) }
-pub fn Scratch.discard_log(self) { io.remove(@log, durable: false) }
+pub fn Scratch.sweep(self) {
+  claim never uses files except [remove_all]
+  claim before remove_all(removed) { removed == @folder }
+  claim if succeeds { remove_all returned _ }
+
+  remove_all(@folder)
+}
+
+pub fn Scratch.discard_log(self) {
+  claim never uses files except [io.remove]
+  claim before io.remove(removed, _) { removed == @log }
+
+  io.remove(@log, durable: false)
+}
 
 // Removes every scratch folder, including those of a run that was killed.
-pub fn Shot.sweep_all(self) { remove_all("{@work}/scratch") }
+pub fn Shot.sweep_all(self) {
+  claim never uses files except [remove_all]
+  claim before remove_all(removed) { is_at(removed, @work, "scratch") }
+
+  remove_all(below(@work, "scratch"))
+}
 
 fn remove_all(folder: Path) {
+  claim never uses files except [files.read, io.remove_tree, file_details.chmod]
+  claim before io.remove_tree(removed, _) { removed == folder }
+  claim before file_details.chmod(changed, _) { is_inside(changed, folder) }
+  claim if succeeds { io.remove_tree returned _ }
+
   io.remove_tree(folder, durable: false) catch io.Error { reason: :denied, .. } {
     // A renderer may have made read-only folders, as by unpacking an archive.
     file_details.chmod(folder, 0o700)
-    _ = io.walk(folder, enter: below => {
-      if folder.inside(below) is some(subfolder) { file_details.chmod(subfolder, 0o700) }
+    _ = io.walk(folder, enter: relative => {
+      if folder.inside(relative) is some(subfolder) { file_details.chmod(subfolder, 0o700) }
       true
     })
 

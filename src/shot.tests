@@ -103,3 +103,12 @@ test "a frame that counts as present survives a power failure, even if its move 
   Disk.restart(each(0..10))
   expect io.read_text("shot/f.07") == "pixels"
 }
+
+test "a sweep doesn't follow a link that a renderer made to the shot folder" {
+  shot = open_shot()
+  expect shot.publish(rendered(shot, 1, "pixels"))
+  loser = rendered(shot, 2, "half")
+  file_details.make_symlink("../../../shot", "{loser.folder}/earlier frames")
+  if each(true, false) { loser.sweep() } else { shot.sweep_all() }
+  expect not io.exists(loser.folder) and io.read_text("shot/f.07") == "pixels"
+}
