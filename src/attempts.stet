@@ -90,8 +90,23 @@ pub type Attempt {
   // The processor time of the render, once that has ended.
   earlier_cpu: Duration = 0s,
 }
+  claim @stage is not :stopping(:won)
+  claim every method { identical(@scratch, old @scratch) }
+  // There's no way back from being told to stop.
+  claim every method {
+    if (old @stage) is :stopping(_) { @stage == old @stage }
+  }
 
 pub fn Attempt.start(setup: Setup, ticket: Ticket) -> Attempt {
+  claim Launcher.start.calls.size <= 1
+  claim if succeeds {
+    result.scratch.ticket == ticket
+      and result.stage is :running(:render)
+      and any Launcher.start(_, line, folder) returned _ {
+        line == setup.render and identical(folder, result.scratch)
+      }
+  }
+
   scratch = setup.shot.make_scratch(ticket)
   job = setup.launcher.start(setup.render, scratch)
   Attempt {
@@ -112,6 +127,9 @@ pub fn Attempt.measure(edit self, processes: Snapshot, now: MonotonicTime) {
 }
 
 pub fn Attempt.stop(edit self, outcome: Outcome, now: MonotonicTime) {
+  proved require outcome is not :won
+  claim if not (old self).is_stopping() { @stage == :stopping(outcome) and Job.stop called }
+
   if @is_stopping() { return }
   @stage = :stopping(outcome)
   @job.stop(now)
@@ -119,6 +137,17 @@ pub fn Attempt.stop(edit self, outcome: Outcome, now: MonotonicTime) {
 
 // Moves the attempt on if its command has ended. Returns its outcome once it has no processes.
 pub fn Attempt.advance(edit self, setup: Setup, now: MonotonicTime) -> Outcome? {
+  // It has won exactly if its own output was moved into the shot folder.
+  claim (result is some(:won)) == (Shot.publish returned true)
+  claim before Shot.publish(_, scratch) { identical(scratch, old @scratch) }
+
+  // It goes by how its command really ended.
+  claim before Attempt.follow(_, ending, _) {
+    last Job.poll returned some(polled) and polled == ending
+  }
+
+  claim if result is not none { Job.poll returned some(_) }
+
   ending = @job.poll(now) else {
     @enforce_limits(setup, now)
     return none
@@ -141,12 +170,21 @@ fn Attempt.follow(edit self, ending: Ending, setup: Setup) -> Outcome? {
   claim before Shot.publish(_, _) {
     ending.status is :exited(0)
       and ((old @stage) is :running(:check)
-        or ((old @stage) is :running(:render) and setup.check is none))
+        or ((old @stage) is :running(:render)
+          and setup.check is none
+          and not ending.killed_helpers))
       and last Scratch.flaw returned none
   }
 
   claim if @stage != old @stage {
     (old @stage) is :running(:render) and ending.status is :exited(0)
+  }
+
+  // The stage only moves on once the artist's check has been started on this attempt's output.
+  claim if @stage != old @stage {
+    any Launcher.start(_, line, folder) returned _ {
+      setup.check == line and identical(folder, @scratch)
+    }
   }
 
   step = next_step(@stage, ending, setup.check is not none)

@@ -48,10 +48,24 @@ pub type Job { child: exec.Child, mark: Text, kill_at: MonotonicTime? = none }
 // `killed_helpers` says that the command exited while processes of its own were still running.
 pub data Ending { status: exec.StopResult, killed_helpers: Bool = false, cpu: Duration? = none }
 
+spec fn sets(start: exec.Start, name: [u8], value: [u8]) -> Bool {
+  any variable in start.settings { variable.name == name and variable.value == value }
+}
+
 pub fn Launcher.start(self, shell_line: Str, scratch: Scratch) -> Job {
   claim never uses files except [exec.start]
   claim before exec.start(_, start) {
     start.output is :file(log, _) and log == scratch.log and start.error is :same_as_output
+  }
+
+  // It runs the line that it's given, as a tree, for the attempt's own frame and output.
+  claim exec.start.calls.size <= 1
+  claim before exec.start(command, start) {
+    command == exec.any_shell("/bin/sh", shell_line)
+      and start.group is :tree(_)
+      and sets(start, "FRAME", "{scratch.ticket.frame}")
+      and sets(start, "OUTPUT", scratch.output.display())
+      and start.priority == if scratch.ticket.is_duplicate { some(@low_priority) } else { none }
   }
 
   mark = "{@mark}{scratch.ticket.label()}/"
@@ -112,6 +126,12 @@ pub fn Job.stop(edit self, now: MonotonicTime) {
 
 // Returns how the job ended, once all of its processes are gone.
 pub fn Job.poll(self, now: MonotonicTime) -> Ending? {
+  // The status is the one that the system gave.
+  claim if result is some(ending) {
+    last exec.wait_for_end returned status and status == ending.status
+      or last exec.stop returned stopped and stopped == ending.status
+  }
+
   ending = try @reap(now)
 
   // A job whose keeper was killed looks like one that was killed itself. Only a keeper that has

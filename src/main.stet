@@ -8,7 +8,7 @@ import system
 import tasks
 import time
 import unix
-import ./attempts { Setup }
+import ./attempts { Attempt, Setup }
 import ./frames { FrameRange, NamePattern }
 import ./jobs { Launcher }
 import ./report { Report }
@@ -30,6 +30,9 @@ claim never uses files except [
   Scratch.discard_log,
   Launcher.start,
 ]
+
+// `Attempt.follow` has the claims about what may be published, and nothing goes around it.
+claim never uses Shot.publish except [Attempt.follow]
 
 // Renders a shot. Each command is a shell line that runs in a scratch folder, with $FRAME, $OUTPUT
 // and $LAUNCH_DIR set.
