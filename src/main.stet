@@ -34,6 +34,10 @@ claim never uses files except [
 // `Attempt.follow` has the claims about what may be published, and nothing goes around it.
 claim never uses Shot.publish except [Attempt.follow]
 
+// Every process belongs to an attempt that has a slot.
+claim never uses Launcher.start except [Attempt.start, Attempt.follow]
+claim never uses Attempt.start except [runner.Runner.start]
+
 // Renders a shot. Each command is a shell line that runs in a scratch folder, with $FRAME, $OUTPUT
 // and $LAUNCH_DIR set.
 data Options {

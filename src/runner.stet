@@ -5,10 +5,11 @@ import ./attempts { Attempt, Outcome, Setup }
 import ./frames { FrameNumber }
 import ./jobs
 import ./meter { Cost }
-import ./pace { FrameCost, Timings }
+import ./pace { FrameCost, Suspicion, Timings }
 import ./proc { Snapshot }
 import ./report { History, Record }
 import ./schedule { Allowance, Schedule, Ticket }
+import ./shot { Scratch }
 
 // How often /proc is read, and so the longest that the loop sleeps.
 const tick = 1s
@@ -21,9 +22,22 @@ type Runner {
   timings: Timings,
   next_measurement: MonotonicTime,
 }
+  // The live attempts are just those that the schedule has given slots to.
+  claim @attempts.size == @schedule.running.size
+  claim every i, attempt in @attempts { attempt.scratch.ticket == @schedule.running[i] }
+  // Once a frame is won, its other attempt has been told to stop.
+  claim every attempt in @attempts {
+    if @schedule.won.has(attempt.scratch.ticket.frame) { attempt.is_stopping() }
+  }
+
+type Work = next_frame | race(Ticket, Suspicion)
 
 // Renders the frames, or stops early if the task is canceled.
 pub fn render(setup: Setup, frames: [FrameNumber], allowance: Allowance) -> History {
+  proved require every i in 0..frames.size {
+    every j in 0..i { frames[j] < frames[i] }
+  }
+
   var runner = Runner {
     setup,
     schedule: Schedule.new(allowance),
@@ -31,7 +45,15 @@ pub fn render(setup: Setup, frames: [FrameNumber], allowance: Allowance) -> Hist
     next_measurement: Clock.monotonic(),
   }
 
-  for frame in frames { runner.schedule.add(frame, Clock.monotonic()) }
+  for at, frame in frames {
+    invariant runner.attempts.is_empty() and runner.schedule.running.is_empty()
+    invariant every other: FrameNumber {
+      runner.schedule.accounts_for(other) == frames[..at].has(other)
+    }
+
+    runner.schedule.add(frame, Clock.monotonic())
+  }
+
   runner.sweep_all()
 
   // Only the wait can be canceled, so that a signal is never mistaken for a frame's failure.
@@ -51,7 +73,7 @@ fn Runner.wait(self) {
 
 fn Runner.step(edit self) {
   @advance_attempts()
-  while @schedule.start_next(Clock.monotonic()) is some(ticket) { @start(ticket) }
+  while @start(:next_frame) {}
   if Clock.monotonic() < @next_measurement { return }
 
   @next_measurement = Clock.monotonic() + tick
@@ -77,36 +99,81 @@ fn Runner.race_slow_frames(edit self) {
   for (ticket, reading) in readings {
     neighbors = @timings.neighbors_of(ticket.frame, running)
     suspicion = pace.suspect(reading, neighbors, @setup.patience) else continue
-    duplicate = @schedule.start_duplicate(ticket) else continue
-    announce(ticket, "{suspicion.description}, so it's being raced")
-    @history.raced[ticket] = suspicion
-    @start(duplicate)
+    _ = @start(:race(ticket, suspicion))
   }
 }
 
-fn Runner.start(edit self, ticket: Ticket) {
+// Starts an attempt, if the schedule gives it a slot. Returns false if it doesn't.
+fn Runner.start(edit self, work: Work) -> Bool {
+  claim Attempt.start.calls.size <= 1
+  claim before Attempt.start(_, _) { (old @attempts).size < (old @schedule).allowance.slots }
+
+  granted = match work {
+    :next_frame => @schedule.start_next(Clock.monotonic())
+    :race(original, _) => @schedule.start_duplicate(original)
+  }
+
+  ticket = granted else return false
+  if work is :race(original, suspicion) {
+    announce(original, "{suspicion.description}, so it's being raced")
+    @history.raced[original] = suspicion
+  }
+
   attempt = Attempt.start(@setup, ticket) catch e {
     outcome = Outcome.failed(:trouble("couldn't start: {e}"))
-    return @conclude(Record { ticket, outcome, cost: Cost { wall: 0s, cpu: 0s } })
+    conclude(
+      Record { ticket, outcome, cost: Cost { wall: 0s, cpu: 0s } },
+      edit @schedule,
+      edit @history,
+    )
+    return true
   }
 
   @attempts.push(attempt)
+  true
 }
 
 fn Runner.advance_attempts(edit self) {
   var position = 0
   while position < @attempts.size {
-    if @attempts[position].advance(@setup, Clock.monotonic()) is some(outcome) {
-      ended = @attempts.remove(position)
-      @conclude(clear_away(ended, outcome))
-    } else {
-      position += 1
+    if not @advance_attempt(position) { position += 1 }
+  }
+}
+
+// Returns true if the attempt has ended, and so has been removed.
+fn Runner.advance_attempt(edit self, position: Size) -> Bool {
+  require position < @attempts.size
+
+  // An attempt keeps its slot until it has ended and its scratch folder has been swept.
+  claim before Schedule.finish(_, _, _) {
+    Attempt.advance returned some(_) and Scratch.sweep called
+  }
+
+  claim before Scratch.sweep(swept) {
+    Attempt.advance returned some(_) and identical(swept, (old @attempts)[position].scratch)
+  }
+
+  outcome = @attempts[position].advance(@setup, Clock.monotonic()) else return false
+  record = clear_away(@attempts.remove(position), outcome)
+  frame = record.ticket.frame
+  if outcome is :won { @timings.add(frame, record.cost) }
+  if outcome is :won | :lost and not @schedule.won.has(frame) {
+    @schedule.win(frame)
+    for edit rival in @attempts {
+      if rival.ticket().frame == frame { rival.stop(:lost, Clock.monotonic()) }
     }
   }
+
+  conclude(record, edit @schedule, edit @history)
+  true
 }
 
 // Removes an attempt's files, apart from the log of one that won or failed.
 fn clear_away(ended: Attempt, outcome: Outcome) -> Record {
+  claim result.ticket == ended.scratch.ticket and result.outcome == outcome
+  claim Scratch.sweep called
+  claim before Scratch.sweep(swept) { identical(swept, ended.scratch) }
+
   var record = Record { ticket: ended.ticket(), outcome, cost: ended.meter.reading.cost }
   {
     ended.scratch.sweep()
@@ -119,19 +186,16 @@ fn clear_away(ended: Attempt, outcome: Outcome) -> Record {
   record
 }
 
-fn Runner.conclude(edit self, record: Record) {
-  Record { ticket, outcome, cost, .. } = record
-  announce(ticket, "{outcome}")
-  @history.records.push(record)
-  if outcome is :won { @timings.add(ticket.frame, cost) }
-  if outcome is :won | :lost {
-    @schedule.win(ticket.frame)
-    for edit rival in @attempts {
-      if rival.ticket().frame == ticket.frame { rival.stop(:lost, Clock.monotonic()) }
-    }
+// Notes what became of an attempt, and frees its slot.
+fn conclude(record: Record, edit schedule: Schedule, edit history: History) {
+  claim schedule.won == old schedule.won
+  claim any i, ticket in old schedule.running {
+    ticket == record.ticket and schedule.running == (old schedule.running).without(i)
   }
 
-  @schedule.finish(ticket, Clock.monotonic())
+  announce(record.ticket, "{record.outcome}")
+  history.records.push(record)
+  schedule.finish(record.ticket, Clock.monotonic())
 }
 
 fn announce(ticket: Ticket, news: Str) {

@@ -15,16 +15,42 @@ pub fn Ticket.label(self) -> Text {
 type Turn { ticket: Ticket, not_before: MonotonicTime }
 
 pub type Schedule {
-  allowance: Allowance,
+  pub readonly allowance: Allowance,
   // Every retry has the same delay, so the turn at the front is the first to be due.
   waiting: Deque<Turn> = Deque(),
-  running: List<Ticket> = [],
+  pub readonly running: List<Ticket> = [],
   // The originals that have had their duplicate.
   raced: Set<Ticket> = Set(),
-  won: Set<FrameNumber> = Set(),
+  pub readonly won: Set<FrameNumber> = Set(),
   given_up: Set<FrameNumber> = Set(),
+  pub readonly finished: ProofOnly<List<Ticket>> = proof_only([]),
 }
   claim @running.size <= @allowance.slots
+  // No attempt runs twice at once, and rivals are in the same round.
+  claim every i, a in @running {
+    every j, b in @running {
+      if i != j and a.frame == b.frame { a.round == b.round and a.is_duplicate != b.is_duplicate }
+    }
+  }
+  claim every ticket in @running {
+    if ticket.is_duplicate { @raced.has(Ticket { ..ticket, is_duplicate: false }) }
+  }
+  // A frame waits once, and only while it's neither running nor won.
+  claim every i, a in @waiting {
+    every j, b in @waiting {
+      if i != j { a.ticket.frame != b.ticket.frame }
+    }
+  }
+  claim every turn in @waiting {
+    not turn.ticket.is_duplicate
+      and not @won.has(turn.ticket.frame)
+      and every ticket in @running { ticket.frame != turn.ticket.frame }
+  }
+  // No round is skipped, and none is beyond the retries.
+  claim every ticket in @running { is_next_round(ticket, @finished, @allowance) }
+  claim every turn in @waiting { is_next_round(turn.ticket, @finished, @allowance) }
+  claim every frame in @given_up { has_had_rounds(frame, @allowance.retries + 1, @finished) }
+  claim every method { @allowance == old @allowance }
   claim every method {
     every ticket in old @raced { @raced.has(ticket) }
   }
@@ -35,7 +61,18 @@ pub type Schedule {
     }
   }
 
-spec fn Schedule.accounts_for(self, frame: FrameNumber) -> Bool {
+pub spec fn has_had_rounds(frame: FrameNumber, rounds: Int, finished: [Ticket]) -> Bool {
+  every round in 1..=rounds {
+    any ticket in finished { ticket.frame == frame and ticket.round == round }
+  }
+}
+
+spec fn is_next_round(ticket: Ticket, finished: [Ticket], allowance: Allowance) -> Bool {
+  1 <= ticket.round <= allowance.retries + 1
+    and has_had_rounds(ticket.frame, ticket.round - 1, finished)
+}
+
+pub spec fn Schedule.accounts_for(self, frame: FrameNumber) -> Bool {
   @won.has(frame)
     or @given_up.has(frame)
     or (any ticket in @running { ticket.frame == frame })
@@ -45,7 +82,10 @@ spec fn Schedule.accounts_for(self, frame: FrameNumber) -> Bool {
 pub fn Schedule.new(allowance: Allowance) -> Schedule { Schedule { allowance } }
 
 pub fn Schedule.add(edit self, frame: FrameNumber, now: MonotonicTime) {
-  claim @accounts_for(frame)
+  proved require not @accounts_for(frame)
+  claim every other: FrameNumber {
+    @accounts_for(other) == (other == frame or (old self).accounts_for(other))
+  }
 
   @waiting.push_back(Turn { ticket: Ticket { frame, round: 1 }, not_before: now })
 }
@@ -66,7 +106,9 @@ pub fn Schedule.start_next(edit self, now: MonotonicTime) -> Ticket? {
     == old (@running.size < @allowance.slots
       and @waiting.size > 0
       and @waiting[0].not_before <= now)
-  claim if result is some(started) { @running == old @running + [started] }
+  claim if result is some(started) {
+    started == (old @waiting)[0].ticket and @running == old @running + [started]
+  }
 
   next = try @waiting.first()
   if @running.size >= @allowance.slots or now < next.not_before { return none }
@@ -111,11 +153,17 @@ pub fn Schedule.has_spare_slot(self) -> Bool {
 }
 
 // Notes that a frame is in the shot folder.
-pub fn Schedule.win(edit self, frame: FrameNumber) { @won.add(frame) }
+pub fn Schedule.win(edit self, frame: FrameNumber) {
+  proved require any ticket in @running { ticket.frame == frame }
+
+  @won.add(frame)
+}
 
 // Frees an attempt's slot. If that leaves its frame with no result and no rival that might give
 // one, the frame is retried or given up.
 pub fn Schedule.finish(edit self, ticket: Ticket, now: MonotonicTime) {
+  claim any i, ended in old @running { ended == ticket and @running == (old @running).without(i) }
+
   // A frame is only given up once its last retry has failed.
   claim every frame in @given_up {
     (old @given_up).has(frame)
@@ -136,6 +184,7 @@ pub fn Schedule.finish(edit self, ticket: Ticket, now: MonotonicTime) {
 
   position = @running.find(ticket) else panic("only a running attempt can finish")
   _ = @running.remove(position)
+  @finished = proof_only(@finished + [ticket])
   if @won.has(ticket.frame) or @running.any(rival => rival.frame == ticket.frame) { return }
 
   if ticket.round > @allowance.retries {

@@ -125,6 +125,12 @@ pub fn Shot.missing(self, range: FrameRange) -> List<FrameNumber> {
     }
   }
 
+  claim if succeeds {
+    every i in 0..result.size {
+      every j in 0..i { result[j] < result[i] }
+    }
+  }
+
   claim before io.list_names(listed) { io.sync(listed) returned _ }
 
   // A move that was cut short may have left a name that a power failure would still take away.
