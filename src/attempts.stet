@@ -1,4 +1,5 @@
 // One attempt at a frame, from the start of its render to its outcome.
+import ./frames { FrameNumber }
 import ./jobs { Ending, Job, Launcher }
 import ./meter { Cost, Meter }
 import ./proc { Snapshot }
@@ -50,7 +51,7 @@ pub Outcome is Shown {
 }
 
 // An attempt that's stopping already has its outcome.
-type Stage = running(Phase) | stopping(Outcome)
+pub type Stage = running(Phase) | stopping(Outcome)
 
 type Step = check | publish | end(Outcome)
 
@@ -85,7 +86,7 @@ pub type Attempt {
   pub readonly scratch: Scratch,
   pub readonly job: Job,
   pub readonly meter: Meter,
-  stage: Stage,
+  pub readonly stage: Stage,
   started: MonotonicTime,
   // The processor time of the render, once that has ended.
   earlier_cpu: Duration = 0s,
@@ -135,10 +136,23 @@ pub fn Attempt.stop(edit self, outcome: Outcome, now: MonotonicTime) {
   @job.stop(now)
 }
 
+// Whether an output for the frame was moved into the shot folder, or found its name taken there.
+pub spec fn is_delivered(frame: FrameNumber) -> Bool {
+  any Shot.publish(_, scratch) returned _ { scratch.ticket.frame == frame }
+}
+
 // Moves the attempt on if its command has ended. Returns its outcome once it has no processes.
 pub fn Attempt.advance(edit self, setup: Setup, now: MonotonicTime) -> Outcome? {
   // It has won exactly if its own output was moved into the shot folder.
   claim (result is some(:won)) == (Shot.publish returned true)
+
+  // It has lost if it was told so, or found its frame's name taken.
+  claim if result is some(:lost) {
+    (old @stage) is :stopping(:lost) or is_delivered(@scratch.ticket.frame)
+  }
+
+  claim if result is some(:won) { is_delivered(@scratch.ticket.frame) }
+  claim if @stage is :stopping(:lost) { (old @stage) is :stopping(:lost) }
   claim before Shot.publish(_, scratch) { identical(scratch, old @scratch) }
 
   // It goes by how its command really ended.

@@ -1,14 +1,14 @@
 // The loop that owns the schedule and the attempts, and renders a shot.
 import system
 import tasks
-import ./attempts { Attempt, Outcome, Setup }
+import ./attempts { Attempt, Outcome, Setup, is_delivered }
 import ./frames { FrameNumber }
 import ./jobs
 import ./meter { Cost }
 import ./pace { FrameCost, Suspicion, Timings }
 import ./proc { Snapshot }
 import ./report { History, Record }
-import ./schedule { Allowance, Schedule, Ticket }
+import ./schedule { Allowance, Schedule, Ticket, has_had_rounds }
 import ./shot { Scratch }
 
 // How often /proc is read, and so the longest that the loop sleeps.
@@ -29,6 +29,21 @@ type Runner {
   claim every attempt in @attempts {
     if @schedule.won.has(attempt.scratch.ticket.frame) { attempt.is_stopping() }
   }
+  claim every attempt in @attempts {
+    if attempt.stage is :stopping(:lost) { @schedule.won.has(attempt.scratch.ticket.frame) }
+  }
+  // The report has a record of every attempt that has ended.
+  claim @history.records.map(record => record.ticket) == @schedule.finished
+  claim every method { @schedule.allowance == old @schedule.allowance }
+  claim every method {
+    every frame: FrameNumber {
+      if (old @schedule).accounts_for(frame) { @schedule.accounts_for(frame) }
+    }
+  }
+  // A frame only counts as won once it's in the shot folder.
+  claim every method {
+    every frame in @schedule.won { (old @schedule).won.has(frame) or is_delivered(frame) }
+  }
 
 type Work = next_frame | race(Ticket, Suspicion)
 
@@ -36,6 +51,12 @@ type Work = next_frame | race(Ticket, Suspicion)
 pub fn render(setup: Setup, frames: [FrameNumber], allowance: Allowance) -> History {
   proved require every i in 0..frames.size {
     every j in 0..i { frames[j] < frames[i] }
+  }
+
+  // Unless the run is interrupted, each frame reaches the shot folder or has had all its rounds.
+  claim is_interrupted returned true or every frame in frames {
+    is_delivered(frame)
+      or has_had_rounds(frame, allowance.retries + 1, result.records.map(record => record.ticket))
   }
 
   var runner = Runner {
@@ -57,7 +78,11 @@ pub fn render(setup: Setup, frames: [FrameNumber], allowance: Allowance) -> Hist
   runner.sweep_all()
 
   // Only the wait can be canceled, so that a signal is never mistaken for a frame's failure.
-  while not tasks.is_canceled() {
+  while not is_interrupted() {
+    invariant runner.schedule.allowance == allowance
+    invariant every frame in frames { runner.schedule.accounts_for(frame) }
+    invariant every frame in runner.schedule.won { is_delivered(frame) }
+
     tasks.uncanceled(forever, () => runner.step())
     if runner.schedule.is_over() { break }
     runner.wait()
@@ -66,6 +91,9 @@ pub fn render(setup: Setup, frames: [FrameNumber], allowance: Allowance) -> Hist
   tasks.uncanceled(forever, () => runner.wind_down())
   runner.history
 }
+
+// A claim can name this, where it can't name std's.
+fn is_interrupted() -> Bool { tasks.is_canceled() }
 
 fn Runner.wait(self) {
   jobs.wait_for_any(@attempts.map(attempt => attempt.job.id()), tick)
@@ -188,7 +216,9 @@ fn clear_away(ended: Attempt, outcome: Outcome) -> Record {
 
 // Notes what became of an attempt, and frees its slot.
 fn conclude(record: Record, edit schedule: Schedule, edit history: History) {
-  claim schedule.won == old schedule.won
+  claim schedule.won == old schedule.won and schedule.allowance == old schedule.allowance
+  claim history.records == old history.records + [record]
+    and schedule.finished == old schedule.finished + [record.ticket]
   claim any i, ticket in old schedule.running {
     ticket == record.ticket and schedule.running == (old schedule.running).without(i)
   }
