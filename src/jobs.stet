@@ -98,6 +98,13 @@ pub fn Launcher.kill_strays(self) { kill_marked(@mark) }
 
 // Kills the processes whose mark begins with `prefix`, and fails if some won't go.
 fn kill_marked(prefix: Str) {
+  claim before ProcessControl.signal_exact(pid, start_time, _) {
+    any proc.with_variable(sought) returned found {
+      sought == "{mark_variable}={prefix}"
+        and found.any(stray => stray.pid == pid and stray.start_time == start_time)
+    }
+  }
+
   deadline = Clock.monotonic() + stray_limit
 
   // A stray may start another just before it's killed, so this goes on until none is found.

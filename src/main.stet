@@ -77,6 +77,32 @@ fn run_name() -> Text {
 }
 
 fn run(options: Options, folder: Path) -> u8 {
+  // The frames that the shot folder lacks are rendered, once, as the options say.
+  claim runner.render.calls.size <= 1
+  claim before runner.render(given, todo, allowed) {
+    given.render == options.render
+      and given.check == options.check
+      and given.patience == options.patience
+      and allowed.slots == options.slots
+      and allowed.retries == options.retries
+      and any Shot.missing(_, range) returned lacking {
+        range == options.frames and lacking == todo
+      }
+  }
+
+  // The report and the exit code go by a last look at the shot folder.
+  claim before Report.text(told) {
+    runner.render returned _ and after runner.render returned _ {
+      any Shot.missing(_, range) returned lacking {
+        range == options.frames and lacking == told.missing
+      }
+    }
+  }
+
+  claim if succeeds {
+    any Report.text(told) returned _ { (result == 0) == told.missing.is_empty() }
+  }
+
   shot = Shot.open(folder, options.name, run_name())
   launcher = Launcher.new(shot)
   wanted = shot.missing(options.frames)

@@ -3,13 +3,13 @@ import system
 import tasks
 import ./attempts { Attempt, Outcome, Setup, is_delivered }
 import ./frames { FrameNumber }
-import ./jobs
+import ./jobs { Launcher }
 import ./meter { Cost }
 import ./pace { FrameCost, Suspicion, Timings }
 import ./proc { Snapshot }
 import ./report { History, Record }
 import ./schedule { Allowance, Schedule, Ticket, has_had_rounds }
-import ./shot { Scratch }
+import ./shot { Scratch, Shot }
 
 // How often /proc is read, and so the longest that the loop sleeps.
 const tick = 1s
@@ -58,6 +58,8 @@ pub fn render(setup: Setup, frames: [FrameNumber], allowance: Allowance) -> Hist
     is_delivered(frame)
       or has_had_rounds(frame, allowance.retries + 1, result.records.map(record => record.ticket))
   }
+
+  claim Runner.wind_down called
 
   var runner = Runner {
     setup,
@@ -233,6 +235,9 @@ fn announce(ticket: Ticket, news: Str) {
 }
 
 fn Runner.wind_down(edit self) {
+  // However the run ends, it sees every attempt out, and then clears up after them.
+  claim @attempts.is_empty() and Runner.sweep_all called
+
   // Work that has just finished is kept.
   @advance_attempts()
   for edit attempt in @attempts { attempt.stop(:interrupted, Clock.monotonic()) }
@@ -245,6 +250,10 @@ fn Runner.wind_down(edit self) {
 }
 
 fn Runner.sweep_all(edit self) {
+  // This would kill a live attempt, and pull the folder from under it.
+  proved require @attempts.is_empty()
+  claim @attempts.is_empty() and Launcher.kill_strays called and Shot.sweep_all called
+
   @history.sweep_failure = none
 
   // Strays go first, or they could write again to what has been swept.
