@@ -24,20 +24,70 @@ pub data FrameCost { frame: FrameNumber, cost: Cost }
 pub data Neighbors { finished: List<Cost>, running: List<Cost> }
 
 // What each frame of this run cost its winning attempt, in order of frame.
-pub type Timings { finished: List<FrameCost> = [] }
+pub type Timings { pub readonly finished: List<FrameCost> = [] }
+  claim every i in 0..@finished.size {
+    every j in 0..i { @finished[j].frame < @finished[i].frame }
+  }
+
+// Whether `other` is one of the two nearest finished frames on its side of `frame`.
+pub spec fn Timings.is_near(self, other: FrameNumber, frame: FrameNumber) -> Bool {
+  every a in @finished {
+    every b in @finished {
+      not (other < a.frame < b.frame < frame or frame <= a.frame < b.frame < other)
+    }
+  }
+}
+
+// Whether two frames are in the same stretch of unfinished ones.
+pub spec fn Timings.is_beside(self, other: FrameNumber, frame: FrameNumber) -> Bool {
+  other != frame and every done in @finished { (done.frame < other) == (done.frame < frame) }
+}
 
 pub fn Timings.new() -> Timings { Timings {} }
 
 fn Timings.position_of(self, frame: FrameNumber) -> Size {
+  claim result <= @finished.size
+  claim every i, other in @finished { (i < result) == (other.frame < frame) }
+
   @finished.partition_point(other => other.frame < frame)
 }
 
 pub fn Timings.add(edit self, frame: FrameNumber, cost: Cost) {
-  @finished.insert(@position_of(frame), FrameCost { frame, cost })
+  claim every entry: FrameCost {
+    @finished.has(entry)
+      == if entry.frame == frame { entry.cost == cost } else { (old @finished).has(entry) }
+  }
+
+  position = @position_of(frame)
+  if @finished.get(position)?.frame == frame {
+    @finished[position].cost = cost
+  } else {
+    @finished.insert(position, FrameCost { frame, cost })
+  }
 }
 
 // A running frame is a neighbor unless a finished one lies in between.
 pub fn Timings.neighbors_of(self, frame: FrameNumber, running: [FrameCost]) -> Neighbors {
+  // No neighbor is overlooked.
+  claim every other in @finished {
+    if @is_near(other.frame, frame) { result.finished.has(other.cost) }
+  }
+
+  claim every other in running {
+    if @is_beside(other.frame, frame) { result.running.has(other.cost) }
+  }
+
+  claim result.finished.is_empty() == @finished.is_empty()
+
+  // No other frame has a say.
+  claim every cost in result.finished {
+    any other in @finished { other.cost == cost and @is_near(other.frame, frame) }
+  }
+
+  claim every cost in result.running {
+    any other in running { other.cost == cost and @is_beside(other.frame, frame) }
+  }
+
   position = @position_of(frame)
   nearest = @finished[..position].last_items(reach) + @finished[position..].first_items(reach)
   beside = running.filter(other => other.frame != frame and @position_of(other.frame) == position)
@@ -70,6 +120,17 @@ pub fn suspect(reading: Reading, neighbors: Neighbors, patience: Duration) -> Su
       and not neighbors.finished.is_empty()
       and neighbors.finished.all(other => reading.cost.wall > other.wall * 2) {
     result == :stalled
+  }
+
+  // So is one that has used over four times the processor time of every neighbor.
+  claim if reading.load is not none
+      and reading.cost.wall >= patience
+      and not neighbors.finished.is_empty()
+      and neighbors.finished.all(
+        other => reading.cost.wall > other.wall * 2 and reading.cost.cpu > other.cpu * 4
+      )
+      and neighbors.running.all(other => reading.cost.cpu > other.cpu * 4) {
+    result is not none
   }
 
   load = try reading.load

@@ -58,3 +58,10 @@ test "neighbors are the nearest frames, in whatever order they finished" {
   expect neighbors.finished.map(cost => cost.wall) == [2s, 3s, 8s, 9s]
   expect neighbors.running.map(cost => cost.wall) == [4s, 7s]
 }
+
+test "a frame at the end of the shot has neighbors on one side, and none counts twice" {
+  var timings = Timings.new()
+  for frame in [-2, 1, -1, 1] { timings.add(frame, busy_for(1m + 1s * frame)) }
+  expect timings.neighbors_of(9, []).finished.map(cost => cost.wall) == [59s, 61s]
+  expect timings.neighbors_of(-9, []).finished.map(cost => cost.wall) == [58s, 59s]
+}
