@@ -38,6 +38,12 @@ claim never uses Shot.publish except [Attempt.follow]
 claim never uses Launcher.start except [Attempt.start, Attempt.follow]
 claim never uses Attempt.start except [runner.Runner.start]
 
+// `race_slow_frames` has the claims about what may be raced, and `fill_slots` races nothing.
+claim never uses runner.Runner.start except [
+  runner.Runner.race_slow_frames,
+  runner.Runner.fill_slots,
+]
+
 // Renders a shot. Each command is a shell line that runs in a scratch folder, with $FRAME, $OUTPUT
 // and $LAUNCH_DIR set.
 data Options {

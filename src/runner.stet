@@ -1,4 +1,6 @@
 // The loop that owns the schedule and the attempts, and renders a shot.
+part racing
+
 import system
 import tasks
 import ./attempts { Attempt, Outcome, Setup, is_delivered }
@@ -103,12 +105,18 @@ fn Runner.wait(self) {
 
 fn Runner.step(edit self) {
   @advance_attempts()
-  while @start(:next_frame) {}
+  @fill_slots()
   if Clock.monotonic() < @next_measurement { return }
 
   @next_measurement = Clock.monotonic() + tick
   @measure() catch e { return Log.line("couldn't read {e}") }
   @race_slow_frames()
+}
+
+fn Runner.fill_slots(edit self) {
+  claim before Runner.start(_, work) { work is :next_frame }
+
+  while @start(:next_frame) {}
 }
 
 fn Runner.measure(edit self) {
@@ -117,26 +125,23 @@ fn Runner.measure(edit self) {
   for edit attempt in @attempts { attempt.measure(processes, now) }
 }
 
-fn Runner.race_slow_frames(edit self) {
-  if not @schedule.has_spare_slot() { return }
-  readings = @attempts.filter_map(attempt => {
-    if attempt.is_stopping() { none } else { some((attempt.ticket(), attempt.meter.reading)) }
-  })
-
-  running =
-    readings.map(((ticket, reading)) => FrameCost { frame: ticket.frame, cost: reading.cost })
-
-  for (ticket, reading) in readings {
-    neighbors = @timings.neighbors_of(ticket.frame, running)
-    suspicion = pace.suspect(reading, neighbors, @setup.patience) else continue
-    _ = @start(:race(ticket, suspicion))
-  }
-}
-
 // Starts an attempt, if the schedule gives it a slot. Returns false if it doesn't.
 fn Runner.start(edit self, work: Work) -> Bool {
   claim Attempt.start.calls.size <= 1
   claim before Attempt.start(_, _) { (old @attempts).size < (old @schedule).allowance.slots }
+
+  // An original that's offered a spare slot has had its duplicate.
+  claim if work is :race(original, _) and @schedule.has_spare_slot() {
+    (old @schedule).has_spare_slot()
+      and (original.is_duplicate
+        or @schedule.raced.has(original)
+        or @schedule.won.has(original.frame)
+        or not (old @schedule).running.has(original))
+  }
+
+  claim @schedule.won == old @schedule.won
+  claim every ticket in old @schedule.running { @schedule.running.has(ticket) }
+  claim every ticket in old @schedule.raced { @schedule.raced.has(ticket) }
 
   granted = match work {
     :next_frame => @schedule.start_next(Clock.monotonic())
@@ -183,6 +188,12 @@ fn Runner.advance_attempt(edit self, position: Size) -> Bool {
     Attempt.advance returned some(_) and identical(swept, (old @attempts)[position].scratch)
   }
 
+  // Its neighbors are judged by what the winner was measured to cost.
+  claim if Attempt.advance returned some(:won) {
+    @history.records.last() is some(record)
+      and @timings.finished.has(FrameCost { frame: record.ticket.frame, cost: record.cost })
+  }
+
   outcome = @attempts[position].advance(@setup, Clock.monotonic()) else return false
   record = clear_away(@attempts.remove(position), outcome)
   frame = record.ticket.frame
@@ -201,6 +212,7 @@ fn Runner.advance_attempt(edit self, position: Size) -> Bool {
 // Removes an attempt's files, apart from the log of one that won or failed.
 fn clear_away(ended: Attempt, outcome: Outcome) -> Record {
   claim result.ticket == ended.scratch.ticket and result.outcome == outcome
+  claim result.cost == ended.meter.reading.cost
   claim Scratch.sweep called
   claim before Scratch.sweep(swept) { identical(swept, ended.scratch) }
 
@@ -218,6 +230,7 @@ fn clear_away(ended: Attempt, outcome: Outcome) -> Record {
 
 // Notes what became of an attempt, and frees its slot.
 fn conclude(record: Record, edit schedule: Schedule, edit history: History) {
+  claim schedule.raced == old schedule.raced
   claim schedule.won == old schedule.won and schedule.allowance == old schedule.allowance
   claim history.records == old history.records + [record]
     and schedule.finished == old schedule.finished + [record.ticket]

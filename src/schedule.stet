@@ -20,7 +20,7 @@ pub type Schedule {
   waiting: Deque<Turn> = Deque(),
   pub readonly running: List<Ticket> = [],
   // The originals that have had their duplicate.
-  raced: Set<Ticket> = Set(),
+  pub readonly raced: Set<Ticket> = Set(),
   pub readonly won: Set<FrameNumber> = Set(),
   given_up: Set<FrameNumber> = Set(),
   pub readonly finished: ProofOnly<List<Ticket>> = proof_only([]),

@@ -1,0 +1,114 @@
+// Picks the attempts that get a duplicate, by putting each to src/pace.stet with its neighbors.
+part of runner
+
+// Whether `other` is still at work on a frame next to the attempt's.
+spec fn Runner.is_running_beside(self, other: Attempt, attempt: Attempt) -> Bool {
+  not other.is_stopping()
+    and @timings.is_beside(other.scratch.ticket.frame, attempt.scratch.ticket.frame)
+}
+
+// Whether a neighbor, finished or running, has needed a quarter of the attempt's processor time.
+spec fn Runner.has_heavy_neighbor(self, attempt: Attempt) -> Bool {
+  cpu = attempt.meter.reading.cost.cpu
+  (any other in @timings.finished {
+    @timings.is_near(other.frame, attempt.scratch.ticket.frame) and other.cost.cpu * 4 >= cpu
+  })
+    or (any other in @attempts {
+      @is_running_beside(other, attempt) and other.meter.reading.cost.cpu * 4 >= cpu
+    })
+}
+
+spec fn Runner.is_in_heavy_sequence(self, attempt: Attempt) -> Bool {
+  attempt.meter.reading.load is some(load) and load > 250 and @has_heavy_neighbor(attempt)
+}
+
+// Whether the attempt is overdue, and is either idle or a lone runaway.
+spec fn Runner.is_stuck(self, attempt: Attempt) -> Bool {
+  reading = attempt.meter.reading
+  not attempt.is_stopping()
+    and reading.load is some(load)
+    and (load == 0 or not @has_heavy_neighbor(attempt))
+    and reading.cost.wall >= @setup.patience
+    and not @timings.finished.is_empty()
+    and every other in @timings.finished {
+      if @timings.is_near(other.frame, attempt.scratch.ticket.frame) {
+        reading.cost.wall > other.cost.wall * 2
+      }
+    }
+}
+
+// Returns the attempts that deserve a duplicate, each with the reason.
+fn Runner.suspects(self) -> List<(Ticket, Suspicion)> {
+  claim every suspect in result {
+    any attempt in @attempts {
+      attempt.scratch.ticket == suspect.0 and not @is_in_heavy_sequence(attempt)
+    }
+  }
+
+  claim every attempt in @attempts {
+    if @is_stuck(attempt) {
+      any suspect in result { suspect.0 == attempt.scratch.ticket }
+    }
+  }
+
+  running = @running_costs()
+  var suspects = List<(Ticket, Suspicion)>()
+  for attempt in @attempts {
+    if @suspicion_of(attempt, running) is some(suspicion) {
+      suspects.push((attempt.ticket(), suspicion))
+    }
+  }
+
+  suspects
+}
+
+fn Runner.running_costs(self) -> List<FrameCost> {
+  @attempts.filter_map(attempt => {
+    if attempt.is_stopping() { return none }
+    FrameCost { frame: attempt.ticket().frame, cost: attempt.meter.reading.cost }
+  })
+}
+
+fn Runner.suspicion_of(self, attempt: Attempt, running: [FrameCost]) -> Suspicion? {
+  proved require running == @running_costs()
+  claim if @is_in_heavy_sequence(attempt) { result is none }
+  claim if @is_stuck(attempt) { result is not none }
+
+  if attempt.is_stopping() { return none }
+  neighbors = @timings.neighbors_of(attempt.ticket().frame, running)
+  pace.suspect(attempt.meter.reading, neighbors, @setup.patience)
+}
+
+fn Runner.race_slow_frames(edit self) {
+  // A heavy sequence isn't rendered twice.
+  claim before Runner.start(_, work) {
+    work is :race(original, _) and any attempt in old @attempts {
+      attempt.scratch.ticket == original and not (old self).is_in_heavy_sequence(attempt)
+    }
+  }
+
+  // No slot is left spare while a stuck original hasn't had its duplicate.
+  claim if @schedule.has_spare_slot() {
+    every attempt in old @attempts {
+      if (old self).is_stuck(attempt) and not attempt.scratch.ticket.is_duplicate {
+        @schedule.raced.has(attempt.scratch.ticket)
+      }
+    }
+  }
+
+  if not @schedule.has_spare_slot() { return }
+  suspects = @suspects()
+  for at, (ticket, suspicion) in suspects {
+    invariant @schedule.won == old @schedule.won
+    invariant every other in old @schedule.running { @schedule.running.has(other) }
+    invariant if @schedule.has_spare_slot() {
+      every suspect in suspects[..at] {
+        suspect.0.is_duplicate
+          or @schedule.raced.has(suspect.0)
+          or @schedule.won.has(suspect.0.frame)
+      }
+    }
+
+    _ = @start(:race(ticket, suspicion))
+  }
+}
