@@ -247,3 +247,28 @@ test "the morning report says what's missing, and what became of each troubled f
     expect paths_with(".log").size == 6 and paths_with("frame3-round1.log").is_empty()
   })
 }
+
+test "a frame that someone adds during a race is kept, and isn't rendered again" with scenarios {
+  with_workstation(() => {
+    process = start_race()
+    write_file("shot/f2", "mine top, mine bottom")
+    expect process.wait_for_exit(1m) == 0 and winners() == "1.1 mine" and is_swept()
+    expect process.stderr().count("lost the race") == 2 and not process.stderr().contains("round2")
+  })
+}
+
+test "runaways are each raced if a finished frame lies between them" with scenarios {
+  with_workstation(() => {
+    result = race("--frames 1-5 --slots {each(3, 8)} --render 10,2.1=spin,4.1=spin")
+    expect result.exit_code == 0 and winners() == "1.1 2.1d 3.1 4.1d 5.1" and is_swept()
+    expect result.stderr.count("far more processor time") == 2
+  })
+}
+
+test "a run that can't look for strays carries on, and says so in its report" with scenarios {
+  scenarios.run(main, autostart: false, other_programs: _ => 3, () => {
+    result = race("--frames 1 --slots 1 --render 1 --retries 0")
+    expect result.exit_code == 1 and result.stdout.contains("the render exited with 3")
+    expect result.stdout.contains("Couldn't sweep") and result.stdout.contains("/proc")
+  })
+}

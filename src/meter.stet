@@ -11,6 +11,11 @@ pub fn Cost.load(self) -> Load {
   claim if @wall >= 1ms and @cpu >= @wall { result == 1000 }
   claim if @cpu <= 0s { result == 0 }
 
+  // It's never understated, which could make a frame that's hard at work look stalled.
+  claim every share: Load {
+    if @wall >= 1ms and @cpu.micros() >= @wall.ms() * share { result >= share }
+  }
+
   (@cpu.micros() / max(@wall.ms(), 1)).clamp(0, 1000)
 }
 
