@@ -120,7 +120,12 @@ pub fn Attempt.start(setup: Setup, ticket: Ticket) -> Attempt {
 }
 
 pub fn Attempt.ticket(self) -> Ticket { @scratch.ticket }
-pub fn Attempt.is_stopping(self) -> Bool { @stage is :stopping(_) }
+
+pub fn Attempt.is_stopping(self) -> Bool {
+  claim result == (@stage is not :running(_))
+
+  @stage is :stopping(_)
+}
 
 pub fn Attempt.measure(edit self, processes: Snapshot, now: MonotonicTime) {
   cpu = processes.cpu_of_job(@job.pid()) else return

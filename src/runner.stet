@@ -130,6 +130,15 @@ fn Runner.start(edit self, work: Work) -> Bool {
   claim Attempt.start.calls.size <= 1
   claim before Attempt.start(_, _) { (old @attempts).size < (old @schedule).allowance.slots }
 
+  // A duplicate is only started for the original that was named, and in a slot that no frame wants.
+  claim before Attempt.start(_, started) {
+    if work is :race(original, _) {
+      started == Ticket { ..original, is_duplicate: true } and (old @schedule).has_spare_slot()
+    } else {
+      not started.is_duplicate
+    }
+  }
+
   // An original that's offered a spare slot has had its duplicate.
   claim if work is :race(original, _) and @schedule.has_spare_slot() {
     (old @schedule).has_spare_slot()

@@ -149,6 +149,8 @@ pub fn Schedule.start_duplicate(edit self, original: Ticket) -> Ticket? {
 }
 
 pub fn Schedule.has_spare_slot(self) -> Bool {
+  claim result == (@waiting.size == 0 and @running.size < @allowance.slots)
+
   @waiting.is_empty() and @running.size < @allowance.slots
 }
 
