@@ -60,6 +60,7 @@ pub fn Launcher.start(self, shell_line: Str, scratch: Scratch) -> Job {
 
   // It runs the line that it's given, as a tree, for the attempt's own frame and output.
   claim exec.start.calls.size <= 1
+  claim succeeds == (exec.start returned :started(_))
   claim before exec.start(command, start) {
     command == exec.any_shell("/bin/sh", shell_line)
       and start.group is :tree(_)

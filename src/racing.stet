@@ -99,8 +99,6 @@ fn Runner.race_slow_frames(edit self) {
   if not @schedule.has_spare_slot() { return }
   suspects = @suspects()
   for at, (ticket, suspicion) in suspects {
-    invariant @schedule.won == old @schedule.won
-    invariant every other in old @schedule.running { @schedule.running.has(other) }
     invariant if @schedule.has_spare_slot() {
       every suspect in suspects[..at] {
         suspect.0.is_duplicate

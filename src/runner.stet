@@ -83,7 +83,6 @@ pub fn render(setup: Setup, frames: [FrameNumber], allowance: Allowance) -> Hist
 
   // Only the wait can be canceled, so that a signal is never mistaken for a frame's failure.
   while not is_interrupted() {
-    invariant runner.schedule.allowance == allowance
     invariant every frame in frames { runner.schedule.accounts_for(frame) }
     invariant every frame in runner.schedule.won { is_delivered(frame) }
 
@@ -209,13 +208,28 @@ fn Runner.advance_attempt(edit self, position: Size) -> Bool {
   if outcome is :won { @timings.add(frame, record.cost) }
   if outcome is :won | :lost and not @schedule.won.has(frame) {
     @schedule.win(frame)
-    for edit rival in @attempts {
-      if rival.ticket().frame == frame { rival.stop(:lost, Clock.monotonic()) }
-    }
+    stop_rivals(edit @attempts, frame)
   }
 
   conclude(record, edit @schedule, edit @history)
   true
+}
+
+fn stop_rivals(edit attempts: List<Attempt>, frame: FrameNumber) {
+  claim attempts.size == old attempts.size
+  claim every i, attempt in attempts {
+    was = (old attempts)[i]
+    attempt.scratch.ticket == was.scratch.ticket
+      and if was.scratch.ticket.frame == frame {
+        attempt.is_stopping()
+      } else {
+        attempt.stage == was.stage
+      }
+  }
+
+  for edit rival in attempts {
+    if rival.ticket().frame == frame { rival.stop(:lost, Clock.monotonic()) }
+  }
 }
 
 // Removes an attempt's files, apart from the log of one that won or failed.
