@@ -10,7 +10,7 @@ import time
 import unix
 import ./attempts { Attempt, Setup }
 import ./frames { FrameRange, NamePattern }
-import ./jobs { Launcher }
+import ./jobs { Job, Launcher }
 import ./report { Report }
 import ./runner
 import ./schedule { Allowance }
@@ -33,6 +33,10 @@ claim never uses files except [
 
 // `Attempt.follow` has the claims about what may be published, and nothing goes around it.
 claim never uses Shot.publish except [Attempt.follow]
+
+// An attempt always knows that its job was told to stop, and only a stray is signaled by its pid.
+claim never uses Job.stop except [Attempt.stop]
+claim never uses ProcessControl except [jobs.kill_marked]
 
 // Every process belongs to an attempt that has a slot.
 claim never uses Launcher.start except [Attempt.start, Attempt.follow]

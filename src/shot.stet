@@ -45,10 +45,18 @@ pub fn Shot.open(folder: Path, names: NamePattern, run_name: Str) -> Shot {
     }
   }
 
+  claim before io.lock(locked, _, is_shared) {
+    not is_shared
+      and any io.real_path(asked) returned real { asked == folder and locked == work_folder(real) }
+  }
+
   claim if succeeds {
-    result.folder == folder and result.names == names and any io.real_path(asked) returned real {
-      asked == folder and result.work == work_folder(real)
-    }
+    io.lock returned _
+      and result.folder == folder
+      and result.names == names
+      and any io.real_path(asked) returned real {
+        asked == folder and result.work == work_folder(real)
+      }
   }
 
   io.make_folders(folder)
@@ -64,7 +72,7 @@ pub fn Shot.open(folder: Path, names: NamePattern, run_name: Str) -> Shot {
   }
 
   io.make_folders(work)
-  lock = io.lock("{work}/", lock_wait) catch io.Error { reason: :busy, .. } {
+  lock = io.lock(work, lock_wait) catch io.Error { reason: :busy, .. } {
     fail error.other("another run is rendering into {folder}")
   }
 
