@@ -5,6 +5,9 @@
   drains, and never delay a frame that hasn't had its turn.
 - **Two adjacent frames that both spin forever** look the same in /proc as the start of an
   explosion. They're left alone, since the spec asks not to render an explosion twice.
+- **Rule 6 when nothing is left to enforce it.** If the runner and its keepers all get SIGKILL,
+  helpers live on until the next run. Only a control group would end them sooner, and that needs
+  setting up.
 
 ## Rules that must always hold
 1. The shot folder only ever holds whole frames, each from a single attempt, even if the runner is
@@ -31,6 +34,7 @@
   Work that a daemon does for the render, as under Docker, isn't seen, so such a render looks
   stalled when it's overdue, and needs a `--hang-limit` above its longest frame.
 - An attempt that's stopped gets SIGTERM, and SIGKILL 3 seconds later. It keeps its slot until then.
+  If even SIGKILL doesn't end it, as on a dead network mount, the slot is freed within seconds.
 - If the runner is killed, its attempts die with it. The next run sweeps their scratch folders.
 - Each command runs under a keeper process, stet-exec. If that's killed, the attempt fails and the
   runner kills its helpers. If the runner is killed too, they live on until the next run for that
