@@ -1,4 +1,5 @@
 // One attempt at a frame, from the start of its render to its outcome.
+import tasks
 import ./frames { FrameNumber }
 import ./jobs { Ending, Job, Launcher }
 import ./meter { Cost, Meter }
@@ -146,6 +147,9 @@ pub spec fn is_delivered(frame: FrameNumber) -> Bool {
   any Shot.publish(_, scratch) returned _ { scratch.ticket.frame == frame }
 }
 
+// Whether the run has had a signal. It's always false inside `tasks.uncanceled`.
+pub fn is_interrupted() -> Bool { tasks.is_canceled() }
+
 // Moves the attempt on if its command has ended. Returns its outcome once it has no processes.
 pub fn Attempt.advance(edit self, setup: Setup, now: MonotonicTime) -> Outcome? {
   // It has won exactly if its own output was moved into the shot folder.
@@ -159,6 +163,12 @@ pub fn Attempt.advance(edit self, setup: Setup, now: MonotonicTime) -> Outcome? 
   claim if result is some(:won) { is_delivered(@scratch.ticket.frame) }
   claim if @stage is :stopping(:lost) { (old @stage) is :stopping(:lost) }
   claim before Shot.publish(_, scratch) { identical(scratch, old @scratch) }
+
+  // A signal to the run may have reached its commands too, and a renderer may then save what it has
+  // and exit with 0. So an output only counts if the run was uninterrupted after its command ended.
+  claim before Shot.publish(_, _) {
+    after Job.poll returned _ { is_interrupted returned false }
+  }
 
   // It goes by how its command really ended.
   claim before Attempt.follow(_, ending, _) {

@@ -3,7 +3,7 @@ part racing
 
 import system
 import tasks
-import ./attempts { Attempt, Outcome, Setup, is_delivered }
+import ./attempts { Attempt, Outcome, Setup, is_delivered, is_interrupted }
 import ./frames { FrameNumber }
 import ./jobs { Launcher }
 import ./meter { Cost }
@@ -94,9 +94,6 @@ pub fn render(setup: Setup, frames: [FrameNumber], allowance: Allowance) -> Hist
   tasks.uncanceled(forever, () => runner.wind_down())
   runner.history
 }
-
-// A claim can name this, where it can't name std's.
-fn is_interrupted() -> Bool { tasks.is_canceled() }
 
 fn Runner.wait(self) {
   jobs.wait_for_any(@attempts.map(attempt => attempt.job.id()), tick)
