@@ -35,6 +35,9 @@
   stalled when it's overdue, and needs a `--hang-limit` above its longest frame.
 - An attempt that's stopped gets SIGTERM, and SIGKILL 3 seconds later. It keeps its slot until then.
   If even SIGKILL doesn't end it, as on a dead network mount, the slot is freed within seconds.
+- Once a run has had a signal it keeps no more frames, even one that has just finished, since a
+  shutdown signals the renderers too, and one may save half a frame and exit with 0. If only the
+  renderer is signaled, that looks like a clean exit, and it takes a `--check` to tell.
 - If the runner is killed, its attempts die with it. The next run sweeps their scratch folders.
 - Each command runs under a keeper process, stet-exec. If that's killed, the attempt fails and the
   runner kills its helpers. If the runner is killed too, they live on until the next run for that

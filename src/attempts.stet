@@ -7,6 +7,9 @@ import ./proc { Snapshot }
 import ./schedule { Ticket }
 import ./shot { Flaw, Scratch, Shot }
 
+// A signal reaches the run by way of another thread, so this is how long it's given to arrive.
+const signal_lag = 20ms
+
 // What all of a run's attempts have in common.
 pub data Setup {
   shot: Shot,
@@ -147,10 +150,14 @@ pub spec fn is_delivered(frame: FrameNumber) -> Bool {
   any Shot.publish(_, scratch) returned _ { scratch.ticket.frame == frame }
 }
 
-// Whether the run has had a signal. It's always false inside `tasks.uncanceled`.
-pub fn is_interrupted() -> Bool { tasks.is_canceled() }
+// Whether the run has had a signal by now. It's always false inside `tasks.uncanceled`.
+fn has_had_signal() -> Bool {
+  _ = tasks.sleep(signal_lag)
+  tasks.is_canceled()
+}
 
 // Moves the attempt on if its command has ended. Returns its outcome once it has no processes.
+// Unless the attempt is stopping, don't call this inside `tasks.uncanceled`, which hides a signal.
 pub fn Attempt.advance(edit self, setup: Setup, now: MonotonicTime) -> Outcome? {
   // It has won exactly if its own output was moved into the shot folder.
   claim (result is some(:won)) == (Shot.publish returned true)
@@ -167,7 +174,7 @@ pub fn Attempt.advance(edit self, setup: Setup, now: MonotonicTime) -> Outcome? 
   // A signal to the run may have reached its commands too, and a renderer may then save what it has
   // and exit with 0. So an output only counts if the run was uninterrupted after its command ended.
   claim before Shot.publish(_, _) {
-    after Job.poll returned _ { is_interrupted returned false }
+    after Job.poll returned _ { has_had_signal returned false }
   }
 
   // It goes by how its command really ended.
@@ -177,7 +184,7 @@ pub fn Attempt.advance(edit self, setup: Setup, now: MonotonicTime) -> Outcome? 
 
   claim if result is not none { Job.poll returned some(_) }
 
-  ending = @job.poll(now) else {
+  ending = tasks.uncanceled(forever, () => @job.poll(now)) else {
     @enforce_limits(setup, now)
     return none
   }
@@ -185,7 +192,10 @@ pub fn Attempt.advance(edit self, setup: Setup, now: MonotonicTime) -> Outcome? 
   // The kernel's total is up to date, but /proc may have shown helpers that it leaves out.
   @earlier_cpu = max(@earlier_cpu + (ending.cpu else 0s), @meter.reading.cost.cpu)
   @meter.record(Cost { wall: now - @started, cpu: @earlier_cpu })
-  @follow(ending, setup) catch e { Outcome.failed(:trouble("{e}")) }
+  if has_had_signal() { @stop(:interrupted, now) }
+  tasks.uncanceled(forever, () => @follow(ending, setup)) catch e {
+    Outcome.failed(:trouble("{e}"))
+  }
 }
 
 // A race can't help if the duplicate is stuck too, or if stuck frames hold every slot.

@@ -232,7 +232,7 @@ test "the morning report says what's missing, and what became of each troubled f
     expect result.stdout.lines().filter(line => not line.starts_with("Logs: ")).join("\n") == """
       INCOMPLETE: the shot folder has 5 of 6 frames (1-6).
       Missing: 4
-      Rendered 4 in 0:00:51, and skipped 1 already there.
+      Rendered 4 in 0:00:52, and skipped 1 already there.
       The median frame took 0:00:10, and the slowest was 6 at 0:00:15.
       Duplicates won 1 of 1 race. Losers used 0:00:01 of processor time.
 

@@ -3,7 +3,7 @@ part racing
 
 import system
 import tasks
-import ./attempts { Attempt, Outcome, Setup, is_delivered, is_interrupted }
+import ./attempts { Attempt, Outcome, Setup, is_delivered }
 import ./frames { FrameNumber }
 import ./jobs { Launcher }
 import ./meter { Cost }
@@ -81,12 +81,12 @@ pub fn render(setup: Setup, frames: [FrameNumber], allowance: Allowance) -> Hist
 
   runner.sweep_all()
 
-  // Only the wait can be canceled, so that a signal is never mistaken for a frame's failure.
+  // Work on files and processes is never canceled, so that a signal isn't mistaken for a failure.
   while not is_interrupted() {
     invariant every frame in frames { runner.schedule.accounts_for(frame) }
     invariant every frame in runner.schedule.won { is_delivered(frame) }
 
-    tasks.uncanceled(forever, () => runner.step())
+    runner.step()
     if runner.schedule.is_over() { break }
     runner.wait()
   }
@@ -95,12 +95,19 @@ pub fn render(setup: Setup, frames: [FrameNumber], allowance: Allowance) -> Hist
   runner.history
 }
 
+// A claim can name this, where it can't name std's.
+fn is_interrupted() -> Bool { tasks.is_canceled() }
+
 fn Runner.wait(self) {
   jobs.wait_for_any(@attempts.map(attempt => attempt.job.id()), tick)
 }
 
 fn Runner.step(edit self) {
   @advance_attempts()
+  if not tasks.is_canceled() { tasks.uncanceled(forever, () => @start_attempts()) }
+}
+
+fn Runner.start_attempts(edit self) {
   @fill_slots()
   if Clock.monotonic() < @next_measurement { return }
 
@@ -237,11 +244,11 @@ fn clear_away(ended: Attempt, outcome: Outcome) -> Record {
   claim before Scratch.sweep(swept) { identical(swept, ended.scratch) }
 
   var record = Record { ticket: ended.ticket(), outcome, cost: ended.meter.reading.cost }
-  {
+  tasks.uncanceled(forever, () => {
     ended.scratch.sweep()
     if outcome is not :won { record.last_words = ended.scratch.last_words() }
     if outcome is :lost | :interrupted { ended.scratch.discard_log() }
-  } catch e {
+  }) catch e {
     announce(record.ticket, "couldn't clear away {e}")
   }
 
@@ -270,9 +277,8 @@ fn announce(ticket: Ticket, news: Str) {
 fn Runner.wind_down(edit self) {
   // However the run ends, it sees every attempt out, and then clears up after them.
   claim @attempts.is_empty() and Runner.sweep_all called
+  claim if (old @attempts).is_empty() { @history.records == old @history.records }
 
-  // Work that has just finished is kept.
-  @advance_attempts()
   for edit attempt in @attempts { attempt.stop(:interrupted, Clock.monotonic()) }
   while not @attempts.is_empty() {
     @wait()
