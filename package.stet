@@ -2,9 +2,9 @@ stet 55 sha384:26ddffcae810c9e652173bd82c143449b901fbec22662ef3d37be99e9c436ea6b
 
 // All that this program may access. If its code needs more, stet check says what to add.
 limits src/main.stet
-  // The work folder is beside the shot folder.
-  may edit $--shot, $--shot/..
-  may read ., /proc
+  // The work folder is beside wherever the shot folder's links lead, and `$--shot/..` doesn't
+  // always name that place. The claims in src/main.stet and src/shot.stet say what may change.
+  may edit anything
   may run /bin/sh -c *
   only src/shot may use files except files.read
   only src/attempts may use src/shot.Shot.publish

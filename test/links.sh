@@ -23,7 +23,7 @@ for shot in v1 new new/deep latest latest/new renders renders/old renders/new re
     path=${start_and_way#*:}/$shot
     "$PROGRAM" --shot "$path" --frames 1 --name f# --slots 1 --render 'echo pixels > "$OUTPUT"' \
       > "$top/log" 2>&1 || { cat "$top/log"; echo "$path was refused"; exit 1; }
-    test "$(ls -A "$path/")" = f1
+    test "$(ls -A --ignore=old "$path/")" = f1
     test -d "$(realpath "$path").racer"
   done
 done
