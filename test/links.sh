@@ -27,3 +27,12 @@ for shot in v1 new new/deep latest latest/new renders renders/old renders/new re
     test -d "$(realpath "$path").racer"
   done
 done
+
+# A link that's pointed at the next version during a run doesn't take the run's frames with it.
+make_project
+mkdir project/v2
+"$PROGRAM" --shot project/latest --frames 1-3 --name f# --slots 1 --render '
+  if [ "$FRAME" = 2 ]; then ln -sfn v2 "$LAUNCH_DIR/project/latest"; fi
+  echo pixels > "$OUTPUT"'
+test "$(ls -A project/v1 | xargs)" = 'f1 f2 f3'
+test -z "$(ls -A project/v2)"
