@@ -50,12 +50,14 @@ pub fn Shot.open(folder: Path, names: NamePattern, run_name: Str) -> Shot {
       and any io.real_path(asked) returned real { asked == folder and locked == work_folder(real) }
   }
 
+  // Frames go to the folder that was locked, wherever a link to it may lead later.
   claim if succeeds {
     io.lock returned _
-      and result.folder == folder
       and result.names == names
       and any io.real_path(asked) returned real {
-        asked == folder and result.work == work_folder(real)
+        asked == folder
+          and result.folder == system.any_path(real)
+          and result.work == work_folder(real)
       }
   }
 
