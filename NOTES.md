@@ -47,5 +47,6 @@
 - Logs are kept for attempts that won or failed. Of a loser's, only the last line is, in the report.
 - A disk error during an attempt fails that attempt, and not the run.
 - One run at a time may use a shot folder. A second waits 5 seconds, and is then refused.
+- Links in `--shot` are followed once, at the start, and SHOT.racer is beside where they lead.
 - The shot folder's parent has to be writable and on the same mount, since SHOT.racer goes there.
 - Frame numbers have at most seven digits, and may be negative.

@@ -52,24 +52,23 @@ pub fn Shot.open(folder: Path, names: NamePattern, run_name: Str) -> Shot {
 
   // Frames go to the folder that was locked, wherever a link to it may lead later.
   claim if succeeds {
-    io.lock returned _
-      and result.names == names
-      and any io.real_path(asked) returned real {
-        asked == folder
-          and result.folder == system.any_path(real)
-          and result.work == work_folder(real)
-      }
+    io.lock returned _ and result.names == names and any io.real_path(asked) returned real {
+      asked == folder
+        and result.folder == system.any_path(real)
+        and result.work == work_folder(real)
+    }
   }
 
   io.make_folders(folder)
 
   // Every way to spell the shot folder has to lead to the same lock.
   real_path = io.real_path(folder)
+  real_folder = system.any_path(real_path)
   work = work_folder(real_path)
 
   // A rename can't cross mounts, and it's better to learn that before the first frame is rendered.
   origin = if io.exists(work) { work } else { system.any_path("{real_path}/..") }
-  if real_path == "/" or not is_same_mount(origin, folder) {
+  if real_path == "/" or not is_same_mount(origin, real_folder) {
     fail error.other("frames can't be moved in atomically from {work}, so use a subfolder")
   }
 
@@ -80,7 +79,7 @@ pub fn Shot.open(folder: Path, names: NamePattern, run_name: Str) -> Shot {
 
   io.make_folders(below(work, run_name))
   stat = io.open(work).stat()
-  Shot { folder, work, names, run_name, lock, id: "{stat.device}:{stat.inode}" }
+  Shot { folder: real_folder, work, names, run_name, lock, id: "{stat.device}:{stat.inode}" }
 }
 
 fn work_folder(real_shot_folder: Str) -> Path { system.any_path("{real_shot_folder}.racer") }
