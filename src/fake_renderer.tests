@@ -1,6 +1,7 @@
 // Stands in for /bin/sh on the simulated machine. A "command" is a list of plans, such as
 // `10,3=fail,4.1=hang,4.1d=spin`. The last one that matches the frame, or the attempt, is played.
 // There 4.1 is frame 4's first round, 4.1d its duplicate, and a number is seconds of work.
+// `gpu90` loads its scene for a second, and then uses a twentieth of a core for 90.
 // The command `check` refuses a frame that's black or incomplete.
 import io
 import system
@@ -22,17 +23,24 @@ fn plan_for(command: Str, frame: Str, attempt: Str) -> Text {
 }
 
 // Shows this process in /proc, under a keeper of its own.
-fn show_cpu(seconds: Int) {
+fn show_cpu(used: Duration) {
   pid = Process.pid()
   io.make_folders("/proc/{pid}", durable: false)
-  line = "{pid} (sh) R {pid + 1_000_000} 1 1 0 -1 0 0 0 0 0 {seconds * 100} 0 0 0"
+  line = "{pid} (sh) R {pid + 1_000_000} 1 1 0 -1 0 0 0 0 0 {used.ms() / 10} 0 0 0"
   io.save("/proc/{pid}/stat", line, durable: false)
 }
 
 // Each second is shown as it begins, since the fake kernel has no total to give at the exit.
 fn work(seconds: Int) {
   for second in 1..=seconds {
-    show_cpu(second)
+    show_cpu(1s * second)
+    _ = tasks.sleep(1s)
+  }
+}
+
+fn work_on_gpu(seconds: Int) {
+  for second in 0..=seconds {
+    show_cpu(1s + 50ms * second)
     _ = tasks.sleep(1s)
   }
 }
@@ -55,6 +63,7 @@ fn render(plan: Str, output: Path, attempt: Str) -> u8 {
       _ = tasks.sleep(forever)
     }
     "spin" => work(Int.max_value())
+    _ if plan.strip_prefix("gpu")?.to_int() is some(seconds) => work_on_gpu(seconds)
     else => work(plan.to_int() else panic("there's no plan {plan}"))
   }
 

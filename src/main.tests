@@ -145,6 +145,22 @@ test "an explosion isn't rendered twice, even with slots to spare" with scenario
   })
 }
 
+test "nor is an explosion whose time goes to the GPU" with scenarios {
+  with_workstation(() => {
+    plans = "10,4=gpu200,5=gpu260,6=gpu300,7=gpu240"
+    result = race("--frames 1-8 --slots {each(4, 8, 16)} --render {plans}")
+    expect result.exit_code == 0 and not result.stderr.contains("being raced")
+  })
+}
+
+test "a frame that crawls alone is raced, and so is one that hangs in an explosion" with scenarios {
+  with_workstation(() => {
+    plans = each("10,4.1=gpu900", "10,3=gpu200,4.1=hang,5=gpu200")
+    result = race("--frames 1-6 --slots 8 --render {plans}")
+    expect result.stderr.count("being raced") == 1 and winners() == "1.1 2.1 3.1 4.1d 5.1 6.1"
+  })
+}
+
 test "whatever fails during a race, each frame is whole and from one attempt" with scenarios {
   with_workstation(() => {
     options = "--frames 1-2 --slots 2 --patience 1s --retries 0 --render 1"
