@@ -110,6 +110,14 @@ pub fn suspect(reading: Reading, neighbors: Neighbors, patience: Duration) -> Su
     result is none
   }
 
+  // So is one that's doing any real work, at over a fiftieth of a core, while a frame beside it is
+  // running and has needed a quarter as much.
+  claim if reading.load is some(busy)
+      and busy > 20
+      and neighbors.running.any(other => other.cpu * 4 >= reading.cost.cpu) {
+    result is none
+  }
+
   // So is a young frame, and one that hasn't taken twice as long as a finished neighbor.
   claim if reading.cost.wall < patience { result is none }
   claim if neighbors.finished.any(other => reading.cost.wall <= other.wall * 2) { result is none }

@@ -7,19 +7,26 @@ spec fn Runner.is_running_beside(self, other: Attempt, attempt: Attempt) -> Bool
     and @timings.is_beside(other.scratch.ticket.frame, attempt.scratch.ticket.frame)
 }
 
+// Whether a frame that's running beside the attempt has needed a quarter of its processor time.
+spec fn Runner.has_heavy_running_neighbor(self, attempt: Attempt) -> Bool {
+  any other in @attempts {
+    @is_running_beside(other, attempt)
+      and other.meter.reading.cost.cpu * 4 >= attempt.meter.reading.cost.cpu
+  }
+}
+
 // Whether a neighbor, finished or running, has needed a quarter of the attempt's processor time.
 spec fn Runner.has_heavy_neighbor(self, attempt: Attempt) -> Bool {
   cpu = attempt.meter.reading.cost.cpu
   (any other in @timings.finished {
     @timings.is_near(other.frame, attempt.scratch.ticket.frame) and other.cost.cpu * 4 >= cpu
-  })
-    or (any other in @attempts {
-      @is_running_beside(other, attempt) and other.meter.reading.cost.cpu * 4 >= cpu
-    })
+  }) or @has_heavy_running_neighbor(attempt)
 }
 
 spec fn Runner.is_in_heavy_sequence(self, attempt: Attempt) -> Bool {
-  attempt.meter.reading.load is some(load) and load > 250 and @has_heavy_neighbor(attempt)
+  attempt.meter.reading.load is some(load)
+    and ((load > 250 and @has_heavy_neighbor(attempt))
+      or (load > 20 and @has_heavy_running_neighbor(attempt)))
 }
 
 // Whether the attempt is overdue, and is either idle or a lone runaway.
