@@ -155,7 +155,7 @@ test "nor is an explosion whose time goes to the GPU" with scenarios {
 
 test "a frame that crawls alone is raced, and so is one that hangs in an explosion" with scenarios {
   with_workstation(() => {
-    plans = each("10,4.1=gpu900", "10,3=gpu200,4.1=hang,5=gpu200")
+    plans = each("10,4.1=gpu900", "10,3=gpu200,4=gpu200,5=gpu200,4.1=hang")
     result = race("--frames 1-6 --slots 8 --render {plans}")
     expect result.stderr.count("being raced") == 1 and winners() == "1.1 2.1 3.1 4.1d 5.1 6.1"
   })

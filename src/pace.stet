@@ -14,6 +14,9 @@ const stalled_factor = 4
 // It's a runaway if it has used this many times as much processor time as any neighbor.
 const runaway_factor = 4
 
+// Up to this load it may only be polling. Above it, it may be feeding a GPU or reading a cache.
+const polling_load = 20
+
 // With no finished frame to go by, it has to be idle for this many times the patience.
 const unmeasured_factor = 10
 
@@ -150,10 +153,13 @@ pub fn suspect(reading: Reading, neighbors: Neighbors, patience: Duration) -> Su
   }
 
   if neighbors.finished.any(other => wall <= other.wall * overdue_factor) { return none }
+
+  // The first frames of a heavy sequence have only each other to vouch for them.
+  has_company = neighbors.running.any(other => cpu <= other.cpu * runaway_factor)
+  if has_company and load > polling_load { return none }
   if neighbors.finished.all(other => load * stalled_factor <= other.load()) { return :stalled }
 
   // A frame that's only slow because the machine is busy has used no more than its neighbors.
   if neighbors.finished.any(other => cpu <= other.cpu * runaway_factor) { return none }
-  if neighbors.running.any(other => cpu <= other.cpu * runaway_factor) { return none }
-  :runaway
+  if has_company { none } else { :runaway }
 }
