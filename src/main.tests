@@ -161,6 +161,14 @@ test "a frame that crawls alone is raced, and so is one that hangs in an explosi
   })
 }
 
+test "a stuck frame is raced in a free slot while another waits for its retry" with scenarios {
+  with_workstation(() => {
+    plans = "10,1.1=fail,3.1=hang"
+    result = race("--frames 1-4 --slots {each(3, 8)} --retry-delay 1h --render {plans}")
+    expect result.exit_code == 0 and winners() == "1.2 2.1 3.1d 4.1"
+  })
+}
+
 test "whatever fails during a race, each frame is whole and from one attempt" with scenarios {
   with_workstation(() => {
     options = "--frames 1-2 --slots 2 --patience 1s --retries 0 --render 1"
