@@ -26,6 +26,10 @@ pub type Schedule {
   pub readonly finished: ProofOnly<List<Ticket>> = proof_only([]),
 }
   claim @running.size <= @allowance.slots
+  // While a duplicate runs, there's a free slot for every frame that's waiting.
+  claim if @running.any(ticket => ticket.is_duplicate) {
+    @running.size + @waiting.size <= @allowance.slots
+  }
   // No attempt runs twice at once, and rivals are in the same round.
   claim every i, a in @running {
     every j, b in @running {
@@ -82,7 +86,7 @@ pub spec fn Schedule.accounts_for(self, frame: FrameNumber) -> Bool {
 pub fn Schedule.new(allowance: Allowance) -> Schedule { Schedule { allowance } }
 
 pub fn Schedule.add(edit self, frame: FrameNumber, now: MonotonicTime) {
-  proved require not @accounts_for(frame)
+  proved require @running.is_empty() and not @accounts_for(frame)
   claim every other: FrameNumber {
     @accounts_for(other) == (other == frame or (old self).accounts_for(other))
   }
@@ -121,8 +125,7 @@ pub fn Schedule.start_next(edit self, now: MonotonicTime) -> Ticket? {
 // Gives a spare slot to a duplicate of a running attempt.
 pub fn Schedule.start_duplicate(edit self, original: Ticket) -> Ticket? {
   claim if result is some(started) {
-    (old @waiting).is_empty()
-      and not @won.has(started.frame)
+    not @won.has(started.frame)
       and started == Ticket { ..original, is_duplicate: true }
       and @running == old @running + [started]
   }
@@ -133,8 +136,7 @@ pub fn Schedule.start_duplicate(edit self, original: Ticket) -> Ticket? {
   }
 
   claim (result is not none)
-    == old (@waiting.is_empty()
-      and @running.size < @allowance.slots
+    == old (@running.size + @waiting.size < @allowance.slots
       and @running.has(original)
       and not original.is_duplicate
       and not @raced.has(original)
@@ -148,8 +150,9 @@ pub fn Schedule.start_duplicate(edit self, original: Ticket) -> Ticket? {
   duplicate
 }
 
+// A slot is spare if it's free, and no waiting frame will need it.
 pub fn Schedule.has_spare_slot(self) -> Bool {
-  claim result == (@waiting.size == 0 and @running.size < @allowance.slots)
+  claim result == (@allowance.slots - @running.size > @waiting.size)
 
   @waiting.is_empty() and @running.size < @allowance.slots
 }
