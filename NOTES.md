@@ -1,8 +1,8 @@
 # Notes
 
 ## Open questions
-- **When is a slot "spare"?** Here it's when no frame is waiting for it, so races happen as the shot
-  drains, and never delay a frame that hasn't had its turn.
+- **When is a slot "spare"?** Here it's when there are more free slots than waiting frames, so
+  races happen as the shot drains, and never delay a frame's turn.
 - **Two adjacent frames that both spin forever** look the same in /proc as the start of an
   explosion. They're left alone, since the spec asks not to render an explosion twice.
 - **Rule 6 when nothing is left to enforce it.** If the runner and its keepers all get SIGKILL,

@@ -154,7 +154,7 @@ pub fn Schedule.start_duplicate(edit self, original: Ticket) -> Ticket? {
 pub fn Schedule.has_spare_slot(self) -> Bool {
   claim result == (@allowance.slots - @running.size > @waiting.size)
 
-  @waiting.is_empty() and @running.size < @allowance.slots
+  @running.size + @waiting.size < @allowance.slots
 }
 
 // Notes that a frame is in the shot folder.
