@@ -232,6 +232,15 @@ test "a hung frame is retried even if no slot is ever spare" with scenarios {
   })
 }
 
+test "the hang limit doesn't depend on the patience" with scenarios {
+  with_workstation(() => {
+    started = Clock.monotonic()
+    result = race("--frames 1 --slots 1 --retries 0 --patience 2h --render hang")
+    expect result.stderr.contains("used no processor time")
+    expect 30m <= Clock.monotonic() - started < 32m
+  })
+}
+
 test "a frame that hangs every time is given up, so that the run ends" with scenarios {
   with_workstation(() => {
     result = race("--frames 1-3 --slots 2 --hang-limit 2m --retries 1 --render 10,2=hang")
