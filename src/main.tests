@@ -232,12 +232,14 @@ test "a hung frame is retried even if no slot is ever spare" with scenarios {
   })
 }
 
-test "the hang limit doesn't depend on the patience" with scenarios {
+test "a hung attempt is stopped soon after the hang limit, whatever the patience" with scenarios {
   with_workstation(() => {
+    (patience, limit) = (each(1s, 30s, 7m, 2h), each(5s, 2m, 30m))
+    options = "--patience {patience.seconds()}s --hang-limit {limit.seconds()}s"
     started = Clock.monotonic()
-    result = race("--frames 1 --slots 1 --retries 0 --patience 2h --render hang")
+    result = race("--frames 1 --slots 1 --retries 0 {options} --render hang")
     expect result.stderr.contains("used no processor time")
-    expect 30m <= Clock.monotonic() - started < 32m
+    expect limit <= Clock.monotonic() - started <= limit + min(limit, 1m) + 5s
   })
 }
 
