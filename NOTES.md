@@ -30,8 +30,9 @@
   original fails, and is never raced itself.
 - A retry goes behind the frames that are waiting.
 - Until a run has finished a frame, a frame is only raced after ten times `--patience` of idleness.
-- "Idle" and "no processor time" mean under a thousandth of a core, measured over each `--patience`.
-  Work that a daemon does for the render, as under Docker, isn't seen, so such a render looks
+- "Idle" and "no processor time" mean under a thousandth of a core, measured over each 30 seconds,
+  or over each `--patience` or `--hang-limit` if that's shorter.
+- Work that a daemon does for the render, as under Docker, isn't seen, so such a render looks
   stalled when it's overdue, and needs a `--hang-limit` above its longest frame.
 - An attempt that's stopped gets SIGTERM, and SIGKILL 3 seconds later. It keeps its slot until then.
   If even SIGKILL doesn't end it, as on a dead network mount, the slot is freed within seconds.

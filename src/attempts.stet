@@ -10,6 +10,9 @@ import ./shot { Flaw, Scratch, Shot }
 // A signal reaches the run by way of another thread, so this is how long it's given to arrive.
 const signal_lag = 20ms
 
+// The hang limit is looked at this often at least, however long the patience is.
+const longest_idle_window = 30s
+
 // What all of a run's attempts have in common.
 pub data Setup {
   shot: Shot,
@@ -114,10 +117,11 @@ pub fn Attempt.start(setup: Setup, ticket: Ticket) -> Attempt {
 
   scratch = setup.shot.make_scratch(ticket)
   job = setup.launcher.start(setup.render, scratch)
+  idle_window = min(min(setup.patience, setup.hang_limit), longest_idle_window)
   Attempt {
     scratch,
     job,
-    meter: Meter.new(setup.patience),
+    meter: Meter.new(load_window: setup.patience, idle_window),
     stage: :running(:render),
     started: Clock.monotonic(),
   }

@@ -19,26 +19,38 @@ pub fn Cost.load(self) -> Load {
   (@cpu.micros() / max(@wall.ms(), 1)).clamp(0, 1000)
 }
 
-// `load` is that of the last whole window, and none during the first. `idle_for` is how long it
-// has been 0.
+// `load` is that of the last whole load window, and none during the first. `idle_for` is how long
+// the load of each idle window has been 0.
 pub data Reading { cost: Cost, load: Load? = none, idle_for: Duration = 0s }
 
+// Cuts an attempt's time into stretches of at least `length`.
+type Window { length: Duration, start: Cost = Cost { wall: 0s, cpu: 0s } }
+
+// Returns what the current stretch cost, if it's over. The attempt's processor time can drop, when
+// a helper exits that nobody waits for. That's a sign of life too.
+fn Window.close(edit self, total: Cost) -> Cost? {
+  span = Cost { wall: total.wall - @start.wall, cpu: (total.cpu - @start.cpu).abs() }
+  if span.wall < @length { return none }
+
+  @start = total
+  span
+}
+
 pub type Meter {
-  window: Duration,
-  window_start: Cost = Cost { wall: 0s, cpu: 0s },
+  load_window: Window,
+  idle_window: Window,
   pub readonly reading: Reading = Reading { cost: Cost { wall: 0s, cpu: 0s } },
 }
 
-pub fn Meter.new(window: Duration) -> Meter { Meter { window } }
+pub fn Meter.new(load_window: Duration, idle_window: Duration) -> Meter {
+  Meter { load_window: Window { length: load_window }, idle_window: Window { length: idle_window } }
+}
 
-// Takes the attempt's totals so far. Its processor time can drop, when a helper exits that nobody
-// waits for. That's a sign of life too.
+// Takes the attempt's totals so far.
 pub fn Meter.record(edit self, total: Cost) {
   @reading.cost = Cost { wall: total.wall, cpu: max(@reading.cost.cpu, total.cpu) }
-  span = Cost { wall: total.wall - @window_start.wall, cpu: (total.cpu - @window_start.cpu).abs() }
-  if span.wall < @window { return }
-
-  @reading.load = span.load()
-  @reading.idle_for = if span.load() == 0 { @reading.idle_for + span.wall } else { 0s }
-  @window_start = total
+  if @load_window.close(total) is some(span) { @reading.load = span.load() }
+  if @idle_window.close(total) is some(span) {
+    @reading.idle_for = if span.load() == 0 { @reading.idle_for + span.wall } else { 0s }
+  }
 }

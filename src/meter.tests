@@ -1,6 +1,6 @@
 // Records one total of processor time every ten seconds, with windows of twenty.
 fn reading_after(totals: [Duration]) -> Reading {
-  var meter = Meter.new(20s)
+  var meter = Meter.new(load_window: 20s, idle_window: 20s)
   for index, cpu in totals { meter.record(Cost { wall: 10s * (index + 1), cpu }) }
   meter.reading
 }
@@ -19,4 +19,10 @@ test "idle time adds up, until there's work again" {
 test "a helper whose time disappears doesn't make the attempt look idle or cheap" {
   reading = reading_after([10s, 20s, 1s, 11s])
   expect reading.cost.cpu == 20s and reading.idle_for == 0s
+}
+
+test "idle time adds up before there's a load" {
+  var meter = Meter.new(load_window: 2h, idle_window: 30s)
+  for minutes in 1..4 { meter.record(Cost { wall: 1m * minutes, cpu: 5s }) }
+  expect meter.reading.load is none and meter.reading.idle_for == 2m
 }
