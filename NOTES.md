@@ -3,8 +3,21 @@
 ## Open questions
 - **When is a slot "spare"?** Here it's when there are more free slots than waiting frames, so
   races happen as the shot drains, and never delay a frame's turn.
-- **Two adjacent frames that both spin forever** look the same in /proc as the start of an
-  explosion. They're left alone, since the spec asks not to render an explosion twice.
+- **Should there be a default `--timeout`?** There's none, since any number could kill an honest
+  frame. But a frame that's stuck and still using the processor holds the run forever if:
+  - Two adjacent frames are stuck at over 2% of a core. In /proc that's the start of an explosion,
+    which the spec asks not to render twice. They could be raced after, say, twenty times as long.
+  - It's a rerun. Skipped frames have no timings, so frames 50 and 100 count as adjacent, and a lone
+    frame has nothing to be slower than. Timings could be saved for the next run.
+  - Its one duplicate fails, or is stuck too. It could be raced again, up to `--retries` times.
+- **Should what's already in the shot folder be checked?** It isn't, so another tool's empty
+  placeholder or a dangling link counts as a frame, and the report says "Complete". They could be
+  listed as missing, but by rule 3 they can't be replaced.
+- **Should a killed helper always fail its attempt?** With a `--check` it doesn't, so that a render
+  may leave a license daemon behind. If the helper was still writing the output and the check is too
+  weak to tell, half a frame is kept.
+- **Should `$TMPDIR` be the scratch folder?** That gets temporary files swept, but a deep path
+  leaves no room for a Unix socket's name. A short link to it would have to be outside SHOT.racer.
 - **Rule 6 when nothing is left to enforce it.** If the runner and its keepers all get SIGKILL,
   helpers live on until the next run. Only a control group would end them sooner, and that needs
   setting up.
@@ -49,5 +62,6 @@
 - A disk error during an attempt fails that attempt, and not the run.
 - One run at a time may use a shot folder. A second waits 5 seconds, and is then refused.
 - Links in `--shot` are followed once, at the start, and SHOT.racer is beside where they lead.
+- Leave both folders alone during a run. Without its log folder, no more attempts can start.
 - The shot folder's parent has to be writable and on the same mount, since SHOT.racer goes there.
 - Frame numbers have at most seven digits, and may be negative.
