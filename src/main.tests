@@ -233,6 +233,7 @@ test "a hung frame is retried even if no slot is ever spare" with scenarios {
 }
 
 test "a hung attempt is stopped soon after the hang limit, whatever the patience" with scenarios {
+  set_time_limit(120s)
   with_workstation(() => {
     (patience, limit) = (each(1s, 30s, 7m, 2h), each(5s, 2m, 30m))
     options = "--patience {patience.seconds()}s --hang-limit {limit.seconds()}s"
