@@ -2,6 +2,7 @@
 // `10,3=fail,4.1=hang,4.1d=spin`. The last one that matches the frame, or the attempt, is played.
 // There 4.1 is frame 4's first round, 4.1d its duplicate, and a number is seconds of work.
 // `gpu90` loads its scene for a second, and then uses a twentieth of a core for 90.
+// `fail/hang/10` has a plan for each time that it's played, as by one duplicate after another.
 // The command `check` refuses a frame that's black or incomplete.
 import io
 import system
@@ -20,6 +21,17 @@ fn plan_for(command: Str, frame: Str, attempt: Str) -> Text {
   }
 
   chosen
+}
+
+// The last of the plans is for all later times.
+fn take_turn(plans: Str, attempt: Str) -> Text {
+  turns = plans.split('/').list()
+  if turns.size == 1 { return plans }
+
+  io.make_folders("/turns", durable: false)
+  tally = io.open_to_write("/turns/{attempt}", durable: false)
+  tally.add("+")
+  turns[min(tally.size(), turns.size) - 1]
 }
 
 // Shows this process in /proc, under a keeper of its own.
@@ -85,7 +97,7 @@ pub fn fake_shell(_program: Str) -> u8 {
     if command == "check" {
       check(output)
     } else {
-      render(plan_for(command, frame, attempt), output, attempt)
+      render(take_turn(plan_for(command, frame, attempt), attempt), output, attempt)
     }
   } catch _ {
     74

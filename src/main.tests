@@ -308,3 +308,10 @@ test "a run that can't look for strays carries on, and says so in its report" wi
     expect result.stdout.contains("Couldn't sweep") and result.stdout.contains("/proc")
   })
 }
+
+test "a spinning frame whose duplicate fails gets another" with scenarios {
+  with_workstation(() => {
+    result = race("--frames 1-2 --slots 2 --timeout 5m --render 10,2.1=spin,2.1d=fail/10")
+    expect result.exit_code == 0 and winners() == "1.1 2.1d" and is_swept()
+  })
+}

@@ -1,0 +1,21 @@
+#!/bin/sh
+# Gives the built program, $PROGRAM, frames that spin. It runs in an empty folder.
+set -eu
+
+# Renders the shot $1, with the rest of the arguments. A run that's held up is ended, and fails.
+race() {
+  shot=$1
+  shift
+  timeout 40 "$PROGRAM" --shot "$shot" --name f.##.x --patience 1s "$@" > report 2> log
+}
+
+expect_duplicate_won() { grep -Eq "^ +$1 +1 +duplicate .* done$" report; }
+
+# Frame 3 spins, and its first duplicate fails.
+race flaky --frames 1-5 --slots 3 --retries 1 --retry-delay 0s --render '
+  if [ $FRAME = 3 ]; then
+    if [ $DUPLICATE = 0 ]; then while :; do :; done; elif mkdir "$LAUNCH_DIR/once"; then exit 1; fi
+  fi
+  echo ok > "$OUTPUT"'
+grep -q raced log
+expect_duplicate_won 3
