@@ -315,3 +315,45 @@ test "a spinning frame whose duplicate fails gets another" with scenarios {
     expect result.exit_code == 0 and winners() == "1.1 2.1d" and is_swept()
   })
 }
+
+test "a stuck frame gets duplicates until one wins or the retries are spent, however they fail"
+    with scenarios {
+  set_time_limit(120s)
+  with_workstation(() => {
+    (retries, failures) = (each(0..=2), each(0..=3))
+    (stuck, failure) = each(("spin", "fail"), ("hang", "black"), ("spin", "hang"))
+    options = "--patience 1s --retries {retries} --retry-delay 2s --timeout 40s --check check"
+    limit = if failure == "hang" { "--hang-limit 2s" } else { "" }
+    plans = "1,2.1={stuck},2.1d={"{failure}/".repeat(failures)}1"
+    result = race("--frames 1-2 --slots 4 {options} {limit} --render {plans}")
+
+    // They use up no rounds, so the second is still there to fall back on.
+    fallback = if retries > 0 { "1.1 2.2" } else { "1.1" }
+    expect winners() == if failures <= retries { "1.1 2.1d" } else { fallback }
+
+    duplicates = min(failures, retries) + 1
+    expect result.stdout.count(" 1  duplicate ") == duplicates
+    expect paths_with("frame2-round1-duplicate").size == duplicates and is_swept()
+  })
+}
+
+test "a duplicate that follows a failed one waits for the retry delay" with scenarios {
+  with_workstation(() => {
+    delay = each(5s, 90s)
+    options = "--frames 1-2 --slots 4 --patience 1s --retry-delay {delay.seconds()}s"
+    process = start_command(command("{options} --render 1,2.1=spin,2.1d=black/1 --check check"))
+    expect becomes_true(1m, () => process.stderr().contains("exited with"))
+    wait(delay - 2s)
+    expect process.stderr().count("being raced") == 1
+    expect process.wait_for_exit(7s) == 0 and winners() == "1.1 2.1d"
+  })
+}
+
+test "a frame that no longer looks stuck gets no further duplicate" with scenarios {
+  with_workstation(() => {
+    // Frame 3 fails at first, and then proves as heavy as frame 2.
+    plans = "10,2.1=140,2.1d=fail,3.1=fail,3.2=100"
+    result = race("--frames 1-3 --slots 4 --retry-delay 50s --render {plans}")
+    expect result.stderr.count("being raced") == 1 and winners() == "1.1 2.1 3.2"
+  })
+}
