@@ -9,7 +9,7 @@
     which the spec asks not to render twice. They could be raced after, say, twenty times as long.
   - It's a rerun. Skipped frames have no timings, so frames 50 and 100 count as adjacent, and a lone
     frame has nothing to be slower than. Timings could be saved for the next run.
-  - Its one duplicate fails, or is stuck too. It could be raced again, up to `--retries` times.
+  - Its duplicates all fail, or one is stuck too.
 - **Should what's already in the shot folder be checked?** It isn't, so another tool's empty
   placeholder or a dangling link counts as a frame, and the report says "Complete". They could be
   listed as missing, but by rule 3 they can't be replaced.
@@ -27,7 +27,8 @@
    killed or the power fails.
 2. A frame only goes into the shot folder if its render exited cleanly and passed my check.
 3. The first good result is kept. Nothing in the shot folder is ever replaced or removed.
-4. No more attempts run than I gave slots, and a duplicate never takes a waiting frame's slot.
+4. No more attempts run than I gave slots, and a duplicate never takes a waiting frame's slot. No
+   frame ever has two duplicates running.
 5. A heavy sequence isn't rendered twice: a frame that's hard at work isn't raced while a neighbor
    has needed about as much processor time.
 6. An attempt that's over leaves no processes or partial files behind.
@@ -39,7 +40,7 @@
 - Helpers get 2 seconds to finish after their command exits, and are then killed. With no `--check`,
   that fails the attempt, since a helper may have been writing the output.
 - The check runs in its attempt's slot, at its priority, and counts toward its time.
-- A duplicate is 10 steps nicer than the runner, up to 19. It uses up no retry, carries on if its
+- A duplicate is 10 steps nicer than the runner, up to 19. It uses up no round, carries on if its
   original fails, and is never raced itself.
 - A retry goes behind the frames that are waiting.
 - Until a run has finished a frame, a frame is only raced after ten times `--patience` of idleness.

@@ -66,7 +66,7 @@ pub fn Launcher.start(self, shell_line: Str, scratch: Scratch) -> Job {
       and start.group is :tree(_)
       and sets(start, "FRAME", "{scratch.ticket.frame}")
       and sets(start, "OUTPUT", scratch.output.display())
-      and start.priority == if scratch.ticket.is_duplicate { some(@low_priority) } else { none }
+      and start.priority == if scratch.ticket.is_duplicate() { some(@low_priority) } else { none }
   }
 
   mark = "{@mark}{scratch.ticket.label()}/"
@@ -75,11 +75,11 @@ pub fn Launcher.start(self, shell_line: Str, scratch: Scratch) -> Job {
     error: :same_as_output,
     folder: scratch.folder.any_links(),
     group: :tree(helper_grace),
-    priority: if scratch.ticket.is_duplicate { @low_priority } else { none },
+    priority: if scratch.ticket.is_duplicate() { @low_priority } else { none },
     settings: [
       exec.any_env("FRAME", "{scratch.ticket.frame}"),
       exec.any_env("ROUND", "{scratch.ticket.round}"),
-      exec.any_env("DUPLICATE", if scratch.ticket.is_duplicate { "1" } else { "0" }),
+      exec.any_env("DUPLICATE", if scratch.ticket.is_duplicate() { "1" } else { "0" }),
       exec.any_env("OUTPUT", scratch.output.display()),
       exec.any_env("TMPDIR", scratch.folder.display()),
       exec.any_env("LAUNCH_DIR", @launch_folder),

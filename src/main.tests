@@ -134,7 +134,7 @@ test "a duplicate that finishes first but fails the check doesn't stop the origi
   with_workstation(() => {
     result = race("--frames 1-2 --slots 2 --render 10,2.1=100,2.1d=black --check check")
     expect result.exit_code == 0 and winners() == "1.1 2.1"
-    expect result.stderr.count("being raced") == 1
+    expect result.stderr.count("being raced") == 2  // After about 41 and 72 seconds.
   })
 }
 

@@ -86,19 +86,19 @@ fn Runner.suspicion_of(self, attempt: Attempt, running: [FrameCost]) -> Suspicio
   pace.suspect(attempt.meter.reading, neighbors, @setup.patience)
 }
 
-fn Runner.race_slow_frames(edit self) {
+fn Runner.race_slow_frames(edit self, now: MonotonicTime) {
   // A heavy sequence isn't rendered twice.
-  claim before Runner.start(_, work) {
+  claim before Runner.start(_, work, _) {
     work is :race(original, _) and any attempt in old @attempts {
       attempt.scratch.ticket == original and not (old self).is_in_heavy_sequence(attempt)
     }
   }
 
-  // No slot is left spare while a stuck original hasn't had its duplicate.
+  // No slot is left spare while a stuck original may have a duplicate and hasn't been given one.
   claim if @schedule.has_spare_slot() {
     every attempt in old @attempts {
-      if (old self).is_stuck(attempt) and not attempt.scratch.ticket.is_duplicate {
-        @schedule.raced.has(attempt.scratch.ticket)
+      if (old self).is_stuck(attempt) {
+        @schedule.has_served(attempt.scratch.ticket, old @schedule, now)
       }
     }
   }
@@ -107,13 +107,14 @@ fn Runner.race_slow_frames(edit self) {
   suspects = @suspects()
   for at, (ticket, suspicion) in suspects {
     invariant if @schedule.has_spare_slot() {
-      every suspect in suspects[..at] {
-        suspect.0.is_duplicate
-          or @schedule.raced.has(suspect.0)
-          or @schedule.won.has(suspect.0.frame)
-      }
+      every suspect in suspects[..at] { @schedule.has_served(suspect.0, old @schedule, now) }
     }
 
-    _ = @start(:race(ticket, suspicion))
+    invariant every other: Ticket {
+      @schedule.duplicates_of(other) >= (old @schedule).duplicates_of(other)
+        and (@schedule.may_race(other, now) or @schedule.has_served(other, old @schedule, now))
+    }
+
+    _ = @start(:race(ticket, suspicion), now)
   }
 }

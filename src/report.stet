@@ -11,7 +11,7 @@ pub data Record { ticket: Ticket, outcome: Outcome, cost: Cost, last_words: Text
 
 pub data History {
   records: List<Record> = [],
-  // Why each original that had a duplicate was given one.
+  // Why each original that had a duplicate was given its last one.
   raced: Map<Ticket, Suspicion> = Map(),
   sweep_failure: Text? = none,
 }
@@ -59,7 +59,7 @@ fn Report.summary(self) -> List<Text> {
   }
 
   if not @history.raced.is_empty() {
-    wins = winners.count(record => record.ticket.is_duplicate)
+    wins = winners.count(record => record.ticket.is_duplicate())
     var wasted = 0s
     for record in @history.records {
       if record.outcome is :lost { wasted += record.cost.cpu }
@@ -80,11 +80,11 @@ fn History.troubles(self) -> Text {
 
   listed = @records
     .filter(record => troubled.has(record.ticket.frame))
-    .sorted_by(record => (record.ticket.frame, record.ticket.round, record.ticket.is_duplicate))
+    .sorted_by(record => (record.ticket.frame, record.ticket.round, record.ticket.duplicate))
   var rows: List<List<Text>> = [["Frame", "Round", "Attempt", "Time", "CPU", "Outcome"]]
   for record in listed {
-    Ticket { frame, round, is_duplicate } = record.ticket
-    role = if is_duplicate { "duplicate" } else { "original" }
+    Ticket { frame, round, .. } = record.ticket
+    role = if record.ticket.is_duplicate() { "duplicate" } else { "original" }
     rows.push([
       "{frame}",
       "{round}",

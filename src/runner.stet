@@ -115,13 +115,13 @@ fn Runner.start_attempts(edit self) {
 
   @next_measurement = Clock.monotonic() + tick
   @measure() catch e { return Log.line("couldn't read {e}") }
-  @race_slow_frames()
+  @race_slow_frames(Clock.monotonic())
 }
 
 fn Runner.fill_slots(edit self) {
-  claim before Runner.start(_, work) { work is :next_frame }
+  claim before Runner.start(_, work, _) { work is :next_frame }
 
-  while @start(:next_frame) {}
+  while @start(:next_frame, Clock.monotonic()) {}
 }
 
 fn Runner.measure(edit self) {
@@ -131,35 +131,36 @@ fn Runner.measure(edit self) {
 }
 
 // Starts an attempt, if the schedule gives it a slot. Returns false if it doesn't.
-fn Runner.start(edit self, work: Work) -> Bool {
+fn Runner.start(edit self, work: Work, now: MonotonicTime) -> Bool {
   claim Attempt.start.calls.size <= 1
   claim before Attempt.start(_, _) { (old @attempts).size < (old @schedule).allowance.slots }
 
   // A duplicate is only started for the original that was named, and in a slot that no frame wants.
   claim before Attempt.start(_, started) {
     if work is :race(original, _) {
-      started == Ticket { ..original, is_duplicate: true } and (old @schedule).has_spare_slot()
+      started.frame == original.frame
+        and started.round == original.round
+        and started.is_duplicate()
+        and (old @schedule).has_spare_slot()
     } else {
-      not started.is_duplicate
+      not started.is_duplicate()
     }
   }
 
-  // An original that's offered a spare slot has had its duplicate.
+  // An original that may be raced gets its duplicate when it's offered a spare slot.
   claim if work is :race(original, _) and @schedule.has_spare_slot() {
-    (old @schedule).has_spare_slot()
-      and (original.is_duplicate
-        or @schedule.raced.has(original)
-        or @schedule.won.has(original.frame)
-        or not (old @schedule).running.has(original))
+    (old @schedule).has_spare_slot() and @schedule.has_served(original, old @schedule, now)
   }
 
-  claim @schedule.won == old @schedule.won
-  claim every ticket in old @schedule.running { @schedule.running.has(ticket) }
-  claim every ticket in old @schedule.raced { @schedule.raced.has(ticket) }
+  // No other loses its turn.
+  claim every ticket: Ticket {
+    @schedule.duplicates_of(ticket) >= (old @schedule).duplicates_of(ticket)
+      and (@schedule.may_race(ticket, now) or @schedule.has_served(ticket, old @schedule, now))
+  }
 
   granted = match work {
-    :next_frame => @schedule.start_next(Clock.monotonic())
-    :race(original, _) => @schedule.start_duplicate(original)
+    :next_frame => @schedule.start_next(now)
+    :race(original, _) => @schedule.start_duplicate(original, now)
   }
 
   ticket = granted else return false
@@ -259,7 +260,13 @@ fn clear_away(ended: Attempt, outcome: Outcome) -> Record {
 
 // Notes what became of an attempt, and frees its slot.
 fn conclude(record: Record, edit schedule: Schedule, edit history: History) {
-  claim schedule.raced == old schedule.raced
+  claim identical(schedule.raced, old schedule.raced)
+  claim every other: Ticket {
+    if other.frame != record.ticket.frame {
+      schedule.next_race.get(other) == (old schedule.next_race).get(other)
+    }
+  }
+
   claim schedule.won == old schedule.won and schedule.allowance == old schedule.allowance
   claim history.records == old history.records + [record]
     and schedule.finished == old schedule.finished + [record.ticket]

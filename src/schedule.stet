@@ -5,11 +5,17 @@ import ./frames { FrameNumber }
 pub data Allowance { slots: Size, retries: Size, retry_delay: Duration }
 
 // The right to use a slot for one attempt. `round` is 1 at first, and one more for each retry.
-// A round has its original attempt, and at most one duplicate.
-pub data Ticket { frame: FrameNumber, round: Int, is_duplicate: Bool = false }
+// A round has its original attempt, whose `duplicate` is 0, and then duplicates 1, 2 and so on.
+pub data Ticket { frame: FrameNumber, round: Int, duplicate: Int = 0 }
+
+pub fn Ticket.is_duplicate(self) -> Bool { @duplicate != 0 }
 
 pub fn Ticket.label(self) -> Text {
-  "frame{@frame}-round{@round}{if @is_duplicate { "-duplicate" } else { "" }}"
+  match @duplicate {
+    0 => "frame{@frame}-round{@round}"
+    1 => "frame{@frame}-round{@round}-duplicate"
+    else => "frame{@frame}-round{@round}-duplicate{@duplicate}"
+  }
 }
 
 type Turn { ticket: Ticket, not_before: MonotonicTime }
@@ -19,26 +25,27 @@ pub type Schedule {
   // Every retry has the same delay, so the turn at the front is the first to be due.
   waiting: Deque<Turn> = Deque(),
   pub readonly running: List<Ticket> = [],
-  // The originals that have had their duplicate.
-  pub readonly raced: Set<Ticket> = Set(),
+  // How many duplicates each original has had, and when one that has ended may be followed.
+  pub readonly raced: Map<Ticket, Int> = Map(),
+  pub readonly next_race: Map<Ticket, MonotonicTime> = Map(),
   pub readonly won: Set<FrameNumber> = Set(),
   given_up: Set<FrameNumber> = Set(),
   pub readonly finished: ProofOnly<List<Ticket>> = proof_only([]),
 }
   claim @running.size <= @allowance.slots
   // While a duplicate runs, there's a free slot for every frame that's waiting.
-  claim if @running.any(ticket => ticket.is_duplicate) {
+  claim if @running.any(ticket => ticket.is_duplicate()) {
     @running.size + @waiting.size <= @allowance.slots
   }
-  // No attempt runs twice at once, and rivals are in the same round.
+  // A frame never has two originals or two duplicates running, and rivals are in the same round.
   claim every i, a in @running {
     every j, b in @running {
-      if i != j and a.frame == b.frame { a.round == b.round and a.is_duplicate != b.is_duplicate }
+      if i != j and a.frame == b.frame {
+        a.round == b.round and a.is_duplicate() != b.is_duplicate()
+      }
     }
   }
-  claim every ticket in @running {
-    if ticket.is_duplicate { @raced.has(Ticket { ..ticket, is_duplicate: false }) }
-  }
+  claim every _, count in @raced { 1 <= count <= @allowance.retries + 1 }
   // A frame waits once, and only while it's neither running nor won.
   claim every i, a in @waiting {
     every j, b in @waiting {
@@ -46,7 +53,7 @@ pub type Schedule {
     }
   }
   claim every turn in @waiting {
-    not turn.ticket.is_duplicate
+    not turn.ticket.is_duplicate()
       and not @won.has(turn.ticket.frame)
       and every ticket in @running { ticket.frame != turn.ticket.frame }
   }
@@ -56,7 +63,7 @@ pub type Schedule {
   claim every frame in @given_up { has_had_rounds(frame, @allowance.retries + 1, @finished) }
   claim every method { @allowance == old @allowance }
   claim every method {
-    every ticket in old @raced { @raced.has(ticket) }
+    every ticket: Ticket { @duplicates_of(ticket) >= (old self).duplicates_of(ticket) }
   }
   // No frame is forgotten.
   claim every method {
@@ -122,30 +129,44 @@ pub fn Schedule.start_next(edit self, now: MonotonicTime) -> Ticket? {
   ticket
 }
 
+pub fn Schedule.duplicates_of(self, original: Ticket) -> Int { @raced.get(original) else 0 }
+
+// Whether an attempt may be given a duplicate now, if there's a slot for it.
+pub fn Schedule.may_race(self, original: Ticket, now: MonotonicTime) -> Bool {
+  if @next_race.get(original) is some(due) and now < due { return false }
+  @running.has(original)
+    and not @won.has(original.frame)
+    and not @running.any(rival => rival.frame == original.frame and rival.is_duplicate())
+    and @duplicates_of(original) <= @allowance.retries
+}
+
+// Whether an original that the `earlier` schedule could have raced has had a duplicate since.
+pub spec fn Schedule.has_served(
+  self,
+  original: Ticket,
+  earlier: Schedule,
+  now: MonotonicTime,
+) -> Bool {
+  if earlier.may_race(original, now) { @duplicates_of(original) > earlier.duplicates_of(original) }
+}
+
 // Gives a spare slot to a duplicate of a running attempt.
-pub fn Schedule.start_duplicate(edit self, original: Ticket) -> Ticket? {
+pub fn Schedule.start_duplicate(edit self, original: Ticket, now: MonotonicTime) -> Ticket? {
+  claim (result is not none)
+    == old (@running.size + @waiting.size < @allowance.slots and @may_race(original, now))
+
+  // Each duplicate is counted, and a duplicate is never raced itself.
   claim if result is some(started) {
     not @won.has(started.frame)
-      and started == Ticket { ..original, is_duplicate: true }
+      and not original.is_duplicate()
+      and started == Ticket { ..original, duplicate: (old self).duplicates_of(original) + 1 }
+      and @duplicates_of(original) == started.duplicate
       and @running == old @running + [started]
   }
 
-  // An original is raced once at most, and a duplicate never is.
-  claim if result is not none {
-    not original.is_duplicate and not (old @raced).has(original) and @raced.has(original)
-  }
-
-  claim (result is not none)
-    == old (@running.size + @waiting.size < @allowance.slots
-      and @running.has(original)
-      and not original.is_duplicate
-      and not @raced.has(original)
-      and not @won.has(original.frame))
-
-  if not @has_spare_slot() or not @running.has(original) { return none }
-  if original.is_duplicate or @raced.has(original) or @won.has(original.frame) { return none }
-  duplicate = Ticket { ..original, is_duplicate: true }
-  @raced.add(original)
+  if not @has_spare_slot() or not @may_race(original, now) { return none }
+  duplicate = Ticket { ..original, duplicate: @duplicates_of(original) + 1 }
+  @raced[original] = duplicate.duplicate
   @running.push(duplicate)
   duplicate
 }
@@ -187,9 +208,21 @@ pub fn Schedule.finish(edit self, ticket: Ticket, now: MonotonicTime) {
       and turn.ticket.round == ticket.round + 1
   }
 
+  // A duplicate uses up no round, and the next one waits for the retry delay.
+  claim if @running.any(rival => rival.frame == ticket.frame) { @waiting == old @waiting }
+  claim every time: MonotonicTime {
+    if ticket.is_duplicate() and time < now + @allowance.retry_delay {
+      not @may_race(Ticket { frame: ticket.frame, round: ticket.round }, time)
+    }
+  }
+
   position = @running.find(ticket) else panic("only a running attempt can finish")
   _ = @running.remove(position)
   @finished = proof_only(@finished + [ticket])
+  if ticket.is_duplicate() {
+    @next_race[Ticket { frame: ticket.frame, round: ticket.round }] = now + @allowance.retry_delay
+  }
+
   if @won.has(ticket.frame) or @running.any(rival => rival.frame == ticket.frame) { return }
 
   if ticket.round > @allowance.retries {

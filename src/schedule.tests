@@ -33,20 +33,20 @@ test "a failed frame is retried after the others and after a delay, and then giv
   expect schedule.is_over() and schedule.given_up.keys() == [1]
 }
 
-test "a duplicate waits for a slot that no frame wants, and there's only one" {
+test "a duplicate waits for a slot that no frame wants, and there's only one at a time" {
   var schedule = schedule_of([1, 2, 3], slots: 3)
   (first, second) = (schedule.start(), schedule.start())
-  expect schedule.start_duplicate(first) is none
+  expect schedule.start_duplicate(first, Clock.monotonic()) is none
   third = schedule.start()
-  expect schedule.start_duplicate(first) is none
+  expect schedule.start_duplicate(first, Clock.monotonic()) is none
 
   for ticket in [second, third] {
     schedule.win(ticket.frame)
     schedule.finish(ticket, Clock.monotonic())
   }
 
-  duplicate = schedule.start_duplicate(first) else panic("there are spare slots")
-  expect schedule.start_duplicate(each(first, duplicate)) is none
+  duplicate = schedule.start_duplicate(first, Clock.monotonic()) else panic("there are spare slots")
+  expect schedule.start_duplicate(each(first, duplicate), Clock.monotonic()) is none
 }
 
 type Event = start | race(u8) | succeed(u8) | crash(u8)
@@ -67,7 +67,7 @@ test "in any order of events, each frame is won or has all its rounds, with two 
     ticket = match event {
       :start => schedule.start_next(now)
       _ if running.is_empty() => none
-      :race(choice) => schedule.start_duplicate(running[Int(choice) % running.size])
+      :race(choice) => schedule.start_duplicate(running[Int(choice) % running.size], now)
       :succeed(choice) | :crash(choice) => {
         ended = running.remove(Int(choice) % running.size)
         if event is :succeed(_) {
@@ -82,7 +82,9 @@ test "in any order of events, each frame is won or has all its rounds, with two 
 
     new = ticket else continue
     expect not won.has(new.frame) and not started.has(new) and new.round <= 2
-    expect running.count(rival => rival.frame == new.frame) == if new.is_duplicate { 1 } else { 0 }
+    expect new.duplicate <= 2
+    expect running.count(rival => rival.frame == new.frame)
+      == if new.is_duplicate() { 1 } else { 0 }
     started.push(new)
     running.push(new)
   }
