@@ -357,3 +357,10 @@ test "a frame that no longer looks stuck gets no further duplicate" with scenari
     expect result.stderr.count("being raced") == 1 and winners() == "1.1 2.1 3.2"
   })
 }
+
+test "two adjacent frames that spin are both won by duplicates" with scenarios {
+  with_workstation(() => {
+    result = race("--frames 1-6 --slots 4 --timeout 5m --render 2,3.1=spin,4.1=spin")
+    expect result.exit_code == 0 and winners() == "1.1 2.1 3.1d 4.1d 5.1 6.1" and is_swept()
+  })
+}

@@ -19,3 +19,19 @@ race flaky --frames 1-5 --slots 3 --retries 1 --retry-delay 0s --render '
   echo ok > "$OUTPUT"'
 grep -q raced log
 expect_duplicate_won 3
+
+# Frames 3 and 4 both spin.
+race pair --frames 1-6 --slots 4 --render '
+  case $FRAME.$DUPLICATE in 3.0|4.0) while :; do :; done;; esac
+  echo ok > "$OUTPUT"'
+grep -q raced log
+expect_duplicate_won 3
+expect_duplicate_won 4
+
+# An explosion looks the same at first, and has at most one frame rendered twice.
+: > twice
+race explosion --frames 1-6 --slots 6 --render '
+  if [ $DUPLICATE = 1 ]; then echo $FRAME >> "$LAUNCH_DIR/twice"; fi
+  case $FRAME in 3|4|5) timeout 4 sh -c "while :; do :; done";; esac
+  echo ok > "$OUTPUT"'
+test "$(wc -l < twice)" -le 1
