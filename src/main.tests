@@ -364,3 +364,54 @@ test "two adjacent frames that spin are both won by duplicates" with scenarios {
     expect result.exit_code == 0 and winners() == "1.1 2.1 3.1d 4.1d 5.1 6.1" and is_swept()
   })
 }
+
+test "whichever frames are stuck, duplicates win them once any frame has finished" with scenarios {
+  set_time_limit(120s)
+  with_workstation(() => {
+    // Each bit says whether one of the four frames is stuck.
+    (bits, plan) = (each(1..15), each("spin", "gpu9999"))
+    var plans = "1", expected = List<Text>()
+    for frame in 1..=4 {
+      is_stuck = bits.to_radix(2, 4)[frame - 1] == '1'
+      if is_stuck { plans += ",{frame}.1={plan}" }
+      expected.push(if is_stuck { "{frame}.1d" } else { "{frame}.1" })
+    }
+
+    result = race("--frames 1-4 --slots 4 --patience 2s --timeout 3m --render {plans}")
+    expect result.exit_code == 0 and winners() == expected.join(" ") and is_swept()
+  })
+}
+
+// Returns the frames that have been given duplicates, in order.
+fn raced_frames(log: Str) -> Text {
+  log.lines().filter(line => line.ends_with("being raced")).map(line => line.cut('-').0).join(" ")
+}
+
+test "an explosion gets one duplicate, at twenty times its slowest neighbor" with scenarios {
+  with_workstation(() => {
+    options = "--frames 1-6 --slots {each(6, 16)} --patience 1s"
+    process = start_command(command("{options} --render 1,2=3,3=90,4=95,5=100"))
+    wait(59s)
+    expect raced_frames(process.stderr()) == ""
+    wait(4s)
+    expect raced_frames(process.stderr()) == "frame3"
+    expect process.wait_for_exit(1m) == 0 and raced_frames(process.stderr()) == "frame3"
+  })
+}
+
+test "the last resort goes to the longest-running frame that may still have one" with scenarios {
+  with_workstation(() => {
+    // Frame 2 starts later, in its second round, and frame 3's duplicates all fail.
+    plans = "1,2.1=fail,2.2=spin,3.1=60,3.1d=fail"
+    result = race("--frames 1-3 --slots 4 --retries 1 --retry-delay 0s --render {plans}")
+    expect raced_frames(result.stderr) == "frame3 frame3 frame2" and winners() == "1.1 2.2d 3.1"
+  })
+}
+
+test "a frame that's waiting out the retry delay doesn't hold up the last resort" with scenarios {
+  with_workstation(() => {
+    plans = "1,2.1=60,2.1d=fail,3.1=spin"
+    result = race("--frames 1-3 --slots 4 --retry-delay 2m --timeout 2m --render {plans}")
+    expect raced_frames(result.stderr) == "frame2 frame3" and winners() == "1.1 2.1 3.1d"
+  })
+}
