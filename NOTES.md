@@ -1,12 +1,12 @@
 # Notes
 
 ## Open questions
+- **May a frame that's waiting out `--retry-delay` "still have" the last resort?** Here it's passed
+  over until the delay is up, so that it doesn't keep another stuck frame from its duplicate.
 - **When is a slot "spare"?** Here it's when there are more free slots than waiting frames, so
   races happen as the shot drains, and never delay a frame's turn.
 - **Should there be a default `--timeout`?** There's none, since any number could kill an honest
   frame. But a frame that's stuck and still using the processor holds the run forever if:
-  - Two adjacent frames are stuck at over 2% of a core. In /proc that's the start of an explosion,
-    which the spec asks not to render twice. They could be raced after, say, twenty times as long.
   - It's a rerun. Skipped frames have no timings, so frames 50 and 100 count as adjacent, and a lone
     frame has nothing to be slower than. Timings could be saved for the next run.
   - Its duplicates all fail, or one is stuck too.
@@ -30,7 +30,8 @@
 4. No more attempts run than I gave slots, and a duplicate never takes a waiting frame's slot. No
    frame ever has two duplicates running.
 5. A heavy sequence isn't rendered twice: a frame that's hard at work isn't raced while a neighbor
-   has needed about as much processor time.
+   has needed about as much processor time. The only exception is a last-resort duplicate, and at
+   most one of those runs at a time.
 6. An attempt that's over leaves no processes or partial files behind.
 7. No frame is forgotten: each is rendered, or is tried as often as I allowed and then reported.
 
@@ -42,6 +43,8 @@
 - The check runs in its attempt's slot, at its priority, and counts toward its time.
 - A duplicate is 10 steps nicer than the runner, up to 19. It uses up no round, carries on if its
   original fails, and is never raced itself.
+- Last resorts and other duplicates count toward the same `--retries`, and the others get a spare
+  slot first.
 - A retry goes behind the frames that are waiting.
 - Until a run has finished a frame, a frame is only raced after ten times `--patience` of idleness.
 - "Idle" and "no processor time" mean under a thousandth of a core, measured over each 30 seconds,

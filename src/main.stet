@@ -42,9 +42,10 @@ claim never uses ProcessControl except [jobs.kill_marked]
 claim never uses Launcher.start except [Attempt.start, Attempt.follow]
 claim never uses Attempt.start except [runner.Runner.start]
 
-// `race_slow_frames` has the claims about what may be raced, and `fill_slots` races nothing.
+// The first two have the claims about what may be raced, and `fill_slots` races nothing.
 claim never uses runner.Runner.start except [
   runner.Runner.race_slow_frames,
+  runner.Runner.race_as_last_resort,
   runner.Runner.fill_slots,
 ]
 

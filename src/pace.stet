@@ -14,6 +14,9 @@ const stalled_factor = 4
 // It's a runaway if it has used this many times as much processor time as any neighbor.
 const runaway_factor = 4
 
+// Whatever its neighbors are doing, it may be raced after this many times as long as the slowest.
+const last_resort_factor = 20
+
 // Up to this load it may only be polling. Above it, it may be feeding a GPU or reading a cache.
 const polling_load = 20
 
@@ -100,10 +103,13 @@ pub fn Timings.neighbors_of(self, frame: FrameNumber, running: [FrameCost]) -> N
 pub table Suspicion | description: Str {
   stalled           | "stalled"
   runaway           | "used far more processor time than its neighbors"
+  last_resort       | "ran twenty times as long as its neighbors"
 }
 
-// Returns why an attempt deserves a duplicate, if it does.
+// Returns why an attempt deserves a duplicate, if it does, other than as a last resort.
 pub fn suspect(reading: Reading, neighbors: Neighbors, patience: Duration) -> Suspicion? {
+  claim result != :last_resort
+
   // A heavy frame is left alone: one that keeps over a quarter of a core busy, beside a frame that
   // has needed a quarter as much processor time.
   claim if reading.load is some(busy)
@@ -162,4 +168,11 @@ pub fn suspect(reading: Reading, neighbors: Neighbors, patience: Duration) -> Su
   // A frame that's only slow because the machine is busy has used no more than its neighbors.
   if neighbors.finished.any(other => cpu <= other.cpu * runaway_factor) { return none }
   if has_company { none } else { :runaway }
+}
+
+// Frames that are stuck side by side look just like an explosion, so only the clock can tell.
+pub fn needs_last_resort(wall: Duration, neighbors: Neighbors, patience: Duration) -> Bool {
+  wall >= patience
+    and not neighbors.finished.is_empty()
+    and neighbors.finished.all(other => wall >= other.wall * last_resort_factor)
 }

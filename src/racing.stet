@@ -47,7 +47,7 @@ spec fn Runner.is_stuck(self, attempt: Attempt) -> Bool {
 // Returns the attempts that deserve a duplicate, each with the reason.
 fn Runner.suspects(self) -> List<(Ticket, Suspicion)> {
   claim every suspect in result {
-    any attempt in @attempts {
+    suspect.1 is not :last_resort and any attempt in @attempts {
       attempt.scratch.ticket == suspect.0 and not @is_in_heavy_sequence(attempt)
     }
   }
@@ -80,6 +80,7 @@ fn Runner.suspicion_of(self, attempt: Attempt, running: [FrameCost]) -> Suspicio
   proved require running == @running_costs()
   claim if @is_in_heavy_sequence(attempt) { result is none }
   claim if @is_stuck(attempt) { result is not none }
+  claim result != :last_resort
 
   if attempt.is_stopping() { return none }
   neighbors = @timings.neighbors_of(attempt.ticket().frame, running)
@@ -117,4 +118,78 @@ fn Runner.race_slow_frames(edit self, now: MonotonicTime) {
 
     _ = @start(:race(ticket, suspicion), now)
   }
+}
+
+// Whether the attempt has run for the patience, and twenty times as long as each finished neighbor.
+spec fn Runner.is_far_overdue(self, attempt: Attempt) -> Bool {
+  wall = attempt.meter.reading.cost.wall
+  not attempt.is_stopping()
+    and wall >= @setup.patience
+    and not @timings.finished.is_empty()
+    and every other in @timings.finished {
+      if @timings.is_near(other.frame, attempt.scratch.ticket.frame) {
+        wall >= other.cost.wall * 20
+      }
+    }
+}
+
+fn Runner.needs_last_resort(self, attempt: Attempt) -> Bool {
+  claim result == @is_far_overdue(attempt)
+
+  neighbors = @timings.neighbors_of(attempt.ticket().frame, [])
+  not attempt.is_stopping()
+    and pace.needs_last_resort(attempt.meter.reading.cost.wall, neighbors, @setup.patience)
+}
+
+spec fn Runner.may_have_last_resort(self, attempt: Attempt, now: MonotonicTime) -> Bool {
+  @is_far_overdue(attempt) and @schedule.may_race(attempt.scratch.ticket, now)
+}
+
+// Whether the ticket is that of the longest-running attempt that may have a last resort.
+spec fn Runner.is_next_last_resort(self, ticket: Ticket, now: MonotonicTime) -> Bool {
+  any attempt in @attempts {
+    attempt.scratch.ticket == ticket
+      and @may_have_last_resort(attempt, now)
+      and every other in @attempts {
+        if @may_have_last_resort(other, now) {
+          other.meter.reading.cost.wall <= attempt.meter.reading.cost.wall
+        }
+      }
+  }
+}
+
+fn Runner.next_last_resort(self, now: MonotonicTime) -> Ticket? {
+  claim if result is some(ticket) { @is_next_last_resort(ticket, now) }
+  claim if result is none {
+    every attempt in @attempts { not @may_have_last_resort(attempt, now) }
+  }
+
+  candidates = @attempts.filter_map(attempt => {
+    if not @needs_last_resort(attempt) or not @schedule.may_race(attempt.ticket(), now) {
+      return none
+    }
+
+    (attempt.ticket(), attempt.meter.reading.cost.wall)
+  })
+
+  (try candidates.max_by(((_, wall)) => wall)).0
+}
+
+// This follows `race_slow_frames`, so a frame that another rule races already has its duplicate.
+fn Runner.race_as_last_resort(edit self, now: MonotonicTime) {
+  claim before Runner.start(_, work, _) {
+    work is :race(original, :last_resort) and (old self).is_next_last_resort(original, now)
+  }
+
+  // If a frame may have a last resort and a slot is spare, one is started, unless one is running.
+  claim if (old @schedule).has_spare_slot()
+      and not (old @schedule).has_last_resort()
+      and any attempt in old @attempts { (old self).may_have_last_resort(attempt, now) } {
+    any ticket in old @schedule.running {
+      @schedule.duplicates_of(ticket) > (old @schedule).duplicates_of(ticket)
+    }
+  }
+
+  if not @schedule.has_spare_slot() { return }
+  if @next_last_resort(now) is some(ticket) { _ = @start(:race(ticket, :last_resort), now) }
 }

@@ -115,7 +115,9 @@ fn Runner.start_attempts(edit self) {
 
   @next_measurement = Clock.monotonic() + tick
   @measure() catch e { return Log.line("couldn't read {e}") }
-  @race_slow_frames(Clock.monotonic())
+  now = Clock.monotonic()
+  @race_slow_frames(now)
+  @race_as_last_resort(now)
 }
 
 fn Runner.fill_slots(edit self) {
@@ -137,10 +139,11 @@ fn Runner.start(edit self, work: Work, now: MonotonicTime) -> Bool {
 
   // A duplicate is only started for the original that was named, and in a slot that no frame wants.
   claim before Attempt.start(_, started) {
-    if work is :race(original, _) {
+    if work is :race(original, suspicion) {
       started.frame == original.frame
         and started.round == original.round
         and started.is_duplicate()
+        and started.is_last_resort == (suspicion is :last_resort)
         and (old @schedule).has_spare_slot()
     } else {
       not started.is_duplicate()
@@ -148,8 +151,10 @@ fn Runner.start(edit self, work: Work, now: MonotonicTime) -> Bool {
   }
 
   // An original that may be raced gets its duplicate when it's offered a spare slot.
-  claim if work is :race(original, _) and @schedule.has_spare_slot() {
-    (old @schedule).has_spare_slot() and @schedule.has_served(original, old @schedule, now)
+  claim if work is :race(_, _) and @schedule.has_spare_slot() { (old @schedule).has_spare_slot() }
+  claim if work is :race(original, suspicion) and (old @schedule).has_spare_slot() {
+    @schedule.has_served(original, old @schedule, now)
+      or (suspicion is :last_resort and (old @schedule).has_last_resort())
   }
 
   // No other loses its turn.
@@ -160,7 +165,8 @@ fn Runner.start(edit self, work: Work, now: MonotonicTime) -> Bool {
 
   granted = match work {
     :next_frame => @schedule.start_next(now)
-    :race(original, _) => @schedule.start_duplicate(original, now)
+    :race(original, suspicion) =>
+      @schedule.start_duplicate(original, now, suspicion is :last_resort)
   }
 
   ticket = granted else return false

@@ -6,7 +6,7 @@ pub data Allowance { slots: Size, retries: Size, retry_delay: Duration }
 
 // The right to use a slot for one attempt. `round` is 1 at first, and one more for each retry.
 // A round has its original attempt, whose `duplicate` is 0, and then duplicates 1, 2 and so on.
-pub data Ticket { frame: FrameNumber, round: Int, duplicate: Int = 0 }
+pub data Ticket { frame: FrameNumber, round: Int, duplicate: Int = 0, is_last_resort: Bool = false }
 
 pub fn Ticket.is_duplicate(self) -> Bool { @duplicate != 0 }
 
@@ -45,6 +45,12 @@ pub type Schedule {
       }
     }
   }
+  // At most one last-resort duplicate runs at a time.
+  claim every i, a in @running {
+    every j, b in @running {
+      if a.is_last_resort and b.is_last_resort { i == j }
+    }
+  }
   claim every _, count in @raced { 1 <= count <= @allowance.retries + 1 }
   // A frame waits once, and only while it's neither running nor won.
   claim every i, a in @waiting {
@@ -54,6 +60,7 @@ pub type Schedule {
   }
   claim every turn in @waiting {
     not turn.ticket.is_duplicate()
+      and not turn.ticket.is_last_resort
       and not @won.has(turn.ticket.frame)
       and every ticket in @running { ticket.frame != turn.ticket.frame }
   }
@@ -150,22 +157,33 @@ pub spec fn Schedule.has_served(
   if earlier.may_race(original, now) { @duplicates_of(original) > earlier.duplicates_of(original) }
 }
 
+pub fn Schedule.has_last_resort(self) -> Bool { @running.any(ticket => ticket.is_last_resort) }
+
 // Gives a spare slot to a duplicate of a running attempt.
-pub fn Schedule.start_duplicate(edit self, original: Ticket, now: MonotonicTime) -> Ticket? {
+pub fn Schedule.start_duplicate(
+  edit self,
+  original: Ticket,
+  now: MonotonicTime,
+  is_last_resort: Bool = false,
+) -> Ticket? {
   claim (result is not none)
-    == old (@running.size + @waiting.size < @allowance.slots and @may_race(original, now))
+    == old (@running.size + @waiting.size < @allowance.slots
+      and @may_race(original, now)
+      and not (is_last_resort and @has_last_resort()))
 
   // Each duplicate is counted, and a duplicate is never raced itself.
   claim if result is some(started) {
     not @won.has(started.frame)
       and not original.is_duplicate()
-      and started == Ticket { ..original, duplicate: (old self).duplicates_of(original) + 1 }
+      and started
+        == Ticket { ..original, duplicate: (old self).duplicates_of(original) + 1, is_last_resort }
       and @duplicates_of(original) == started.duplicate
       and @running == old @running + [started]
   }
 
   if not @has_spare_slot() or not @may_race(original, now) { return none }
-  duplicate = Ticket { ..original, duplicate: @duplicates_of(original) + 1 }
+  if is_last_resort and @has_last_resort() { return none }
+  duplicate = Ticket { ..original, duplicate: @duplicates_of(original) + 1, is_last_resort }
   @raced[original] = duplicate.duplicate
   @running.push(duplicate)
   duplicate

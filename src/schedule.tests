@@ -49,7 +49,7 @@ test "a duplicate waits for a slot that no frame wants, and there's only one at 
   expect schedule.start_duplicate(each(first, duplicate), Clock.monotonic()) is none
 }
 
-type Event = start | race(u8) | succeed(u8) | crash(u8)
+type Event = start | race(u8, Bool) | succeed(u8) | crash(u8)
 
 test "in any order of events, each frame is won or has all its rounds, with two attempts at most" (
   events: List<Event>,
@@ -67,7 +67,8 @@ test "in any order of events, each frame is won or has all its rounds, with two 
     ticket = match event {
       :start => schedule.start_next(now)
       _ if running.is_empty() => none
-      :race(choice) => schedule.start_duplicate(running[Int(choice) % running.size], now)
+      :race(choice, is_last_resort) =>
+        schedule.start_duplicate(running[Int(choice) % running.size], now, is_last_resort)
       :succeed(choice) | :crash(choice) => {
         ended = running.remove(Int(choice) % running.size)
         if event is :succeed(_) {
@@ -87,6 +88,7 @@ test "in any order of events, each frame is won or has all its rounds, with two 
       == if new.is_duplicate() { 1 } else { 0 }
     started.push(new)
     running.push(new)
+    expect running.count(other => other.is_last_resort) <= 1
   }
 
   expect schedule.is_over()
