@@ -415,3 +415,11 @@ test "a frame that's waiting out the retry delay doesn't hold up the last resort
     expect raced_frames(result.stderr) == "frame2 frame3" and winners() == "1.1 2.1 3.1d"
   })
 }
+
+test "a frame that spins in a rerun is raced" with scenarios {
+  with_workstation(() => {
+    expect race("--frames 1-3 --slots 2 --retries 0 --render 10,2=fail").exit_code == 1
+    expect race("--frames 1-3 --slots 2 --timeout 5m --render 10,2.1=spin").exit_code == 0
+    expect winners() == "1.1 2.1d 3.1"
+  })
+}

@@ -1,6 +1,7 @@
 #!/bin/sh
 # Gives the built program, $PROGRAM, frames that spin. It runs in an empty folder.
 set -eu
+. "$(dirname "$0")/helpers.sh"
 
 # Renders the shot $1, with the rest of the arguments. A run that's held up is ended, and fails.
 race() {
@@ -35,3 +36,12 @@ race explosion --frames 1-6 --slots 6 --render '
   case $FRAME in 3|4|5) timeout 4 sh -c "while :; do :; done";; esac
   echo ok > "$OUTPUT"'
 test "$(wc -l < twice)" -le 1
+
+# Frame 3 fails, and then spins in the next run, where it's the only frame.
+race rerun --frames 1-5 --slots 2 --retries 0 --render 'test $FRAME != 3 && echo ok > "$OUTPUT"' &
+expect_exit $! 1
+race rerun --frames 1-5 --slots 2 --render '
+  if [ $DUPLICATE = 0 ]; then while :; do :; done; fi
+  echo ok > "$OUTPUT"'
+grep -q raced log
+expect_duplicate_won 3
