@@ -1,8 +1,8 @@
 // These tests run the real main on a simulated machine, where fake_renderer.tests plays the shell.
 import exec
 import server/scenarios {
-  CommandResult, HostProcess, becomes_true, main_host, power_loss, read_file, run_command,
-  start_command, wait, write_file,
+  CommandResult, HostProcess, becomes_true, main_host, power_loss, read_file, remove_file,
+  run_command, start_command, wait, write_file,
 }
 import unix
 import ./fake_renderer { fake_shell }
@@ -421,5 +421,53 @@ test "a frame that spins in a rerun is raced" with scenarios {
     expect race("--frames 1-3 --slots 2 --retries 0 --render 10,2=fail").exit_code == 1
     expect race("--frames 1-3 --slots 2 --timeout 5m --render 10,2.1=spin").exit_code == 0
     expect winners() == "1.1 2.1d 3.1"
+  })
+}
+
+// Returns how many whole seconds pass before a run races a frame.
+fn seconds_until_race(options: Str) -> Int {
+  started = Clock.monotonic()
+  process = start_command(command(options))
+  expect becomes_true(2m, () => process.stderr().contains("being raced"))
+  elapsed = Clock.monotonic() - started
+  expect process.wait_for_exit(1m) == 0
+  elapsed.seconds()
+}
+
+test "a rerun judges a frame by what earlier runs' frames cost, however those runs ended"
+    with scenarios {
+  set_time_limit(120s)
+  with_workstation(() => {
+    seconds = each(2, 5)
+    first = start_command(
+      command("--frames 1-2 --slots 1 --timeout 20s --retries 0 --render {seconds},2=hang")
+    )
+    expect becomes_true(1m, () => read_file("shot/f1") is not none)
+    if each<unix.SignalKind?>(none, :int, :kill) is some(signal) { first.signal(signal) }
+    expect first.wait_for_exit(1m) is not none
+
+    // A hung frame is overdue at twice its neighbor's time, and a spinning one runs away at four.
+    (plan, factor) = each(("hang", 2), ("spin", 4))
+    options = "--frames {each("1-2", "2")} --slots 2 --patience 1s --render 1,2.1={plan}"
+    expect 0 <= seconds_until_race(options) - seconds * factor <= 2
+    expect winners() == "1.1 2.1d"
+  })
+}
+
+test "a rerun goes by the frames that are there now, at their latest cost" with scenarios {
+  with_workstation(() => {
+    expect race("--frames 1-2 --slots 2 --render 2,2=40").exit_code == 0
+    remove_file("shot/f2")
+    match each("deleted", "replaced", "rendered again", "under another name") {
+      "replaced" => write_file("shot/f2", "mine top, mine bottom")
+      "rendered again" => expect race("--frames 2 --slots 1 --render 1").exit_code == 0
+      "under another name" => {
+        expect race("--frames 2 --slots 1 --render 1").exit_code == 0
+        expect run_command("--shot shot --name g# --frames 2 --slots 1 --render 40").exit_code == 0
+      }
+      else => {}
+    }
+
+    expect 8 <= seconds_until_race("--frames 3 --slots 2 --patience 1s --render 1,3.1=spin") <= 10
   })
 }
