@@ -5,11 +5,6 @@
   over until the delay is up, so that it doesn't keep another stuck frame from its duplicate.
 - **When is a slot "spare"?** Here it's when there are more free slots than waiting frames, so
   races happen as the shot drains, and never delay a frame's turn.
-- **Should there be a default `--timeout`?** There's none, since any number could kill an honest
-  frame. But a frame that's stuck and still using the processor holds the run forever if:
-  - It's a rerun. Skipped frames have no timings, so frames 50 and 100 count as adjacent, and a lone
-    frame has nothing to be slower than. Timings could be saved for the next run.
-  - Its duplicates all fail, or one is stuck too.
 - **Should what's already in the shot folder be checked?** It isn't, so another tool's empty
   placeholder or a dangling link counts as a frame, and the report says "Complete". They could be
   listed as missing, but by rule 3 they can't be replaced.
@@ -46,7 +41,9 @@
 - Last resorts and other duplicates count toward the same `--retries`, and the others get a spare
   slot first.
 - A retry goes behind the frames that are waiting.
-- Until a run has finished a frame, a frame is only raced after ten times `--patience` of idleness.
+- An earlier run's frame is a neighbor even if it's outside `--frames`. It's "still there" while the
+  shot folder has something of the same name and size. A power cut may lose the latest timings.
+- While there's no finished frame to go by, a frame is only raced after ten times `--patience` of idleness.
 - "Idle" and "no processor time" mean under a thousandth of a core, measured over each 30 seconds,
   or over each `--patience` or `--hang-limit` if that's shorter.
 - Work that a daemon does for the render, as under Docker, isn't seen, so such a render looks

@@ -242,5 +242,10 @@ fn Attempt.follow(edit self, ending: Ending, setup: Setup) -> Outcome? {
     return none
   }
 
+  // This comes first, so that no kill can leave a frame without its timing.
+  setup.shot.save_timing(@scratch, @meter.reading.cost) catch e {
+    Log.line("couldn't save a timing: {e}")
+  }
+
   if setup.shot.publish(@scratch) { :won } else { :lost }
 }

@@ -23,6 +23,7 @@ claim never uses files except [
   Shot.open,
   Shot.save_report,
   Shot.missing,
+  Shot.save_timing,
   Shot.make_scratch,
   Shot.publish,
   Shot.sweep_all,
@@ -90,7 +91,7 @@ fn run_name() -> Text {
 fn run(options: Options, folder: Path) -> u8 {
   // The frames that the shot folder lacks are rendered, once, as the options say.
   claim runner.render.calls.size <= 1
-  claim before runner.render(given, todo, allowed) {
+  claim before runner.render(given, todo, allowed, _) {
     given.render == options.render
       and given.check == options.check
       and given.patience == options.patience
@@ -117,6 +118,7 @@ fn run(options: Options, folder: Path) -> u8 {
   shot = Shot.open(folder, options.name, run_name())
   launcher = Launcher.new(shot)
   wanted = shot.missing(options.frames)
+  timings = shot.earlier_timings()
   allowance = Allowance {
     slots: options.slots,
     retries: options.retries,
@@ -134,7 +136,7 @@ fn run(options: Options, folder: Path) -> u8 {
   }
 
   started = Clock.monotonic()
-  history = runner.render(setup, wanted, allowance)
+  history = runner.render(setup, wanted, allowance, timings)
   was_interrupted = tasks.is_canceled()
   tasks.uncanceled(forever, () => {
     report = Report {

@@ -471,3 +471,15 @@ test "a rerun goes by the frames that are there now, at their latest cost" with 
     expect 8 <= seconds_until_race("--frames 3 --slots 2 --patience 1s --render 1,3.1=spin") <= 10
   })
 }
+
+test "lost or damaged timings don't stop a run" with scenarios {
+  with_workstation(() => {
+    expect race("--frames 1 --slots 1 --render 1").exit_code == 0
+    remove_file("shot.racer/timings")
+    if each<Str?>(none, "timings", "timings/folder") is some(path) {
+      write_file("shot.racer/{path}", each("", "1 2 3\n\0\0"))
+    }
+
+    expect race("--frames 1-2 --slots 1 --render 1").exit_code == 0 and winners() == "1.1 2.1"
+  })
+}

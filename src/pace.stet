@@ -29,7 +29,8 @@ pub data FrameCost { frame: FrameNumber, cost: Cost }
 // witnesses to a heavy sequence until its first frame is finished.
 pub data Neighbors { finished: List<Cost>, running: List<Cost> }
 
-// What each frame of this run cost its winning attempt, in order of frame.
+// What each finished frame cost its winning attempt, in this run or an earlier one. They're in
+// order of frame.
 pub type Timings { pub readonly finished: List<FrameCost> = [] }
   claim every i in 0..@finished.size {
     every j in 0..i { @finished[j].frame < @finished[i].frame }

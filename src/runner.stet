@@ -49,8 +49,13 @@ type Runner {
 
 type Work = next_frame | race(Ticket, Suspicion)
 
-// Renders the frames, or stops early if the task is canceled.
-pub fn render(setup: Setup, frames: [FrameNumber], allowance: Allowance) -> History {
+// Renders the frames, or stops early if the task is canceled. `timings` has those of earlier runs.
+pub fn render(
+  setup: Setup,
+  frames: [FrameNumber],
+  allowance: Allowance,
+  take timings: Timings,
+) -> History {
   proved require every i in 0..frames.size {
     every j in 0..i { frames[j] < frames[i] }
   }
@@ -66,7 +71,7 @@ pub fn render(setup: Setup, frames: [FrameNumber], allowance: Allowance) -> Hist
   var runner = Runner {
     setup,
     schedule: Schedule.new(allowance),
-    timings: Timings.new(),
+    timings,
     next_measurement: Clock.monotonic(),
   }
 

@@ -112,3 +112,35 @@ test "a sweep doesn't follow a link that a renderer made to the shot folder" {
   if each(true, false) { loser.sweep() } else { shot.sweep_all() }
   expect not io.exists(loser.folder) and io.read_text("shot/f.07") == "pixels"
 }
+
+fn finish(shot: Shot, frame: FrameNumber, is_folder: Bool = false) {
+  scratch = shot.make_scratch(Ticket { frame, round: 1 })
+  if is_folder { io.make_folders(scratch.output) }
+  write(if is_folder { "{scratch.output}/beauty" } else { scratch.output }, "pixels")
+  shot.save_timing(scratch, Cost { wall: 1s * frame, cpu: 1ms * frame })
+  expect shot.publish(scratch)
+}
+
+fn timed_frames(shot: Shot) -> List<FrameNumber> {
+  shot.earlier_timings().finished.map(timed => {
+    expect timed.cost == Cost { wall: 1s * timed.frame, cpu: 1ms * timed.frame }
+    timed.frame
+  })
+}
+
+test "a timing counts while its file or folder is there" {
+  (shot, is_folder) = (open_shot(), each(false, true))
+  for frame in [3, 1, 2] { finish(shot, frame, is_folder) }
+  expect timed_frames(shot) == [1, 2, 3]
+  io.remove_tree("shot/f.01")
+  write(if is_folder { "shot/f.02/beauty" } else { "shot/f.02" }, each("", "other pixels"))
+  expect timed_frames(shot) == [3]
+}
+
+test "damage among the timings spoils none that come after it" (damage: List<u8>) {
+  shot = open_shot()
+  finish(shot, 1)
+  file_details.append("shot.racer/timings", concat(["\n", damage]), 0o666)
+  finish(shot, 2)
+  expect timed_frames(shot) == [1, 2]
+}
