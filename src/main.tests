@@ -483,3 +483,25 @@ test "lost or damaged timings don't stop a run" with scenarios {
     expect race("--frames 1-2 --slots 1 --render 1").exit_code == 0 and winners() == "1.1 2.1"
   })
 }
+
+test "placeholders are named before any render, and again by the report's last look"
+    with scenarios {
+  with_workstation(() => {
+    for path in ["f1", "f2", "f9"] { write_file("shot/{path}", "") }
+    process = start_command(command("--frames 1-5 --slots 1 --render 10"))
+    wait(1s)
+    expect process.stderr() == "Placeholders: 1-2\n"
+
+    // One is cleared, one is filled in, and another takes the name of a frame that's under way.
+    remove_file("shot/f1")
+    write_file("shot/f2", "mine top, mine bottom")
+    write_file("shot/f3", "")
+    expect process.wait_for_exit(1m) == 1 and read_file("shot/f3") == ""
+    expect process.stdout().lines()[..4].join("\n") == """
+      INCOMPLETE: the shot folder has 3 of 5 frames (1-5).
+      Missing: 1, 3
+      Placeholders: 3
+      Rendered 2 in 0:00:30, and skipped 0 already there.
+      """
+  })
+}
