@@ -5,9 +5,8 @@
   over until the delay is up, so that it doesn't keep another stuck frame from its duplicate.
 - **When is a slot "spare"?** Here it's when there are more free slots than waiting frames, so
   races happen as the shot drains, and never delay a frame's turn.
-- **Should what's already in the shot folder be checked?** It isn't, so another tool's empty
-  placeholder or a dangling link counts as a frame, and the report says "Complete". They could be
-  listed as missing, but by rule 3 they can't be replaced.
+- **Should a placeholder that's cleared during a run be rendered by that run?** It isn't, since the
+  ticket says not to render its frame. The report lists it as missing, and the next run renders it.
 - **Should a killed helper always fail its attempt?** With a `--check` it doesn't, so that a render
   may leave a license daemon behind. If the helper was still writing the output and the check is too
   weak to tell, half a frame is kept.
@@ -28,10 +27,12 @@
    has needed about as much processor time. The only exception is a last-resort duplicate, and at
    most one of those runs at a time.
 6. An attempt that's over leaves no processes or partial files behind.
-7. No frame is forgotten: each is rendered, or is tried as often as I allowed and then reported.
+7. No frame is forgotten: each is rendered, or is tried as often as I allowed and then reported, or
+   has a placeholder. The report never says "Complete" while a placeholder stands in for a frame.
 
 ## Other rules
-- Whatever already has a frame's name in the shot folder is trusted, and isn't checked.
+- A frame that's already in the shot folder isn't put to the `--check`. Links in its folder are
+  followed. A pipe, a device or something that can't be looked into counts as a placeholder.
 - An output fails if it's missing or empty, or has a link or a special file in it.
 - Helpers get 2 seconds to finish after their command exits, and are then killed. With no `--check`,
   that fails the attempt, since a helper may have been writing the output.

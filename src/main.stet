@@ -11,7 +11,7 @@ import unix
 import ./attempts { Attempt, Setup }
 import ./frames { FrameRange, NamePattern }
 import ./jobs { Job, Launcher }
-import ./report { Report }
+import ./report { Report, placeholders_line }
 import ./runner
 import ./schedule { Allowance }
 import ./shot { Scratch, Shot }
@@ -22,7 +22,7 @@ claim never uses files except [
   files.read,
   Shot.open,
   Shot.save_report,
-  Shot.missing,
+  Shot.gaps,
   Shot.save_timing,
   Shot.make_scratch,
   Shot.publish,
@@ -89,7 +89,7 @@ fn run_name() -> Text {
 }
 
 fn run(options: Options, folder: Path) -> u8 {
-  // The frames that the shot folder lacks are rendered, once, as the options say.
+  // The frames whose names are free are rendered, once, as the options say.
   claim runner.render.calls.size <= 1
   claim before runner.render(given, todo, allowed, _) {
     given.render == options.render
@@ -97,27 +97,29 @@ fn run(options: Options, folder: Path) -> u8 {
       and given.patience == options.patience
       and allowed.slots == options.slots
       and allowed.retries == options.retries
-      and any Shot.missing(_, range) returned lacking {
-        range == options.frames and lacking == todo
+      and any Shot.gaps(_, range) returned lacking {
+        range == options.frames and lacking.absent == todo
       }
   }
 
   // The report and the exit code go by a last look at the shot folder.
   claim before Report.text(told) {
     runner.render returned _ and after runner.render returned _ {
-      any Shot.missing(_, range) returned lacking {
-        range == options.frames and lacking == told.missing
-      }
+      any Shot.gaps(_, range) returned lacking { range == options.frames and lacking == told.gaps }
     }
   }
 
   claim if succeeds {
-    any Report.text(told) returned _ { (result == 0) == told.missing.is_empty() }
+    any Report.text(told) returned _ {
+      (result == 0) == (told.gaps.absent.is_empty() and told.gaps.placeholders.is_empty())
+    }
   }
 
   shot = Shot.open(folder, options.name, run_name())
   launcher = Launcher.new(shot)
-  wanted = shot.missing(options.frames)
+  gaps = shot.gaps(options.frames)
+  if placeholders_line(gaps) is some(line) { Log.line(system.unquoted_line(line)) }
+
   timings = shot.earlier_timings()
   allowance = Allowance {
     slots: options.slots,
@@ -136,13 +138,13 @@ fn run(options: Options, folder: Path) -> u8 {
   }
 
   started = Clock.monotonic()
-  history = runner.render(setup, wanted, allowance, timings)
+  history = runner.render(setup, gaps.absent, allowance, timings)
   was_interrupted = tasks.is_canceled()
   tasks.uncanceled(forever, () => {
     report = Report {
       range: options.frames,
-      skipped: options.frames.size() - wanted.size,
-      missing: setup.shot.missing(options.frames),
+      skipped: options.frames.size() - gaps.absent.size - gaps.placeholders.size,
+      gaps: setup.shot.gaps(options.frames),
       elapsed: Clock.monotonic() - started,
       was_interrupted,
       history,
@@ -150,7 +152,7 @@ fn run(options: Options, folder: Path) -> u8 {
     }
 
     deliver(report.text(), setup.shot)
-    if report.missing.is_empty() { 0 } else { 1 }
+    if report.gaps.is_empty() { 0 } else { 1 }
   })
 }
 

@@ -5,6 +5,7 @@ import ./frames { FrameNumber, FrameRange }
 import ./meter { Cost }
 import ./pace { Suspicion }
 import ./schedule { Ticket }
+import ./shot { Gaps }
 
 // `last_words` is the last line in the log of an attempt that didn't win.
 pub data Record { ticket: Ticket, outcome: Outcome, cost: Cost, last_words: Text = "" }
@@ -16,11 +17,11 @@ pub data History {
   sweep_failure: Text? = none,
 }
 
-// `missing` is in order, and has the frames that the shot folder lacked at the end.
+// `gaps` has the frames that the shot folder lacked at the end.
 pub data Report {
   range: FrameRange,
   skipped: Int,
-  missing: List<FrameNumber>,
+  gaps: Gaps,
   elapsed: Duration,
   was_interrupted: Bool,
   history: History,
@@ -34,19 +35,28 @@ pub fn Report.text(self) -> Text {
   "{lines.join("\n")}\n{@history.troubles()}"
 }
 
-fn Report.summary(self) -> List<Text> {
-  total = @range.size()
-  verdict = if @missing.is_empty() {
+fn Report.verdict(self) -> Str {
+  claim (result == "Complete") == (@gaps.absent.is_empty() and @gaps.placeholders.is_empty())
+
+  if @gaps.is_empty() {
     "Complete"
   } else if @was_interrupted {
     "INTERRUPTED"
   } else {
     "INCOMPLETE"
   }
+}
 
-  tally = "{(total - @missing.size).with_commas()} of {total.with_noun("frame", "frames")}"
-  var lines: List<Text> = ["{verdict}: the shot folder has {tally} ({@range})."]
-  if not @missing.is_empty() { lines.push("Missing: {as_ranges(@missing)}") }
+pub fn placeholders_line(gaps: Gaps) -> Text? {
+  if gaps.placeholders.is_empty() { none } else { "Placeholders: {as_ranges(gaps.placeholders)}" }
+}
+
+fn Report.summary(self) -> List<Text> {
+  (total, missing) = (@range.size(), @gaps.all())
+  tally = "{(total - missing.size).with_commas()} of {total.with_noun("frame", "frames")}"
+  var lines: List<Text> = ["{@verdict()}: the shot folder has {tally} ({@range})."]
+  if not missing.is_empty() { lines.push("Missing: {as_ranges(missing)}") }
+  if placeholders_line(@gaps) is some(line) { lines.push(line) }
 
   winners =
     @history.records.filter(record => record.outcome is :won).sorted_by(record => record.cost.wall)

@@ -20,9 +20,9 @@ fn rendered(shot: Shot, round: Int, contents: Str) -> Scratch {
 test "the first output to be published stays, and the second is refused" {
   shot = open_shot()
   (first, second) = (rendered(shot, 1, "first"), rendered(shot, 2, "second"))
-  expect shot.missing(FrameRange { first: 6, last: 7 }) == [6, 7]
+  expect shot.gaps(FrameRange { first: 6, last: 7 }).all() == [6, 7]
   expect shot.publish(first) and not shot.publish(second)
-  expect shot.missing(FrameRange { first: 6, last: 7 }) == [6]
+  expect shot.gaps(FrameRange { first: 6, last: 7 }).all() == [6]
   expect io.read_text("shot/f.07") == "first"
 }
 
@@ -99,7 +99,7 @@ test "a frame that counts as present survives a power failure, even if its move 
   scratch = rendered(shot, 1, "pixels")
   io.sync(scratch.output)
   io.rename(scratch.output, "shot/f.07", durable: false)
-  expect shot.missing(FrameRange { first: 7, last: 7 }).is_empty()
+  expect shot.gaps(FrameRange { first: 7, last: 7 }).all().is_empty()
   Disk.restart(each(0..10))
   expect io.read_text("shot/f.07") == "pixels"
 }
@@ -143,4 +143,11 @@ test "damage among the timings spoils none that come after it" (damage: List<u8>
   file_details.append("shot.racer/timings", concat(["\n", damage]), 0o666)
   finish(shot, 2)
   expect timed_frames(shot) == [1, 2]
+}
+
+test "what can't be looked into doesn't pass for a frame" {
+  shot = open_shot()
+  for frame in [1, 2] { finish(shot, frame, is_folder: true) }
+  Fs.denied = ["shot/f.01"]
+  expect shot.gaps(FrameRange { first: 1, last: 3 }) == Gaps { absent: [3], placeholders: [1] }
 }
