@@ -10,8 +10,6 @@
 - **Should a killed helper always fail its attempt?** With a `--check` it doesn't, so that a render
   may leave a license daemon behind. If the helper was still writing the output and the check is too
   weak to tell, half a frame is kept.
-- **Should `$TMPDIR` be the scratch folder?** That gets temporary files swept, but a deep path
-  leaves no room for a Unix socket's name. A short link to it would have to be outside SHOT.racer.
 - **Rule 6 when nothing is left to enforce it.** If the runner and its keepers all get SIGKILL,
   helpers live on until the next run. Only a control group would end them sooner, and that needs
   setting up.
@@ -54,12 +52,15 @@
 - Once a run has had a signal it keeps no more frames, even one that has just finished, since a
   shutdown signals the renderers too, and one may save half a frame and exit with 0. If only the
   renderer is signaled, that looks like a clean exit, and it takes a `--check` to tell.
-- If the runner is killed, its attempts die with it. The next run sweeps their scratch folders.
+- If the runner is killed, its attempts die with it. The next run sweeps their scratch folders,
+  and their links in /tmp.
 - Each command runs under a keeper process, stet-exec. If that's killed, the attempt fails and the
   runner kills its helpers. If the runner is killed too, they live on until the next run for that
   shot, which kills them before it starts.
 - Such strays are known by `$FRAME_RACER_MARK`, so one that has dropped it, as by `env -i`, is
   missed. It can't block a later run or write to its outputs. Strays that won't die are reported.
+- If the link for `$TMPDIR` can't be made, as when /tmp is full, the runner says so, and the attempt
+  gets the scratch folder's own path, which may be over 60 bytes.
 - Logs are kept for attempts that won or failed. Of a loser's, only the last line is, in the report.
 - A disk error during an attempt fails that attempt, and not the run.
 - One run at a time may use a shot folder. A second waits 5 seconds, and is then refused.

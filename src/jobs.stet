@@ -81,7 +81,7 @@ pub fn Launcher.start(self, shell_line: Str, scratch: Scratch) -> Job {
       exec.any_env("ROUND", "{scratch.ticket.round}"),
       exec.any_env("DUPLICATE", if scratch.ticket.is_duplicate() { "1" } else { "0" }),
       exec.any_env("OUTPUT", scratch.output.display()),
-      exec.any_env("TMPDIR", scratch.folder.display()),
+      exec.any_env("TMPDIR", scratch.temp_folder().display()),
       exec.any_env("LAUNCH_DIR", @launch_folder),
       exec.any_env(mark_variable, mark),
     ],

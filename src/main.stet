@@ -17,7 +17,7 @@ import ./schedule { Allowance }
 import ./shot { Scratch, Shot }
 
 // Only these functions change files, and each has claims that say where. Apart from making the shot
-// folder, and the rename in `publish`, they keep to the work folder.
+// folder, the rename in `publish` and the shot's links in /tmp, they keep to the work folder.
 claim never uses files except [
   files.read,
   Shot.open,

@@ -273,7 +273,7 @@ test "the morning report says what's missing, and what became of each troubled f
       Duplicates won 1 of 1 race. Losers used 0:00:01 of processor time.
 
       Frame  Round  Attempt       Time      CPU  Outcome
-          3      1  original   0:00:51  0:00:01  stalled; lost the race; last said: waiting for textures
+          3      1  original   0:00:52  0:00:01  stalled; lost the race; last said: waiting for textures
           3      1  duplicate  0:00:10  0:00:10  done
           4      1  original   0:00:00  0:00:00  the render exited with 3; last said: out of licenses
           4      2  original   0:00:00  0:00:00  the render exited with 3; last said: out of licenses

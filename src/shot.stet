@@ -4,6 +4,8 @@
 //   SHOT.racer/scratch/RUN.*/  a folder for each attempt that's under way
 //   SHOT.racer/RUN/            the logs and the report of one run
 //   SHOT.racer/timings         what the frames of every run cost
+//   /tmp/frame-racer-*         a short link to each scratch folder
+import codec
 import error
 import file_details
 import io
@@ -22,6 +24,8 @@ pub type Shot {
   lock: io.Lock,
   // Names this shot on this machine, however its path is spelled.
   pub readonly id: Text,
+  // How the names of this shot's links in /tmp begin.
+  link_prefix: Text,
 }
 
 // The files of one attempt at a frame.
@@ -31,6 +35,8 @@ pub type Scratch {
   pub readonly output: Path,
   // It's outside the scratch folder, so that it can be kept.
   pub readonly log: Path,
+  // Leads to the folder, unless it couldn't be made.
+  link: Path?,
 }
 
 // A run that was killed holds the lock until it's gone, which takes a moment.
@@ -86,7 +92,9 @@ pub fn Shot.open(folder: Path, names: NamePattern, run_name: Str) -> Shot {
 
   io.make_folders(below(work, run_name))
   stat = io.open(work).stat()
-  Shot { folder: real_folder, work, names, run_name, lock, id: "{stat.device}:{stat.inode}" }
+  id = "{stat.device}:{stat.inode}"
+  link_prefix = "frame-racer-{stat.device.to_radix(36)}-{stat.inode.to_radix(36)}-"
+  Shot { folder: real_folder, work, names, run_name, lock, id, link_prefix }
 }
 
 fn work_folder(real_shot_folder: Str) -> Path { system.any_path("{real_shot_folder}.racer") }
@@ -254,20 +262,53 @@ fn size_of(path: Path) -> Int {
 }
 
 pub fn Shot.make_scratch(self, ticket: Ticket) -> Scratch {
-  claim never uses files except [io.make_folders]
+  claim never uses files except [io.make_folders, Shot.make_link]
   claim before io.make_folders(made, _) { is_inside(made, @work) }
   claim if succeeds {
     result.ticket == ticket
       and is_inside(result.folder, @work)
       and is_inside(result.log, @work)
       and is_inside(result.output, result.folder)
+      and if result.link is some(link) { @is_own_link(link) }
   }
 
   folder = below(@work, "scratch/{@run_name}.{ticket.label()}")
   io.make_folders(folder, durable: false)
   output = below(folder, @names.name_of(ticket.frame))
-  Scratch { ticket, folder, output, log: below(@run_folder(), "{ticket.label()}.log") }
+  log = below(@run_folder(), "{ticket.label()}.log")
+
+  // Most renders can do without the link, so a full /tmp needn't cost the night.
+  link = some(@make_link(folder)) catch e {
+    Log.line("$TMPDIR may be too long for a socket, since there's no link at {e}")
+    none
+  }
+
+  Scratch { ticket, folder, output, log, link }
 }
+
+// It's never the runner's own $TMPDIR, which may be long.
+fn link_folder() -> Path { "/tmp" }
+
+spec fn Shot.is_own_link(self, path: Path) -> Bool {
+  any name: Text {
+    name.starts_with(@link_prefix) and is_at(path, link_folder(), name)
+  }
+}
+
+// Makes a link of at most 60 bytes, which leaves room for the name of a Unix socket below it. Other
+// users share /tmp, so it can't be guessed.
+fn Shot.make_link(self, folder: Path) -> Path {
+  claim never uses files except [file_details.make_symlink]
+  claim before file_details.make_symlink(_, at) { @is_own_link(at) }
+  claim if succeeds { @is_own_link(result) }
+
+  link = below(link_folder(), @link_prefix + codec.hex(Random.bytes(6)))
+  file_details.make_symlink(folder.any_links(), link)
+  link
+}
+
+// The attempt's $TMPDIR.
+pub fn Scratch.temp_folder(self) -> Path { (@link else @folder).any_links() }
 
 // Why an output can't be a frame.
 pub table Flaw | description: Str {
@@ -331,11 +372,15 @@ pub fn Scratch.last_words(self) -> Text {
 }
 
 pub fn Scratch.sweep(self) {
-  claim never uses files except [remove_all]
+  claim never uses files except [remove_all, remove_link]
   claim before remove_all(removed) { removed == @folder }
-  claim if succeeds { remove_all returned _ }
+  claim before remove_link(removed) { removed == @link }
+  claim if succeeds {
+    remove_all returned _ and (@link is none or remove_link returned _)
+  }
 
   remove_all(@folder)
+  if @link is some(link) { remove_link(link) }
 }
 
 pub fn Scratch.discard_log(self) {
@@ -345,12 +390,26 @@ pub fn Scratch.discard_log(self) {
   io.remove(@log, durable: false)
 }
 
-// Removes every scratch folder, including those of a run that was killed.
+// Removes every scratch folder and its link, including those of a run that was killed.
 pub fn Shot.sweep_all(self) {
-  claim never uses files except [remove_all]
+  claim never uses files except [files.read, remove_all, remove_link]
   claim before remove_all(removed) { is_at(removed, @work, "scratch") }
+  claim before remove_link(removed) { @is_own_link(removed) }
 
   remove_all(below(@work, "scratch"))
+  names = io.list_names(link_folder()) catch io.Error { reason: :missing, .. } { return }
+  for name in names {
+    if name.starts_with(@link_prefix) { remove_link(below(link_folder(), name)) }
+  }
+}
+
+// A render may have put a folder in the link's place. Unlike `remove_all`, this changes no modes,
+// since what's denied in /tmp may be another user's trap.
+fn remove_link(link: Path) {
+  claim never uses files except [io.remove_tree]
+  claim before io.remove_tree(removed, _) { removed == link }
+
+  io.remove_tree(link, durable: false)
 }
 
 fn remove_all(folder: Path) {

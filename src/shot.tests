@@ -151,3 +151,21 @@ test "what can't be looked into doesn't pass for a frame" {
   Fs.denied = ["shot/f.01"]
   expect shot.gaps(FrameRange { first: 1, last: 3 }) == Gaps { absent: [3], placeholders: [1] }
 }
+
+test "an attempt's temporary folder is a short link to its scratch folder, until it's swept" {
+  shot = open_shot(folder: "a/very/deep/folder/for/the/second/version/of/the/tenth/shot")
+  (first, second) = (rendered(shot, 1, "first"), rendered(shot, 2, "second"))
+  expect first.temp_folder().display().size <= 60
+  expect io.read_text("{first.temp_folder()}/f.07") == "first"
+  first.sweep()
+  expect io.list_names("/tmp").size == 1 and io.read_text("{second.temp_folder()}/f.07") == "second"
+  shot.sweep_all()
+  expect io.list_names("/tmp").is_empty()
+}
+
+test "without /tmp, the temporary folder is the scratch folder itself" {
+  io.remove_tree("/tmp")
+  scratch = rendered(open_shot(), 1, "pixels")
+  expect scratch.temp_folder().display() == scratch.folder.display()
+  scratch.sweep()
+}
