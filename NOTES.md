@@ -7,9 +7,6 @@
   races happen as the shot drains, and never delay a frame's turn.
 - **Should a placeholder that's cleared during a run be rendered by that run?** It isn't, since the
   ticket says not to render its frame. The report lists it as missing, and the next run renders it.
-- **Should a killed helper always fail its attempt?** With a `--check` it doesn't, so that a render
-  may leave a license daemon behind. If the helper was still writing the output and the check is too
-  weak to tell, half a frame is kept.
 - **Rule 6 when nothing is left to enforce it.** If the runner and its keepers all get SIGKILL,
   helpers live on until the next run. Only a control group would end them sooner, and that needs
   setting up.
@@ -33,7 +30,8 @@
   followed. A pipe, a device or something that can't be looked into counts as a placeholder.
 - An output fails if it's missing or empty, or has a link or a special file in it.
 - Helpers get 2 seconds to finish after their command exits, and are then killed. With no `--check`,
-  that fails the attempt, since a helper may have been writing the output.
+  that fails the attempt, since a helper may have been writing the output. With one, the check
+  decides. The report of that run lists the frame if it's kept, even if the helper was the check's.
 - The check runs in its attempt's slot, at its priority, and counts toward its time.
 - A duplicate is 10 steps nicer than the runner, up to 19. It uses up no round, carries on if its
   original fails, and is never raced itself.

@@ -94,12 +94,17 @@ pub type Attempt {
   pub readonly job: Job,
   pub readonly meter: Meter,
   pub readonly stage: Stage,
+  // Whether either command left a helper that had to be killed.
+  pub readonly killed_helpers: Bool = false,
   started: MonotonicTime,
   // The processor time of the render, once that has ended.
   earlier_cpu: Duration = 0s,
 }
   claim @stage is not :stopping(:won)
   claim every method { identical(@scratch, old @scratch) }
+  claim every method {
+    if old @killed_helpers { @killed_helpers }
+  }
   // There's no way back from being told to stop.
   claim every method {
     if (old @stage) is :stopping(_) { @stage == old @stage }
@@ -187,11 +192,16 @@ pub fn Attempt.advance(edit self, setup: Setup, now: MonotonicTime) -> Outcome? 
   }
 
   claim if result is not none { Job.poll returned some(_) }
+  claim every Job.poll returned polled {
+    if polled is some(ending) and ending.killed_helpers { @killed_helpers }
+  }
 
   ending = tasks.uncanceled(forever, () => @job.poll(now)) else {
     @enforce_limits(setup, now)
     return none
   }
+
+  if ending.killed_helpers { @killed_helpers = true }
 
   // The kernel's total is up to date, but /proc may have shown helpers that it leaves out.
   @earlier_cpu = max(@earlier_cpu + (ending.cpu else 0s), @meter.reading.cost.cpu)

@@ -8,7 +8,13 @@ import ./schedule { Ticket }
 import ./shot { Gaps }
 
 // `last_words` is the last line in the log of an attempt that didn't win.
-pub data Record { ticket: Ticket, outcome: Outcome, cost: Cost, last_words: Text = "" }
+pub data Record {
+  ticket: Ticket,
+  outcome: Outcome,
+  cost: Cost,
+  killed_helpers: Bool = false,
+  last_words: Text = "",
+}
 
 pub data History {
   records: List<Record> = [],
@@ -31,6 +37,12 @@ pub data Report {
 pub fn Report.text(self) -> Text {
   var lines = @summary()
   if @history.sweep_failure is some(failure) { lines.push("Couldn't sweep {failure}") }
+
+  cut_off = @history.kept_after_kill()
+  if not cut_off.is_empty() {
+    lines.push("Kept after a helper was killed: {as_ranges(cut_off)}")
+  }
+
   lines.push("Logs: {@log_folder}")
   "{lines.join("\n")}\n{@history.troubles()}"
 }
@@ -80,6 +92,14 @@ fn Report.summary(self) -> List<Text> {
   }
 
   lines
+}
+
+// These passed the check, but a helper may still have been writing them.
+fn History.kept_after_kill(self) -> List<FrameNumber> {
+  @records
+    .filter(record => record.outcome is :won and record.killed_helpers)
+    .map(record => record.ticket.frame)
+    .sorted()
 }
 
 // Returns a table of all the attempts at each frame that had one that didn't win.

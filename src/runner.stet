@@ -253,11 +253,17 @@ fn stop_rivals(edit attempts: List<Attempt>, frame: FrameNumber) {
 // Removes an attempt's files, apart from the log of one that won or failed.
 fn clear_away(ended: Attempt, outcome: Outcome) -> Record {
   claim result.ticket == ended.scratch.ticket and result.outcome == outcome
-  claim result.cost == ended.meter.reading.cost
+  claim result.cost == ended.meter.reading.cost and result.killed_helpers == ended.killed_helpers
   claim Scratch.sweep called
   claim before Scratch.sweep(swept) { identical(swept, ended.scratch) }
 
-  var record = Record { ticket: ended.ticket(), outcome, cost: ended.meter.reading.cost }
+  var record = Record {
+    ticket: ended.ticket(),
+    outcome,
+    cost: ended.meter.reading.cost,
+    killed_helpers: ended.killed_helpers,
+  }
+
   tasks.uncanceled(forever, () => {
     ended.scratch.sweep()
     if outcome is not :won { record.last_words = ended.scratch.last_words() }
