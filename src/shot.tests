@@ -169,3 +169,13 @@ test "without /tmp, the temporary folder is the scratch folder itself" {
   expect scratch.temp_folder().display() == scratch.folder.display()
   scratch.sweep()
 }
+
+fn last_words_of(log: Str) -> Text {
+  scratch = open_shot().make_scratch(Ticket { frame: 7, round: 1 })
+  write(scratch.log, log)
+  scratch.last_words()
+}
+
+test "a colored error is quoted without its colors" {
+  expect last_words_of("\u{1b}[31mERROR: no license\u{1b}[0m\n\u{1b}[0m\n") == "ERROR: no license"
+}

@@ -30,3 +30,8 @@ test -e helped/f1
   --render 'echo half > "$OUTPUT"; trap "exit 0" TERM; sleep 100 & wait' 2> stopped.log && exit 1
 grep -q 'used no processor time' stopped.log
 test ! -e stopped/f1
+
+# The report quotes a colored error.
+"$PROGRAM" --shot colored --frames 1 --name f# --slots 1 --retries 0 \
+  --render "printf '\033[31mERROR: no license\033[0m\n\033[0m\n'; exit 1" > colored.txt && exit 1
+grep -q 'last said: ERROR: no license$' colored.txt
