@@ -179,3 +179,31 @@ fn last_words_of(log: Str) -> Text {
 test "a colored error is quoted without its colors" {
   expect last_words_of("\u{1b}[31mERROR: no license\u{1b}[0m\n\u{1b}[0m\n") == "ERROR: no license"
 }
+
+// These are what renderers, compilers and tput write to set colors.
+table Color | code: Str {
+  red       | "\u{1b}[1;31m"
+  reset     | "\u{1b}[m"
+  exact     | "\u{1b}[38;2;255;128;0m"
+  by_colons | "\u{1b}[38:5:208m"
+  erasing   | "\u{1b}[01m\u{1b}[K"
+  tput      | "\u{1b}(B\u{1b}[m"
+}
+
+table Piece   | text: Str {
+  word        | "mañana"
+  like_a_code | "[31m"
+  space       | " "
+  line_break  | "\n"
+  rewind      | "\r"
+}
+
+test "colors never change what's quoted" (pieces: List<(Piece, Color, u8)>) {
+  var plain = "", colored = ""
+  for (piece, color, times) in pieces.first_items(12) {
+    plain += piece.text
+    colored += piece.text + color.code.repeat(Int(times))
+  }
+
+  expect last_words_of(colored) == last_words_of(plain)
+}
