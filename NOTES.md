@@ -60,6 +60,8 @@
 - If the link for `$TMPDIR` can't be made, as when /tmp is full, the runner says so, and the attempt
   gets the scratch folder's own path, which may be over 60 bytes.
 - Logs are kept for attempts that won or failed. Of a loser's, only the last line is, in the report.
+- The report quotes up to 200 bytes of a log's last nonblank line, without color codes. It looks for
+  that in the last 64 KB.
 - A disk error during an attempt fails that attempt, and not the run.
 - One run at a time may use a shot folder. A second waits 5 seconds, and is then refused.
 - Links in `--shot` are followed once, at the start, and SHOT.racer is beside where they lead.

@@ -14,6 +14,7 @@ import ./frames { FrameNumber, FrameRange, NamePattern }
 import ./ledger
 import ./meter { Cost }
 import ./pace { Timings }
+import ./quote
 import ./schedule { Ticket }
 
 pub type Shot {
@@ -42,8 +43,8 @@ pub type Scratch {
 // A run that was killed holds the lock until it's gone, which takes a moment.
 const lock_wait = 5s
 
-// The most of a log that the report quotes.
-const max_quote_bytes = 200
+// How far from its end a log is searched for its last line.
+const log_tail_bytes = 65_536
 
 // A line of the timings that's longer than this is damage, and isn't worth the memory.
 const max_timing_bytes = 1_000_000
@@ -364,11 +365,11 @@ pub fn Shot.publish(self, scratch: Scratch) -> Bool {
   true
 }
 
-// Returns the last line of the attempt's log. A progress bar ends its lines with CR.
+// Returns the last line of the attempt's log.
 pub fn Scratch.last_words(self) -> Text {
   log = io.open(@log)
-  tail = log.reader(at: max(log.size() - max_quote_bytes, 0), max_bytes: max_quote_bytes).read_all()
-  tail.utf8_lossy().replace("\r", "\n").trim().lines().last() else ""
+  tail = log.reader(at: max(log.size() - log_tail_bytes, 0), max_bytes: log_tail_bytes).read_all()
+  quote.last_line(tail.utf8_lossy())
 }
 
 pub fn Scratch.sweep(self) {

@@ -207,3 +207,8 @@ test "colors never change what's quoted" (pieces: List<(Piece, Color, u8)>) {
 
   expect last_words_of(colored) == last_words_of(plain)
 }
+
+test "a code that was cut short is dropped, and a long line is quoted by its end" {
+  expect last_words_of("oops\n\u{1b}{each("", "[", "[3", "(")}") == "oops"
+  expect last_words_of("{"a".repeat(100_000)}\u{1b}[31m!\u{1b}[0m\n") == "{"a".repeat(199)}!"
+}
