@@ -3,13 +3,11 @@
 ## Open questions
 - **May a frame that's waiting out `--retry-delay` "still have" the last resort?** Here it's passed
   over until the delay is up, so that it doesn't keep another stuck frame from its duplicate.
-- **When is a slot "spare"?** Here it's when there are more free slots than waiting frames, so
-  races happen as the shot drains, and never delay a frame's turn.
 - **Should a placeholder that's cleared during a run be rendered by that run?** It isn't, since the
   ticket says not to render its frame. The report lists it as missing, and the next run renders it.
-- **Rule 6 when nothing is left to enforce it.** If the runner and its keepers all get SIGKILL,
-  helpers live on until the next run. Only a control group would end them sooner, and that needs
-  setting up.
+- **Is a limit on edits worth a restart?** No `may edit` list can name SHOT.racer when `--shot` is a
+  link, so there's none. The runner could start itself again with the link's real path, under
+  `may edit $--shot/..`. It doesn't, since it would then be choosing its own limit.
 
 ## Rules that must always hold
 1. The shot folder only ever holds whole frames, each from a single attempt, even if the runner is
@@ -33,6 +31,8 @@
   that fails the attempt, since a helper may have been writing the output. With one, the check
   decides. The report of that run lists the frame if it's kept, even if the helper was the check's.
 - The check runs in its attempt's slot, at its priority, and counts toward its time.
+- A slot is spare when there are more free slots than waiting frames, so races happen as the shot
+  drains, and never delay a frame's turn.
 - A duplicate is 10 steps nicer than the runner, up to 19. It uses up no round, carries on if its
   original fails, and is never raced itself.
 - Last resorts and other duplicates count toward the same `--retries`, and the others get a spare
@@ -40,7 +40,8 @@
 - A retry goes behind the frames that are waiting.
 - An earlier run's frame is a neighbor even if it's outside `--frames`. It's "still there" while the
   shot folder has something of the same name and size. A power cut may lose the latest timings.
-- While there's no finished frame to go by, a frame is only raced after ten times `--patience` of idleness.
+- While there's no finished frame to go by, a frame is only raced after ten times `--patience` of
+  idleness.
 - "Idle" and "no processor time" mean under a thousandth of a core, measured over each 30 seconds,
   or over each `--patience` or `--hang-limit` if that's shorter.
 - Work that a daemon does for the render, as under Docker, isn't seen, so such a render looks
@@ -53,8 +54,9 @@
 - If the runner is killed, its attempts die with it. The next run sweeps their scratch folders,
   and their links in /tmp.
 - Each command runs under a keeper process, stet-exec. If that's killed, the attempt fails and the
-  runner kills its helpers. If the runner is killed too, they live on until the next run for that
-  shot, which kills them before it starts.
+  runner kills its helpers.
+- If the runner and its keepers all get SIGKILL, helpers live on until the next run for that shot,
+  which kills them before it starts.
 - Such strays are known by `$FRAME_RACER_MARK`, so one that has dropped it, as by `env -i`, is
   missed. It can't block a later run or write to its outputs. Strays that won't die are reported.
 - If the link for `$TMPDIR` can't be made, as when /tmp is full, the runner says so, and the attempt
