@@ -168,6 +168,9 @@ fn Runner.start(edit self, work: Work, now: MonotonicTime) -> Bool {
       and (@schedule.may_race(ticket, now) or @schedule.has_served(ticket, old @schedule, now))
   }
 
+  claim @schedule.won == old @schedule.won
+  claim every ticket in old @schedule.running { @schedule.running.has(ticket) }
+
   granted = match work {
     :next_frame => @schedule.start_next(now)
     :race(original, suspicion) =>

@@ -51,6 +51,15 @@ pub type Schedule {
       if a.is_last_resort and b.is_last_resort { i == j }
     }
   }
+  // Only an original that has been raced has a duplicate running, or a delay to wait out.
+  claim every ticket in @running {
+    if ticket.is_duplicate() {
+      @raced.has(Ticket { frame: ticket.frame, round: ticket.round })
+    } else {
+      not ticket.is_last_resort
+    }
+  }
+  claim every original, _ in @next_race { @raced.has(original) }
   claim every _, count in @raced { 1 <= count <= @allowance.retries + 1 }
   // A frame waits once, and only while it's neither running nor won.
   claim every i, a in @waiting {
@@ -140,6 +149,14 @@ pub fn Schedule.duplicates_of(self, original: Ticket) -> Int { @raced.get(origin
 
 // Whether an attempt may be given a duplicate now, if there's a slot for it.
 pub fn Schedule.may_race(self, original: Ticket, now: MonotonicTime) -> Bool {
+  // Nothing stands in the way of an original's first duplicate.
+  claim if @running.has(original)
+      and not original.is_duplicate()
+      and not @won.has(original.frame)
+      and not @raced.has(original) {
+    result
+  }
+
   if @next_race.get(original) is some(due) and now < due { return false }
   @running.has(original)
     and not @won.has(original.frame)
@@ -231,6 +248,16 @@ pub fn Schedule.finish(edit self, ticket: Ticket, now: MonotonicTime) {
   claim every time: MonotonicTime {
     if ticket.is_duplicate() and time < now + @allowance.retry_delay {
       not @may_race(Ticket { frame: ticket.frame, round: ticket.round }, time)
+    }
+  }
+
+  // Then it may start, if the original is still running and hasn't had all of its duplicates.
+  claim every original in @running {
+    if ticket.is_duplicate()
+        and original.frame == ticket.frame
+        and not @won.has(original.frame)
+        and @duplicates_of(original) <= @allowance.retries {
+      @may_race(original, now + @allowance.retry_delay)
     }
   }
 
