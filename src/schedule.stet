@@ -18,7 +18,10 @@ pub fn Ticket.label(self) -> Text {
   }
 }
 
-type Turn { ticket: Ticket, not_before: MonotonicTime }
+// Only originals wait, and there may be millions, so this is smaller than a ticket.
+type Turn { frame: FrameNumber, round: Int, not_before: MonotonicTime }
+
+fn Turn.ticket(self) -> Ticket { Ticket { frame: @frame, round: @round } }
 
 pub type Schedule {
   pub readonly allowance: Allowance,
@@ -64,18 +67,15 @@ pub type Schedule {
   // A frame waits once, and only while it's neither running nor won.
   claim every i, a in @waiting {
     every j, b in @waiting {
-      if i != j { a.ticket.frame != b.ticket.frame }
+      if i != j { a.frame != b.frame }
     }
   }
   claim every turn in @waiting {
-    not turn.ticket.is_duplicate()
-      and not turn.ticket.is_last_resort
-      and not @won.has(turn.ticket.frame)
-      and every ticket in @running { ticket.frame != turn.ticket.frame }
+    not @won.has(turn.frame) and every ticket in @running { ticket.frame != turn.frame }
   }
   // No round is skipped, and none is beyond the retries.
   claim every ticket in @running { is_next_round(ticket, @finished, @allowance) }
-  claim every turn in @waiting { is_next_round(turn.ticket, @finished, @allowance) }
+  claim every turn in @waiting { is_next_round(turn.ticket(), @finished, @allowance) }
   claim every frame in @given_up { has_had_rounds(frame, @allowance.retries + 1, @finished) }
   claim every method { @allowance == old @allowance }
   claim every method {
@@ -103,7 +103,7 @@ pub spec fn Schedule.accounts_for(self, frame: FrameNumber) -> Bool {
   @won.has(frame)
     or @given_up.has(frame)
     or (any ticket in @running { ticket.frame == frame })
-    or (any turn in @waiting { turn.ticket.frame == frame })
+    or (any turn in @waiting { turn.frame == frame })
 }
 
 pub fn Schedule.new(allowance: Allowance) -> Schedule { Schedule { allowance } }
@@ -114,7 +114,7 @@ pub fn Schedule.add(edit self, frame: FrameNumber, now: MonotonicTime) {
     @accounts_for(other) == (other == frame or (old self).accounts_for(other))
   }
 
-  @waiting.push_back(Turn { ticket: Ticket { frame, round: 1 }, not_before: now })
+  @waiting.push_back(Turn { frame, round: 1, not_before: now })
 }
 
 pub fn Schedule.is_over(self) -> Bool {
@@ -134,12 +134,12 @@ pub fn Schedule.start_next(edit self, now: MonotonicTime) -> Ticket? {
       and @waiting.size > 0
       and @waiting[0].not_before <= now)
   claim if result is some(started) {
-    started == (old @waiting)[0].ticket and @running == old @running + [started]
+    started == (old @waiting)[0].ticket() and @running == old @running + [started]
   }
 
   next = try @waiting.first()
   if @running.size >= @allowance.slots or now < next.not_before { return none }
-  ticket = next.ticket
+  ticket = next.ticket()
   _ = @waiting.pop_front()
   @running.push(ticket)
   ticket
@@ -238,9 +238,7 @@ pub fn Schedule.finish(edit self, ticket: Ticket, now: MonotonicTime) {
   claim if not @won.has(ticket.frame)
       and ticket.round <= @allowance.retries
       and not @running.any(rival => rival.frame == ticket.frame) {
-    @waiting.last() is some(turn)
-      and turn.ticket.frame == ticket.frame
-      and turn.ticket.round == ticket.round + 1
+    @waiting.last() is some(turn) and turn.frame == ticket.frame and turn.round == ticket.round + 1
   }
 
   // A duplicate uses up no round, and the next one waits for the retry delay.
@@ -273,7 +271,7 @@ pub fn Schedule.finish(edit self, ticket: Ticket, now: MonotonicTime) {
   if ticket.round > @allowance.retries {
     @given_up.add(ticket.frame)
   } else {
-    retry = Ticket { frame: ticket.frame, round: ticket.round + 1 }
-    @waiting.push_back(Turn { ticket: retry, not_before: now + @allowance.retry_delay })
+    not_before = now + @allowance.retry_delay
+    @waiting.push_back(Turn { frame: ticket.frame, round: ticket.round + 1, not_before })
   }
 }

@@ -50,8 +50,8 @@ done
 
 contents() { ls -lRi --full-time wrapped store; }
 before=$(contents)
-"$PROGRAM" --shot wrapped --frames 1-49 --name f# --slots 2 --render 'touch "$LAUNCH_DIR/rendered"' \
-  > report 2> log &
+"$PROGRAM" --shot wrapped --frames 1-49 --name f# --slots 2 \
+  --render 'touch "$LAUNCH_DIR/rendered"' > report 2> log &
 expect_exit $! 1
 test ! -e rendered
 test "$(contents)" = "$before"

@@ -9,8 +9,8 @@ set -eu
   test ${#TMPDIR} -le 60 && cd / && echo ok > "$TMPDIR/t" && cp "$TMPDIR/t" "$OUTPUT"'
 
 if command -v python3; then
-  "$PROGRAM" --shot python --frames 1 --name f# --slots 1 --retries 0 \
-    --render 'python3 -c "import multiprocessing; print(multiprocessing.Manager().dict())" > "$OUTPUT"'
+  "$PROGRAM" --shot python --frames 1 --name f# --slots 1 --retries 0 --render '
+    python3 -c "import multiprocessing; print(multiprocessing.Manager().dict())" > "$OUTPUT"'
 fi
 
 # Each attempt notes its $TMPDIR, which has to be short, empty and usable from anywhere.
