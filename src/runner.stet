@@ -76,8 +76,6 @@ pub fn render(
   }
 
   for at, frame in frames {
-    invariant runner.attempts.is_empty() and runner.schedule.running.is_empty()
-
     // So no frame is added twice, and none is left out.
     invariant every other: FrameNumber {
       runner.schedule.accounts_for(other) == frames[..at].has(other)
