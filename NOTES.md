@@ -1,42 +1,55 @@
 # Notes
 
 ## Open questions
-- **May a frame that's waiting out `--retry-delay` "still have" the last resort?** Here it's passed
-  over until the delay is up, so that it doesn't keep another stuck frame from its duplicate.
-- **Should a placeholder that's cleared during a run be rendered by that run?** It isn't, since the
-  ticket says not to render its frame. The report lists it as missing, and the next run renders it.
-- **Is a limit on edits worth a restart?** No `may edit` list can name SHOT.racer when `--shot` is a
-  link, so there's none. The runner could start itself again with the link's real path, under
-  `may edit $--shot/..`. It doesn't, since it would then be choosing its own limit.
+- **Should memory be set aside for a duplicate that's still loading?** It isn't. Each duplicate is
+  compared with MemAvailable as it stands, as the ticket says, so with several race slots, those
+  that start close together all count on the same free memory.
+- **Should a call-off count on the memory that it would free?** It doesn't. An original that's short
+  of memory now lacks more than a slot, so it calls nothing off.
+- **Do all the frames that lack room for a last resort wait, or only the first in line?** Here all
+  do, though only one could start. While a last resort is running, none of them does.
 
 ## Rules that must always hold
 1. The shot folder only ever holds whole frames, each from a single attempt, even if the runner is
    killed or the power fails.
 2. A frame only goes into the shot folder if its render exited cleanly and passed my check.
 3. The first good result is kept. Nothing in the shot folder is ever replaced or removed.
-4. No more attempts run than I gave slots, and a duplicate never takes a waiting frame's slot. No
-   frame ever has two duplicates running.
+4. No more originals run than `--slots`, and no more attempts than `--slots` plus `--race-slots`. A
+   duplicate never takes a waiting frame's slot. No frame ever has two duplicates running.
 5. A heavy sequence isn't rendered twice: a frame that's hard at work isn't raced while a neighbor
    has needed about as much processor time. The only exception is a last-resort duplicate, and at
    most one of those runs at a time.
 6. An attempt that's over leaves no processes or partial files behind.
 7. No frame is forgotten: each is rendered, or is tried as often as I allowed and then reported, or
    has a placeholder. The report never says "Complete" while a placeholder stands in for a frame.
+8. A frame's only live attempt is never called off.
 
 ## Other rules
 - A frame that's already in the shot folder isn't put to the `--check`. Links in its folder are
   followed. A pipe, a device or something that can't be looked into counts as a placeholder.
+- A placeholder that's cleared during a run isn't rendered by that run. The report lists its frame
+  as missing, and the next run renders it.
 - An output fails if it's missing or empty, or has a link or a special file in it.
 - Helpers get 2 seconds to finish after their command exits, and are then killed. With no `--check`,
   that fails the attempt, since a helper may have been writing the output. With one, the check
   decides. The report of that run lists the frame if it's kept, even if the helper was the check's.
 - The check runs in its attempt's slot, at its priority, and counts toward its time.
-- A slot is spare when there are more free slots than waiting frames, so races happen as the shot
-  drains, and never delay a frame's turn.
+- Running duplicates count against the race slots first, even one whose original has failed. Beyond
+  those, a duplicate needs a spare slot: there have to be more free slots than waiting frames.
+- A duplicate that would bring the running attempts above `--slots` needs MemAvailable to be at
+  least its original's resident memory. If either can't be read, the frame is passed over. Attempts
+  that are being stopped count as running, and memory never holds back an original.
+- Stalled and runaway frames go before last resorts. Within each of those two kinds, originals that
+  have had no duplicate go first, and then the longest-running. One that was called off counts.
+- A frame that's waiting out `--retry-delay` is passed over, for the last resort too, so that it
+  doesn't keep another from its duplicate.
+- A stalled or runaway original that has had no duplicate, and lacks only a slot, has the
+  longest-running stuck duplicate called off, once at most. The slot isn't reserved for it, but goes
+  to whichever frame is first in line. The other frame's `--retry-delay` begins when it's freed.
+- A frame's waits for room are added up over all of its rounds. They're looked at once a second.
 - A duplicate is 10 steps nicer than the runner, up to 19. It uses up no round, carries on if its
   original fails, and is never raced itself.
-- Last resorts and other duplicates count toward the same `--retries`, and the others get a spare
-  slot first.
+- Last resorts and other duplicates count toward the same `--retries`, unless they're called off.
 - A retry goes behind the frames that are waiting.
 - An earlier run's frame is a neighbor even if it's outside `--frames`. It's "still there" while the
   shot folder has something of the same name and size. A power cut may lose the latest timings.
@@ -66,7 +79,8 @@
   that in the last 64 KB.
 - A disk error during an attempt fails that attempt, and not the run.
 - One run at a time may use a shot folder. A second waits 5 seconds, and is then refused.
-- Links in `--shot` are followed once, at the start, and SHOT.racer is beside where they lead.
+- Links in `--shot` are followed once, at the start, and SHOT.racer is beside where they lead. So
+  there's no limit on which files the runner may edit, and it doesn't restart itself to get one.
 - Leave both folders alone during a run. Without its log folder, no more attempts can start.
 - The shot folder's parent has to be writable and on the same mount, since SHOT.racer goes there.
 - Frame numbers have at most seven digits, and may be negative.
