@@ -56,7 +56,8 @@ data Options {
   shot: cli.File,            // where finished frames go. Those that it has are skipped
   frames: FrameRange,        // the frames to render, such as 1001-1240
   name: NamePattern,         // what a frame is called, such as beauty.####.exr
-  slots: Slots,              // how many attempts may run at once
+  slots: Slots,              // how many attempts may run at once, apart from those in race slots
+  race_slots: Size = 0,      // how many more slots there are that only duplicates may use
   render: ShellLine,         // renders frame $FRAME to the file or folder $OUTPUT
   check: ShellLine?,         // exits with 0 if $OUTPUT is good
   patience: Period = 30s,    // no frame is raced sooner than this
@@ -96,6 +97,7 @@ fn run(options: Options, folder: Path) -> u8 {
       and given.check == options.check
       and given.patience == options.patience
       and allowed.slots == options.slots
+      and allowed.race_slots == options.race_slots
       and allowed.retries == options.retries
       and any Shot.gaps(_, range) returned lacking {
         range == options.frames and lacking.absent == todo
@@ -123,6 +125,7 @@ fn run(options: Options, folder: Path) -> u8 {
   timings = shot.earlier_timings()
   allowance = Allowance {
     slots: options.slots,
+    race_slots: options.race_slots,
     retries: options.retries,
     retry_delay: options.retry_delay,
   }

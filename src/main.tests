@@ -505,3 +505,51 @@ test "placeholders are named before any render, and again by the report's last l
       """
   })
 }
+
+test "race slots have to be a whole number from 0 up" with scenarios {
+  with_workstation(() => {
+    result = race("--frames 1 --slots 1 --race-slots={each("-1", "1.5", "two", "")} --render 1")
+    expect result.exit_code == 2 and result.stderr.contains("race-slots") and winners() == ""
+    expect race("--frames 1 --slots 1 --race-slots 0 --render 1").exit_code == 0
+  })
+}
+
+// Returns the attempts that had the outcome, in order.
+fn attempts_that(outcome: Str, log: Str) -> Text {
+  log.lines().filter_map(line => line.strip_suffix(": {outcome}")).join(" ").replace("-round1", "")
+}
+
+test "with a race slot, a stuck frame is raced while others are waiting" with scenarios {
+  with_workstation(() => {
+    plans = "1,2.1={each("hang", "spin")}"
+    result = race("--frames 1-4 --slots 1 --race-slots 1 --patience 1s --render {plans}")
+    expect result.exit_code == 0 and is_swept()
+    expect attempts_that("done", result.stderr) == "frame1 frame2-duplicate frame3 frame4"
+    expect Exec.start_settings.count(start => start.priority == 10) == 1
+  })
+}
+
+test "originals leave the race slots alone" with scenarios {
+  with_workstation(() => {
+    started = Clock.monotonic()
+    expect race("--frames 1-3 --slots 1 --race-slots 3 --render 10").exit_code == 0
+    expect 30s <= Clock.monotonic() - started < 31s
+  })
+}
+
+test "a failed original's slot goes to the next frame, while its duplicate carries on"
+    with scenarios {
+  with_workstation(() => {
+    options = "--frames 1-4 --slots 1 --race-slots 1 --patience 1s --hang-limit 5s"
+    result = race("{options} --render 1,2.1=hang,2.1d=20")
+    expect attempts_that("done", result.stderr) == "frame1 frame3 frame4 frame2-duplicate"
+  })
+}
+
+test "an explosion in the middle of a shot isn't rendered twice in the race slots" with scenarios {
+  with_workstation(() => {
+    options = "--frames 1-12 --slots {each(2, 3)} --race-slots 3 --patience 2s"
+    result = race("{options} --render 2,4=20,5=26,6=30,7=24")
+    expect result.exit_code == 0 and not result.stderr.contains("being raced")
+  })
+}

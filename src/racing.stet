@@ -95,8 +95,8 @@ fn Runner.race_slow_frames(edit self, now: MonotonicTime) {
     }
   }
 
-  // No slot is left spare while a stuck original may have a duplicate and hasn't been given one.
-  claim if @schedule.has_spare_slot() {
+  // No slot is left unused while a stuck original may have a duplicate and hasn't been given one.
+  claim if @schedule.has_slot_to_race() {
     every attempt in old @attempts {
       if (old self).is_stuck(attempt) {
         @schedule.has_served(attempt.scratch.ticket, old @schedule, now)
@@ -104,10 +104,10 @@ fn Runner.race_slow_frames(edit self, now: MonotonicTime) {
     }
   }
 
-  if not @schedule.has_spare_slot() { return }
+  if not @schedule.has_slot_to_race() { return }
   suspects = @suspects()
   for at, (ticket, suspicion) in suspects {
-    invariant if @schedule.has_spare_slot() {
+    invariant if @schedule.has_slot_to_race() {
       every suspect in suspects[..at] { @schedule.has_served(suspect.0, old @schedule, now) }
     }
 
@@ -182,7 +182,7 @@ fn Runner.race_as_last_resort(edit self, now: MonotonicTime) {
   }
 
   // If a frame may have a last resort and a slot is spare, one is started, unless one is running.
-  claim if (old @schedule).has_spare_slot()
+  claim if (old @schedule).has_slot_to_race()
       and not (old @schedule).has_last_resort()
       and any attempt in old @attempts { (old self).may_have_last_resort(attempt, now) } {
     any ticket in old @schedule.running {
@@ -190,6 +190,6 @@ fn Runner.race_as_last_resort(edit self, now: MonotonicTime) {
     }
   }
 
-  if not @schedule.has_spare_slot() { return }
+  if not @schedule.has_slot_to_race() { return }
   if @next_last_resort(now) is some(ticket) { _ = @start(:race(ticket, :last_resort), now) }
 }

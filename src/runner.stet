@@ -138,7 +138,9 @@ fn Runner.measure(edit self) {
 // Starts an attempt, if the schedule gives it a slot. Returns false if it doesn't.
 fn Runner.start(edit self, work: Work, now: MonotonicTime) -> Bool {
   claim Attempt.start.calls.size <= 1
-  claim before Attempt.start(_, _) { (old @attempts).size < (old @schedule).allowance.slots }
+  claim before Attempt.start(_, _) {
+    old (@attempts.size < @schedule.allowance.slots + @schedule.allowance.race_slots)
+  }
 
   // A duplicate is only started for the original that was named, and in a slot that no frame wants.
   claim before Attempt.start(_, started) {
@@ -147,15 +149,18 @@ fn Runner.start(edit self, work: Work, now: MonotonicTime) -> Bool {
         and started.round == original.round
         and started.is_duplicate()
         and started.is_last_resort == (suspicion is :last_resort)
-        and (old @schedule).has_spare_slot()
+        and (old @schedule).has_slot_to_race()
     } else {
       not started.is_duplicate()
     }
   }
 
-  // An original that may be raced gets its duplicate when it's offered a spare slot.
-  claim if work is :race(_, _) and @schedule.has_spare_slot() { (old @schedule).has_spare_slot() }
-  claim if work is :race(original, suspicion) and (old @schedule).has_spare_slot() {
+  // An original that may be raced gets its duplicate when it's offered a slot.
+  claim if work is :race(_, _) and @schedule.has_slot_to_race() {
+    (old @schedule).has_slot_to_race()
+  }
+
+  claim if work is :race(original, suspicion) and (old @schedule).has_slot_to_race() {
     @schedule.has_served(original, old @schedule, now)
       or (suspicion is :last_resort and (old @schedule).has_last_resort())
   }

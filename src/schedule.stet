@@ -2,7 +2,8 @@
 // be proved.
 import ./frames { FrameNumber }
 
-pub data Allowance { slots: Size, retries: Size, retry_delay: Duration }
+// Only duplicates may use the race slots.
+pub data Allowance { slots: Size, race_slots: Size, retries: Size, retry_delay: Duration }
 
 // The right to use a slot for one attempt. `round` is 1 at first, and one more for each retry.
 // A round has its original attempt, whose `duplicate` is 0, and then duplicates 1, 2 and so on.
@@ -35,10 +36,11 @@ pub type Schedule {
   given_up: Set<FrameNumber> = Set(),
   pub readonly finished: ProofOnly<List<Ticket>> = proof_only([]),
 }
-  claim @running.size <= @allowance.slots
-  // While a duplicate runs, there's a free slot for every frame that's waiting.
-  claim if @running.any(ticket => ticket.is_duplicate()) {
-    @running.size + @waiting.size <= @allowance.slots
+  claim @running.count(ticket => not ticket.is_duplicate()) <= @allowance.slots
+  claim @running.size <= @allowance.slots + @allowance.race_slots
+  // While a duplicate runs outside the race slots, there's a free slot for every waiting frame.
+  claim if @running.count(ticket => ticket.is_duplicate()) > @allowance.race_slots {
+    @running.size + @waiting.size <= @allowance.slots + @allowance.race_slots
   }
   // A frame never has two originals or two duplicates running, and rivals are in the same round.
   claim every i, a in @running {
@@ -129,8 +131,9 @@ pub fn Schedule.is_over(self) -> Bool {
 
 // Gives a free slot to the frame that has waited longest.
 pub fn Schedule.start_next(edit self, now: MonotonicTime) -> Ticket? {
+  // Only originals can keep a frame that's due from starting, and never a duplicate.
   claim (result is not none)
-    == old (@running.size < @allowance.slots
+    == old (@running.count(ticket => not ticket.is_duplicate()) < @allowance.slots
       and @waiting.size > 0
       and @waiting[0].not_before <= now)
   claim if result is some(started) {
@@ -138,7 +141,8 @@ pub fn Schedule.start_next(edit self, now: MonotonicTime) -> Ticket? {
   }
 
   next = try @waiting.first()
-  if @running.size >= @allowance.slots or now < next.not_before { return none }
+  originals = @running.count(other => not other.is_duplicate())
+  if originals >= @allowance.slots or now < next.not_before { return none }
   ticket = next.ticket()
   _ = @waiting.pop_front()
   @running.push(ticket)
@@ -176,7 +180,7 @@ pub spec fn Schedule.has_served(
 
 pub fn Schedule.has_last_resort(self) -> Bool { @running.any(ticket => ticket.is_last_resort) }
 
-// Gives a spare slot to a duplicate of a running attempt.
+// Gives a race slot or a spare one to a duplicate of a running attempt.
 pub fn Schedule.start_duplicate(
   edit self,
   original: Ticket,
@@ -184,7 +188,7 @@ pub fn Schedule.start_duplicate(
   is_last_resort: Bool = false,
 ) -> Ticket? {
   claim (result is not none)
-    == old (@running.size + @waiting.size < @allowance.slots
+    == old (@has_slot_to_race()
       and @may_race(original, now)
       and not (is_last_resort and @has_last_resort()))
 
@@ -198,7 +202,7 @@ pub fn Schedule.start_duplicate(
       and @running == old @running + [started]
   }
 
-  if not @has_spare_slot() or not @may_race(original, now) { return none }
+  if not @has_slot_to_race() or not @may_race(original, now) { return none }
   if is_last_resort and @has_last_resort() { return none }
   duplicate = Ticket { ..original, duplicate: @duplicates_of(original) + 1, is_last_resort }
   @raced[original] = duplicate.duplicate
@@ -206,11 +210,16 @@ pub fn Schedule.start_duplicate(
   duplicate
 }
 
-// A slot is spare if it's free, and no waiting frame will need it.
-pub fn Schedule.has_spare_slot(self) -> Bool {
-  claim result == (@allowance.slots - @running.size > @waiting.size)
+// Duplicates count against the race slots first. Beyond those they need a spare slot, which is a
+// free one that no waiting frame will need.
+pub fn Schedule.has_slot_to_race(self) -> Bool {
+  spec in_race_slots = min(@running.count(ticket => ticket.is_duplicate()), @allowance.race_slots)
+  claim result
+    == (in_race_slots < @allowance.race_slots
+      or @allowance.slots - (@running.size - in_race_slots) > @waiting.size)
 
-  @running.size + @waiting.size < @allowance.slots
+  @running.count(ticket => ticket.is_duplicate()) < @allowance.race_slots
+    or @running.size + @waiting.size < @allowance.slots + @allowance.race_slots
 }
 
 // Notes that a frame is in the shot folder.

@@ -1,5 +1,10 @@
-fn schedule_of(frames: [FrameNumber], slots: Size, retries: Size = 1) -> Schedule {
-  var schedule = Schedule.new(Allowance { slots, retries, retry_delay: 30s })
+fn schedule_of(
+  frames: [FrameNumber],
+  slots: Size,
+  retries: Size = 1,
+  race_slots: Size = 0,
+) -> Schedule {
+  var schedule = Schedule.new(Allowance { slots, race_slots, retries, retry_delay: 30s })
   for frame in frames { schedule.add(frame, Clock.monotonic()) }
   schedule
 }
@@ -49,13 +54,36 @@ test "a duplicate waits for a slot that no frame wants, and there's only one at 
   expect schedule.start_duplicate(each(first, duplicate), Clock.monotonic()) is none
 }
 
+test "a race slot is only for duplicates, however many frames are waiting" {
+  var schedule = schedule_of([1, 2, 3, 4], slots: 2, race_slots: 1)
+  now = Clock.monotonic()
+  (first, second) = (schedule.start(), schedule.start())
+  expect schedule.start_next(now) is none
+  duplicate = schedule.start_duplicate(first, now) else panic("the race slot is free")
+  expect schedule.start_duplicate(second, now) is none
+
+  // The duplicate stays in the race slot when its original fails.
+  schedule.finish(first, now)
+  expect schedule.start_duplicate(second, now) is none and schedule.start().frame == 3
+  schedule.finish(duplicate, now)
+  expect schedule.start_next(now) is none and schedule.start_duplicate(second, now) is not none
+}
+
+test "beyond the race slots, a duplicate needs a spare slot" {
+  var schedule = schedule_of([1, 2, 3], slots: 4, race_slots: 1)
+  originals = [schedule.start(), schedule.start(), schedule.start()]
+  raced = originals.filter_map(original => schedule.start_duplicate(original, Clock.monotonic()))
+  expect raced.map(duplicate => duplicate.frame) == [1, 2]
+}
+
 type Event = start | race(u8, Bool) | succeed(u8) | crash(u8)
 
 test "in any order of events, each frame is won or has all its rounds, with two attempts at most" (
   events: List<Event>,
 ) {
   frames: List<FrameNumber> = [1, 2, 3]
-  var schedule = schedule_of(frames, slots: 4), now = Clock.monotonic()
+  (slots, race_slots) = each((4, 0), (1, 1), (2, 1), (3, 1), (1, 3))
+  var schedule = schedule_of(frames, slots, race_slots: race_slots), now = Clock.monotonic()
   var started = List<Ticket>(), running = List<Ticket>(), won = Set<FrameNumber>()
 
   // After the generated events, everything that's left fails.
@@ -89,6 +117,8 @@ test "in any order of events, each frame is won or has all its rounds, with two 
     started.push(new)
     running.push(new)
     expect running.count(other => other.is_last_resort) <= 1
+    expect running.count(other => not other.is_duplicate()) <= slots
+    expect running.size <= slots + race_slots
   }
 
   expect schedule.is_over()

@@ -1,0 +1,58 @@
+#!/bin/sh
+# Gives the built program, $PROGRAM, race slots. It runs in an empty folder.
+set -eu
+. "$(dirname "$0")/helpers.sh"
+
+# Renders a shot in a new folder, $1, with the rest of the arguments. A run that's held up fails.
+race() (
+  mkdir "$1"
+  cd "$1"
+  shift
+  timeout 40 "$PROGRAM" --shot shot --name f.##.x --patience 1s --retries 0 --retry-delay 0s "$@" \
+    > report 2> log
+)
+
+race refused --frames 1-2 --slots 1 --race-slots=-1 --render 'echo ok > "$OUTPUT"' &
+expect_exit $! 2
+grep -q race-slots refused/log
+
+# Frame 3 spins in the only slot.
+race single --frames 1-5 --slots 1 --race-slots=1 --render '
+  if [ $FRAME.$DUPLICATE = 3.0 ]; then while :; do :; done; fi
+  echo ok > "$OUTPUT"'
+grep -q raced single/log
+
+# Two frames that spin take turns in the race slot.
+race turns --frames 1-9 --slots 2 --race-slots=1 --render '
+  case $FRAME.$DUPLICATE in
+    3.0|6.0) while :; do :; done;;
+    3.1) sleep 0.3;;
+    6.1) test -s "$LAUNCH_DIR/shot/f.03.x" || exit 1;;
+  esac
+  echo ok > "$OUTPUT"'
+grep -q raced turns/log
+
+# A frame fails if another is running.
+race originals --frames 1-4 --slots 1 --race-slots=3 --render '
+  mkdir "$LAUNCH_DIR/busy" && sleep 0.2 && rmdir "$LAUNCH_DIR/busy" && echo ok > "$OUTPUT"'
+
+# The rest of the shot is rendered during a race.
+race midway --frames 1-16 --slots 2 --race-slots=1 --render '
+  case $FRAME.$DUPLICATE in
+    3.0) while :; do :; done;;
+    3.1) touch "$LAUNCH_DIR/racing"; until test -s "$LAUNCH_DIR/shot/f.16.x"; do sleep 0.1; done;;
+    16.*) test -e "$LAUNCH_DIR/racing" || exit 1;;
+    *) sleep 0.3;;
+  esac
+  echo ok > "$OUTPUT"'
+grep -q raced midway/log
+
+# An explosion isn't raced.
+race explosion --frames 1-9 --slots 3 --race-slots=3 --check 'test ! -e "$LAUNCH_DIR/twice"' \
+  --render '
+  if [ $DUPLICATE = 1 ]; then touch "$LAUNCH_DIR/twice"; fi
+  t=2.5
+  if [ $FRAME -le 3 ]; then t=0.3; fi
+  timeout $t sh -c "while :; do :; done"
+  echo ok > "$OUTPUT"'
+if grep raced explosion/log; then exit 1; fi
