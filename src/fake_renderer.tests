@@ -3,6 +3,7 @@
 // There 4.1 is frame 4's first round, 4.1d its duplicate, and a number is seconds of work.
 // `gpu90` loads its scene for a second, and then uses a twentieth of a core for 90.
 // `fail/hang/10` has a plan for each time that it's played, as by one duplicate after another.
+// `spin@900` holds 900 kB of memory, and a plan that doesn't say holds 100.
 // The command `check` refuses a frame that's black or incomplete.
 import io
 import system
@@ -40,6 +41,11 @@ fn show_cpu(used: Duration) {
   io.make_folders("/proc/{pid}", durable: false)
   line = "{pid} (sh) R {pid + 1_000_000} 1 1 0 -1 0 0 0 0 0 {used.ms() / 10} 0 0 0"
   io.save("/proc/{pid}/stat", line, durable: false)
+}
+
+fn show_memory(resident_kb: Str) {
+  io.make_folders("/proc/{Process.pid()}", durable: false)
+  io.save("/proc/{Process.pid()}/status", "VmRSS:\t{resident_kb} kB\n", durable: false)
 }
 
 // Each second is shown as it begins, since the fake kernel has no total to give at the exit.
@@ -97,7 +103,10 @@ pub fn fake_shell(_program: Str) -> u8 {
     if command == "check" {
       check(output)
     } else {
-      render(take_turn(plan_for(command, frame, attempt), attempt), output, attempt)
+      turn = take_turn(plan_for(command, frame, attempt), attempt)
+      (plan, resident_kb) = turn.cut('@')
+      show_memory(resident_kb else "100")
+      render(plan, output, attempt)
     }
   } catch _ {
     74

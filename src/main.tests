@@ -11,7 +11,7 @@ fn with_workstation(scene: fn()) {
   scenarios.run(
     main,
     autostart: false,
-    files: [("/proc/uptime", "")],
+    files: [("/proc/meminfo", "MemAvailable: 500 kB\n")],
     other_programs: fake_shell,
     scene,
   )
@@ -551,5 +551,39 @@ test "an explosion in the middle of a shot isn't rendered twice in the race slot
     options = "--frames 1-12 --slots {each(2, 3)} --race-slots 3 --patience 2s"
     result = race("{options} --render 2,4=20,5=26,6=30,7=24")
     expect result.exit_code == 0 and not result.stderr.contains("being raced")
+  })
+}
+
+test "a duplicate beyond the slots waits until as much memory is available as its original holds"
+    with scenarios {
+  with_workstation(() => {
+    match each<Str?>("MemAvailable: 899 kB", "MemFree: 900 kB", none) {
+      some(meminfo) => write_file("/proc/meminfo", meminfo)
+      none => remove_file("/proc/meminfo")
+    }
+
+    options = "--frames 1-2 --slots 1 --race-slots 1 --patience 1s --render 1,2.1=spin@900"
+    process = start_command(command(options))
+    wait(30s)  // By now it's due a last resort too.
+    expect raced_frames(process.stderr()) == ""
+    write_file("/proc/meminfo", "MemAvailable: 900 kB")
+    expect process.wait_for_exit(3s) == 0 and winners() == "1.1 2.1d"
+  })
+}
+
+test "a duplicate that keeps within the slots needs no memory" with scenarios {
+  with_workstation(() => {
+    if each(true, false) { remove_file("/proc/meminfo") }
+    options = "--frames 1-2 --slots 2 --race-slots {each(0, 1)} --patience 1s --timeout 1m"
+    expect race("{options} --render 1,2.1=spin@900").exit_code == 0 and winners() == "1.1 2.1d"
+  })
+}
+
+test "a frame that's short of memory blocks no other, even from the last resort" with scenarios {
+  with_workstation(() => {
+    plan = each("hang", "spin")
+    options = "--frames 1-3 --slots 2 --race-slots 1 --patience 1s --timeout 1m"
+    result = race("{options} --render 1,2.1={plan}@900,3.1={plan}")
+    expect raced_frames(result.stderr) == "frame3 frame2" and winners() == "1.1 2.1d 3.1d"
   })
 }

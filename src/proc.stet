@@ -1,5 +1,5 @@
-// Reads from /proc how much processor time a tree of processes has used, and which processes have
-// a variable in their environment.
+// Reads from /proc how much processor time and memory a tree of processes uses, how much memory is
+// left, and which processes have a variable in their environment.
 import io
 
 // /proc counts in these on every processor that a workstation might have.
@@ -43,21 +43,67 @@ pub fn Snapshot.read() -> Snapshot {
   snapshot
 }
 
-// Returns the time used by a job's first process and all that it has started, or none if that
-// process is gone. A job runs under a keeper of its own, which adopts the helpers that detach
-// themselves, so the tree is counted from there.
-pub fn Snapshot.cpu_of_job(self, leader: Int) -> Duration? {
-  keeper = (try @entries.get(leader)).parent
-  var total = 0s, seen = Set<Int>(), unvisited: List<Int> = [keeper]
+// Returns a process and all that are below it. A job runs under a keeper of its own, which adopts
+// the helpers that detach themselves, so a job's tree is counted from there.
+fn Snapshot.tree_of(self, root: Int) -> Set<Int> {
+  var seen = Set<Int>(), unvisited: List<Int> = [root]
   while unvisited.pop() is some(pid) {
     // A pid that's reused during the scan could make a cycle.
     if not seen.add(pid) { continue }
-    if @entries.get(pid) is some(entry) { total += entry.cpu }
     if @children.get(pid) is some(children) { unvisited.extend(children) }
+  }
+
+  seen
+}
+
+// Returns the time used by a job's first process and all that it has started, or none if that
+// process is gone.
+pub fn Snapshot.cpu_of_job(self, leader: Int) -> Duration? {
+  keeper = (try @entries.get(leader)).parent
+  var total = 0s
+  for pid in @tree_of(keeper) {
+    if @entries.get(pid) is some(entry) { total += entry.cpu }
   }
 
   total
 }
+
+// Returns the resident memory of the same processes, or none if that can't be read.
+pub fn Snapshot.resident_kb_of_job(self, leader: Int) -> Int? {
+  keeper = (try @entries.get(leader)).parent
+  var total = 0
+  for pid in @tree_of(keeper) {
+    if pid == keeper { continue }
+    status = io.read("/proc/{pid}/status") catch e {
+      // A helper may have exited since the snapshot.
+      if e.reason is :missing and pid != leader { continue }
+      return none
+    }
+
+    // A process that has exited and is yet to be reaped has no such line.
+    amount = field_of(status, "VmRSS:") else continue
+    total = try total.checked_add(try parse_kb(amount))
+  }
+
+  total
+}
+
+// Returns MemAvailable, or none if that can't be read.
+pub fn available_kb() -> Int? {
+  meminfo = io.read("/proc/meminfo") catch _ { return none }
+  parse_kb(try field_of(meminfo, "MemAvailable:"))
+}
+
+// Returns the rest of the line that begins with `label`.
+fn field_of(lines: [u8], label: Str) -> [u8]? {
+  for line in lines.split('\n') {
+    if line.strip_prefix(label) is some(rest) { return rest }
+  }
+
+  none
+}
+
+fn parse_kb(amount: [u8]) -> Int? { (try amount.trim().strip_suffix(" kB")).to_int() }
 
 // Names one process, even after its pid has been reused.
 pub data ProcessId { pid: Int, start_time: Int } where pid > 1

@@ -43,3 +43,38 @@ test "a process is found by how one of its variables begins, and not by a likene
   expect with_variable("MARK=a/") == [20, 21].map(pid => ProcessId { pid, start_time: 7283 })
   expect with_variable("MARK=a/2/").map(found => found.pid) == [21]
 }
+
+fn set_resident(pid: Int, line: Str) {
+  Fs.files["/proc/{pid}/status"] = copy "Name:\tVmRSS: 7 kB\nVmHWM:\t 9000 kB\n{line}\n".bytes
+}
+
+test "a job's memory includes its detached helpers', and not its keeper's or another job's" {
+  for (pid, parent) in [(20, 10), (21, 20), (22, 21), (23, 20), (30, 10), (31, 30)] {
+    add_process(pid, parent, ticks: 0)
+    set_resident(pid, "VmRSS:\t    {pid}00 kB")
+  }
+
+  // One helper is a zombie, and another is gone by the time that it's asked about.
+  for pid in [24, 25] { add_process(pid, parent: 21, ticks: 0) }
+  set_resident(24, "")
+
+  snapshot = Snapshot.read()
+  expect snapshot.resident_kb_of_job(21) == 6600 and snapshot.resident_kb_of_job(31) == 3100
+}
+
+test "a job's memory is unknown if any of it can't be read" {
+  add_process(21, parent: 20, ticks: 0)
+  add_process(22, parent: 21, ticks: 0)
+  expect Snapshot.read().resident_kb_of_job(each(21, 40)) is none
+  set_resident(21, "VmRSS: 1 kB")
+  set_resident(22, "VmRSS: lots")
+  expect Snapshot.read().resident_kb_of_job(21) is none
+}
+
+test "the memory that's available is MemAvailable, and no other figure" {
+  expect available_kb() is none
+  Fs.files["/proc/meminfo"] = copy "MemTotal:  900 kB\nMemFree:  100 kB\n".bytes
+  expect available_kb() is none
+  Fs.files["/proc/meminfo"] = copy "MemFree:  100 kB\nMemAvailable:   24306672 kB\n".bytes
+  expect available_kb() == 24306672
+}

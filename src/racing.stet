@@ -95,20 +95,18 @@ fn Runner.race_slow_frames(edit self, now: MonotonicTime) {
     }
   }
 
-  // No slot is left unused while a stuck original may have a duplicate and hasn't been given one.
-  claim if @schedule.has_slot_to_race() {
-    every attempt in old @attempts {
-      if (old self).is_stuck(attempt) {
-        @schedule.has_served(attempt.scratch.ticket, old @schedule, now)
-      }
+  // A stuck original that may have a duplicate is given one, unless there's no room left for it.
+  claim every attempt in old @attempts {
+    if (old self).is_stuck(attempt) and @has_room_for(attempt.scratch.ticket) {
+      @schedule.has_served(attempt.scratch.ticket, old @schedule, now)
     }
   }
 
   if not @schedule.has_slot_to_race() { return }
   suspects = @suspects()
   for at, (ticket, suspicion) in suspects {
-    invariant if @schedule.has_slot_to_race() {
-      every suspect in suspects[..at] { @schedule.has_served(suspect.0, old @schedule, now) }
+    invariant every suspect in suspects[..at] {
+      if @has_room_for(suspect.0) { @schedule.has_served(suspect.0, old @schedule, now) }
     }
 
     invariant every other: Ticket {
@@ -142,7 +140,9 @@ fn Runner.needs_last_resort(self, attempt: Attempt) -> Bool {
 }
 
 spec fn Runner.may_have_last_resort(self, attempt: Attempt, now: MonotonicTime) -> Bool {
-  @is_far_overdue(attempt) and @schedule.may_race(attempt.scratch.ticket, now)
+  @is_far_overdue(attempt)
+    and @schedule.may_race(attempt.scratch.ticket, now)
+    and @has_room_for(attempt.scratch.ticket)
 }
 
 // Whether the ticket is that of the longest-running attempt that may have a last resort.
@@ -169,6 +169,7 @@ fn Runner.next_last_resort(self, now: MonotonicTime) -> Ticket? {
       return none
     }
 
+    if not @has_room_for(attempt.ticket()) { return none }
     (attempt.ticket(), attempt.meter.reading.cost.wall)
   })
 
@@ -181,9 +182,8 @@ fn Runner.race_as_last_resort(edit self, now: MonotonicTime) {
     work is :race(original, :last_resort) and (old self).is_next_last_resort(original, now)
   }
 
-  // If a frame may have a last resort and a slot is spare, one is started, unless one is running.
-  claim if (old @schedule).has_slot_to_race()
-      and not (old @schedule).has_last_resort()
+  // If a frame may have a last resort and there's room, one is started, unless one is running.
+  claim if not (old @schedule).has_last_resort()
       and any attempt in old @attempts { (old self).may_have_last_resort(attempt, now) } {
     any ticket in old @schedule.running {
       @schedule.duplicates_of(ticket) > (old @schedule).duplicates_of(ticket)

@@ -6,6 +6,7 @@ import tasks
 import ./attempts { Attempt, Outcome, Setup, is_delivered }
 import ./frames { FrameNumber }
 import ./jobs { Launcher }
+import ./memory { Memory }
 import ./meter { Cost }
 import ./pace { FrameCost, Suspicion, Timings }
 import ./proc { Snapshot }
@@ -22,6 +23,7 @@ type Runner {
   schedule: Schedule,
   attempts: List<Attempt> = [],
   timings: Timings,
+  memory: Memory = Memory {},
   next_measurement: MonotonicTime,
 }
   // The live attempts are just those that the schedule has given slots to.
@@ -133,9 +135,34 @@ fn Runner.measure(edit self) {
   processes = Snapshot.read()
   now = Clock.monotonic()
   for edit attempt in @attempts { attempt.measure(processes, now) }
+
+  // Without race slots, the attempts never outnumber `--slots`.
+  if @schedule.allowance.race_slots > 0 { @memory = measure_memory(@attempts, processes) }
 }
 
-// Starts an attempt, if the schedule gives it a slot. Returns false if it doesn't.
+fn measure_memory(attempts: [Attempt], processes: Snapshot) -> Memory {
+  var resident_kb = Map<Ticket, Int>()
+  for attempt in attempts {
+    if attempt.ticket().is_duplicate() { continue }
+    resident = processes.resident_kb_of_job(attempt.job.pid()) else continue
+    resident_kb[attempt.ticket()] = resident
+  }
+
+  Memory { available_kb: proc.available_kb(), resident_kb }
+}
+
+// Whether there's the memory for the original's duplicate to run beside so many other attempts.
+// The artist has already allowed for `--slots` of them.
+fn Runner.has_memory_beside(self, others: Int, original: Ticket) -> Bool {
+  others < @schedule.allowance.slots or @memory.fits_duplicate_of(original)
+}
+
+// Whether there's both a slot and the memory for the original's duplicate.
+fn Runner.has_room_for(self, original: Ticket) -> Bool {
+  @schedule.has_slot_to_race() and @has_memory_beside(@attempts.size, original)
+}
+
+// Starts an attempt, if there's room and the schedule allows it. Returns false if not.
 fn Runner.start(edit self, work: Work, now: MonotonicTime) -> Bool {
   claim Attempt.start.calls.size <= 1
   claim before Attempt.start(_, _) {
@@ -155,12 +182,25 @@ fn Runner.start(edit self, work: Work, now: MonotonicTime) -> Bool {
     }
   }
 
-  // An original that may be raced gets its duplicate when it's offered a slot.
+  // It only goes beyond `--slots` if as much memory is available as its original holds.
+  claim before Attempt.start(_, _) {
+    if work is :race(original, _) and old (@attempts.size + 1 > @schedule.allowance.slots) {
+      (old @memory).available_kb is some(available)
+        and (old @memory).resident_kb.get(original) is some(resident)
+        and available >= resident
+    }
+  }
+
+  // An original that may be raced gets its duplicate when there's room for it.
   claim if work is :race(_, _) and @schedule.has_slot_to_race() {
     (old @schedule).has_slot_to_race()
   }
 
-  claim if work is :race(original, suspicion) and (old @schedule).has_slot_to_race() {
+  claim every other: Ticket {
+    if work is :race(_, _) and @has_room_for(other) { (old self).has_room_for(other) }
+  }
+
+  claim if work is :race(original, suspicion) and (old self).has_room_for(original) {
     @schedule.has_served(original, old @schedule, now)
       or (suspicion is :last_resort and (old @schedule).has_last_resort())
   }
@@ -176,6 +216,7 @@ fn Runner.start(edit self, work: Work, now: MonotonicTime) -> Bool {
 
   granted = match work {
     :next_frame => @schedule.start_next(now)
+    :race(original, _) if not @has_room_for(original) => none
     :race(original, suspicion) =>
       @schedule.start_duplicate(original, now, suspicion is :last_resort)
   }
