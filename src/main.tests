@@ -399,12 +399,13 @@ test "an explosion gets one duplicate, at twenty times its slowest neighbor" wit
   })
 }
 
-test "the last resort goes to the longest-running frame that may still have one" with scenarios {
+test "the last resort goes first to frames that have had none, and then to the longest-running"
+    with scenarios {
   with_workstation(() => {
     // Frame 2 starts later, in its second round, and frame 3's duplicates all fail.
     plans = "1,2.1=fail,2.2=spin,3.1=60,3.1d=fail"
     result = race("--frames 1-3 --slots 4 --retries 1 --retry-delay 0s --render {plans}")
-    expect raced_frames(result.stderr) == "frame3 frame3 frame2" and winners() == "1.1 2.2d 3.1"
+    expect raced_frames(result.stderr) == "frame3 frame2 frame3" and winners() == "1.1 2.2d 3.1"
   })
 }
 
@@ -585,5 +586,34 @@ test "a frame that's short of memory blocks no other, even from the last resort"
     options = "--frames 1-3 --slots 2 --race-slots 1 --patience 1s --timeout 1m"
     result = race("{options} --render 1,2.1={plan}@900,3.1={plan}")
     expect raced_frames(result.stderr) == "frame3 frame2" and winners() == "1.1 2.1d 3.1d"
+  })
+}
+
+// Runs a shot with one race slot and no memory, so that its stuck frames line up for a while.
+fn race_after_lining_up(options: Str) -> Text {
+  write_file("/proc/meminfo", "MemAvailable: 0 kB")
+  process = start_command(command("{options} --race-slots 1 --patience 1s --retry-delay 0s"))
+  wait(30s)
+  expect raced_frames(process.stderr()) == ""
+  write_file("/proc/meminfo", "MemAvailable: 500 kB")
+  expect process.wait_for_exit(1m) == 0 and is_swept()
+  process.stderr()
+}
+
+test "stalled and runaway frames that have had no duplicate go first, and then the longest-running"
+    with scenarios {
+  with_workstation(() => {
+    (older, newer) = each(("hang", "spin"), ("spin", "hang"))
+    plans = "1,2.1={older},2.1d=fail/1,4.1={newer},4.1d=fail/1"
+    log = race_after_lining_up("--frames 1-9 --slots 2 --render {plans}")
+    expect raced_frames(log) == "frame2 frame4 frame2 frame4"
+  })
+}
+
+test "a stalled frame goes before a last resort, even for its second duplicate" with scenarios {
+  with_workstation(() => {
+    plans = "1,2.1=spin,3.1=spin,5.1=hang,5.1d=fail/1"
+    log = race_after_lining_up("--frames 1-15 --slots 3 --render {plans}")
+    expect raced_frames(log) == "frame5 frame5 frame2 frame3"
   })
 }

@@ -44,29 +44,50 @@ spec fn Runner.is_stuck(self, attempt: Attempt) -> Bool {
     }
 }
 
-// Returns the attempts that deserve a duplicate, each with the reason.
-fn Runner.suspects(self) -> List<(Ticket, Suspicion)> {
+// Those that have had no duplicate in this round go first, and then the longest-running.
+spec fn Runner.goes_before(self, attempt: Attempt, other: Attempt) -> Bool {
+  is_new = not @schedule.raced.has(attempt.scratch.ticket)
+  is_other_new = not @schedule.raced.has(other.scratch.ticket)
+  if is_new != is_other_new { return is_new }
+  attempt.meter.reading.cost.wall > other.meter.reading.cost.wall
+}
+
+// The lowest rank goes first.
+fn Runner.rank_of(self, attempt: Attempt) -> (Bool, Duration) {
+  (@schedule.raced.has(attempt.ticket()), -attempt.meter.reading.cost.wall)
+}
+
+data Suspect { ticket: Ticket, suspicion: Suspicion, rank: (Bool, Duration) }
+
+// Returns the attempts that are stalled or runaways, in the order that they're to be raced.
+fn Runner.suspects(self) -> List<Suspect> {
   claim every suspect in result {
-    suspect.1 is not :last_resort and any attempt in @attempts {
-      attempt.scratch.ticket == suspect.0 and not @is_in_heavy_sequence(attempt)
+    suspect.suspicion is not :last_resort and any attempt in @attempts {
+      attempt.scratch.ticket == suspect.ticket
+        and @rank_of(attempt) == suspect.rank
+        and not @is_in_heavy_sequence(attempt)
     }
+  }
+
+  claim every i in 0..result.size {
+    every j in 0..i { result[j].rank <= result[i].rank }
   }
 
   claim every attempt in @attempts {
     if @is_stuck(attempt) {
-      any suspect in result { suspect.0 == attempt.scratch.ticket }
+      any suspect in result { suspect.ticket == attempt.scratch.ticket }
     }
   }
 
   running = @running_costs()
-  var suspects = List<(Ticket, Suspicion)>()
+  var suspects = List<Suspect>()
   for attempt in @attempts {
     if @suspicion_of(attempt, running) is some(suspicion) {
-      suspects.push((attempt.ticket(), suspicion))
+      suspects.push(Suspect { ticket: attempt.ticket(), suspicion, rank: @rank_of(attempt) })
     }
   }
 
-  suspects
+  suspects.sorted_by(suspect => suspect.rank)
 }
 
 fn Runner.running_costs(self) -> List<FrameCost> {
@@ -104,9 +125,9 @@ fn Runner.race_slow_frames(edit self, now: MonotonicTime) {
 
   if not @schedule.has_slot_to_race() { return }
   suspects = @suspects()
-  for at, (ticket, suspicion) in suspects {
+  for at, next in suspects {
     invariant every suspect in suspects[..at] {
-      if @has_room_for(suspect.0) { @schedule.has_served(suspect.0, old @schedule, now) }
+      if @has_room_for(suspect.ticket) { @schedule.has_served(suspect.ticket, old @schedule, now) }
     }
 
     invariant every other: Ticket {
@@ -114,7 +135,7 @@ fn Runner.race_slow_frames(edit self, now: MonotonicTime) {
         and (@schedule.may_race(other, now) or @schedule.has_served(other, old @schedule, now))
     }
 
-    _ = @start(:race(ticket, suspicion), now)
+    _ = @start(:race(next.ticket, next.suspicion), now)
   }
 }
 
@@ -145,15 +166,13 @@ spec fn Runner.may_have_last_resort(self, attempt: Attempt, now: MonotonicTime) 
     and @has_room_for(attempt.scratch.ticket)
 }
 
-// Whether the ticket is that of the longest-running attempt that may have a last resort.
+// Whether the ticket is that of the first attempt in line that may have a last resort.
 spec fn Runner.is_next_last_resort(self, ticket: Ticket, now: MonotonicTime) -> Bool {
   any attempt in @attempts {
     attempt.scratch.ticket == ticket
       and @may_have_last_resort(attempt, now)
       and every other in @attempts {
-        if @may_have_last_resort(other, now) {
-          other.meter.reading.cost.wall <= attempt.meter.reading.cost.wall
-        }
+        if @may_have_last_resort(other, now) { not @goes_before(other, attempt) }
       }
   }
 }
@@ -170,10 +189,10 @@ fn Runner.next_last_resort(self, now: MonotonicTime) -> Ticket? {
     }
 
     if not @has_room_for(attempt.ticket()) { return none }
-    (attempt.ticket(), attempt.meter.reading.cost.wall)
+    (attempt.ticket(), @rank_of(attempt))
   })
 
-  (try candidates.max_by(((_, wall)) => wall)).0
+  (try candidates.min_by(((_, rank)) => rank)).0
 }
 
 // This follows `race_slow_frames`, so a frame that another rule races already has its duplicate.
