@@ -26,7 +26,7 @@ pub data Setup {
 
 pub type Phase = render | check
 
-pub type Outcome = won | lost | interrupted | failed(Failure)
+pub type Outcome = won | lost | called_off | interrupted | failed(Failure)
 
 pub type Failure =
   | exited(Phase, Int)
@@ -44,6 +44,7 @@ pub Outcome is Shown {
     match self {
       :won => "done"
       :lost => "lost the race"
+      :called_off => "called off"
       :interrupted => "interrupted"
       :failed(:exited(phase, code)) => "the {phase.name} exited with {code}"
       :failed(:killed(phase, signal)) => "the {phase.name} was killed by signal {signal}"
@@ -96,6 +97,8 @@ pub type Attempt {
   pub readonly stage: Stage,
   // Whether either command left a helper that had to be killed.
   pub readonly killed_helpers: Bool = false,
+  // Whether its command had exited when it was last measured. Its job lasts while helpers finish.
+  pub readonly has_exited: Bool = false,
   started: MonotonicTime,
   // The processor time of the render, once that has ended.
   earlier_cpu: Duration = 0s,
@@ -140,7 +143,15 @@ pub fn Attempt.is_stopping(self) -> Bool {
   @stage is :stopping(_)
 }
 
+// One whose command has exited may be about to fail, or to win.
+pub fn Attempt.is_at_work(self) -> Bool {
+  claim result == (@stage is :running(_) and not @has_exited)
+
+  not @is_stopping() and not @has_exited
+}
+
 pub fn Attempt.measure(edit self, processes: Snapshot, now: MonotonicTime) {
+  @has_exited = not processes.is_alive(@job.pid())
   cpu = processes.cpu_of_job(@job.pid()) else return
   @meter.record(Cost { wall: now - @started, cpu: @earlier_cpu + cpu })
 }

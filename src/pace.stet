@@ -177,3 +177,11 @@ pub fn needs_last_resort(wall: Duration, neighbors: Neighbors, patience: Duratio
     and not neighbors.finished.is_empty()
     and neighbors.finished.all(other => wall >= other.wall * last_resort_factor)
 }
+
+// Only a duplicate's processor time is compared, since at its low priority it may be slow just
+// because the machine is busy.
+pub fn is_stuck_duplicate(reading: Reading, neighbors: Neighbors, patience: Duration) -> Bool {
+  is_spinning = not neighbors.finished.is_empty()
+    and neighbors.finished.all(other => reading.cost.cpu > other.cpu * runaway_factor)
+  reading.cost.wall >= patience and (reading.idle_for > 0s or is_spinning)
+}

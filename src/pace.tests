@@ -65,3 +65,21 @@ test "a frame at the end of the shot has neighbors on one side, and none counts 
   expect timings.neighbors_of(9, []).finished.map(cost => cost.wall) == [59s, 61s]
   expect timings.neighbors_of(-9, []).finished.map(cost => cost.wall) == [58s, 59s]
 }
+
+test "a duplicate is stuck after the patience, if it's idle or has outrun every finished neighbor" {
+  neighbors = Neighbors { finished: [busy_for(1s), busy_for(1m)], running: [busy_for(9h)] }
+  expect not is_stuck_duplicate(Reading { cost: busy_for(240s) }, neighbors, 30s)
+  spinning = Reading { cost: busy_for(241s) }
+  idle = Reading { cost: Cost { wall: 241s, cpu: 1s }, idle_for: 30s }
+  stuck = each(spinning, idle)
+  expect is_stuck_duplicate(stuck, neighbors, 241s)
+  expect not is_stuck_duplicate(stuck, neighbors, 242s)
+
+  alone = Neighbors { finished: [], running: [] }
+  expect is_stuck_duplicate(idle, alone, 30s) and not is_stuck_duplicate(spinning, alone, 30s)
+}
+
+test "a duplicate that crawls on a busy machine isn't stuck" {
+  crawling = Reading { cost: Cost { wall: 9h, cpu: 1m }, load: 2 }
+  expect not is_stuck_duplicate(crawling, Neighbors { finished: [busy_for(1m)], running: [] }, 30s)
+}

@@ -6,7 +6,7 @@ import io
 const clock_tick = 10ms
 
 // `cpu` includes that of the children that the process has waited for.
-data Entry { pid: Int, parent: Int, cpu: Duration }
+data Entry { pid: Int, parent: Int, cpu: Duration, is_zombie: Bool = false }
 
 // Returns the fields of a /proc/PID/stat that follow the process's name, as proc(5) describes them.
 fn stat_fields(line: [u8]) -> List<[u8]>? {
@@ -19,7 +19,7 @@ fn parse_stat(pid: Int, line: [u8]) -> Entry? {
   parent = try (try fields.get(1)).to_int()
   var cpu = 0s
   for column in 11..=14 { cpu += clock_tick * try (try fields.get(column)).to_int() }
-  Entry { pid, parent, cpu }
+  Entry { pid, parent, cpu, is_zombie: fields[0] == "Z" }
 }
 
 fn pids() -> List<Int> {
@@ -41,6 +41,10 @@ pub fn Snapshot.read() -> Snapshot {
   }
 
   snapshot
+}
+
+pub fn Snapshot.is_alive(self, pid: Int) -> Bool {
+  @entries.get(pid) is some(entry) and not entry.is_zombie
 }
 
 // Returns a process and all that are below it. A job runs under a keeper of its own, which adopts

@@ -78,3 +78,9 @@ test "the memory that's available is MemAvailable, and no other figure" {
   Fs.files["/proc/meminfo"] = copy "MemFree:  100 kB\nMemAvailable:   24306672 kB\n".bytes
   expect available_kb() == 24306672
 }
+
+test "a process that has exited isn't alive, even before it's reaped" {
+  add_process(21, parent: 20, ticks: 0)
+  Fs.files["/proc/22/stat"] = copy "22 (sh) Z{" 1".repeat(19)}".bytes
+  expect [21, 22, 23].filter(pid => Snapshot.read().is_alive(pid)) == [21]
+}

@@ -84,7 +84,7 @@ fn Report.summary(self) -> List<Text> {
     wins = winners.count(record => record.ticket.is_duplicate())
     var wasted = 0s
     for record in @history.records {
-      if record.outcome is :lost { wasted += record.cost.cpu }
+      if record.outcome is :lost | :called_off { wasted += record.cost.cpu }
     }
 
     score = "{wins} of {@history.raced.size.with_noun("race", "races")}"

@@ -5,3 +5,33 @@ test "missing frames are listed as ranges" {
 test "times are shown to the nearest second" {
   expect as_clock(59.5s) == "0:01:00" and as_clock(31h + 5m + 9.4s) == "31:05:09"
 }
+
+fn report_of(history: History) -> List<Text> {
+  report = Report {
+    range: FrameRange { first: 1, last: 30 },
+    skipped: 0,
+    gaps: Gaps { absent: [], placeholders: [] },
+    elapsed: 1h,
+    was_interrupted: false,
+    history,
+    log_folder: "logs",
+  }
+
+  report.text().lines().map(line => copy line)
+}
+
+test "a duplicate that was called off counts with the losers" {
+  original = Ticket { frame: 3, round: 1 }
+  cost = Cost { wall: 1m, cpu: 40s }
+  lines = report_of(History {
+    records: [
+      Record { ticket: Ticket { ..original, duplicate: 1 }, outcome: :called_off, cost },
+      Record { ticket: Ticket { ..original, duplicate: 2 }, outcome: :won, cost },
+      Record { ticket: original, outcome: :lost, cost },
+    ],
+    raced: Map.of_pairs([(original, Suspicion.runaway)]),
+  })
+
+  expect lines.has("Duplicates won 1 of 1 race. Losers used 0:01:20 of processor time.")
+  expect lines.has("    3      1  duplicate  0:01:00  0:00:40  called off")
+}

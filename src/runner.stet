@@ -1,5 +1,5 @@
 // The loop that owns the schedule and the attempts, and renders a shot.
-part racing
+part racing, call_offs
 
 import system
 import tasks
@@ -24,6 +24,8 @@ type Runner {
   attempts: List<Attempt> = [],
   timings: Timings,
   memory: Memory = Memory {},
+  // The originals that have had another frame's duplicate called off.
+  caused_call_off: Set<Ticket> = Set(),
   next_measurement: MonotonicTime,
 }
   // The live attempts are just those that the schedule has given slots to.
@@ -123,6 +125,7 @@ fn Runner.start_attempts(edit self) {
   now = Clock.monotonic()
   @race_slow_frames(now)
   @race_as_last_resort(now)
+  @call_off_stuck_duplicates(now)
 }
 
 fn Runner.fill_slots(edit self) {
@@ -253,7 +256,7 @@ fn Runner.advance_attempt(edit self, position: Size) -> Bool {
   require position < @attempts.size
 
   // An attempt keeps its slot until it has ended and its scratch folder has been swept.
-  claim before Schedule.finish(_, _, _) {
+  claim before Schedule.finish(_, _, _, _) {
     Attempt.advance returned some(_) and Scratch.sweep called
   }
 
@@ -314,7 +317,7 @@ fn clear_away(ended: Attempt, outcome: Outcome) -> Record {
   tasks.uncanceled(forever, () => {
     ended.scratch.sweep()
     if outcome is not :won { record.last_words = ended.scratch.last_words() }
-    if outcome is :lost | :interrupted { ended.scratch.discard_log() }
+    if outcome is :lost | :called_off | :interrupted { ended.scratch.discard_log() }
   }) catch e {
     announce(record.ticket, "couldn't clear away {e}")
   }
@@ -328,6 +331,7 @@ fn conclude(record: Record, edit schedule: Schedule, edit history: History) {
   claim every other: Ticket {
     if other.frame != record.ticket.frame {
       schedule.next_race.get(other) == (old schedule.next_race).get(other)
+        and schedule.call_offs_of(other) == (old schedule).call_offs_of(other)
     }
   }
 
@@ -340,7 +344,7 @@ fn conclude(record: Record, edit schedule: Schedule, edit history: History) {
 
   announce(record.ticket, "{record.outcome}")
   history.records.push(record)
-  schedule.finish(record.ticket, Clock.monotonic())
+  schedule.finish(record.ticket, Clock.monotonic(), record.outcome is :called_off)
 }
 
 fn announce(ticket: Ticket, news: Str) {

@@ -32,6 +32,8 @@ pub type Schedule {
   // How many duplicates each original has had, and when one that has ended may be followed.
   pub readonly raced: Map<Ticket, Int> = Map(),
   pub readonly next_race: Map<Ticket, MonotonicTime> = Map(),
+  // How many of those duplicates were called off, and so don't count toward the retries.
+  pub readonly called_off: Map<Ticket, Int> = Map(),
   pub readonly won: Set<FrameNumber> = Set(),
   given_up: Set<FrameNumber> = Set(),
   pub readonly finished: ProofOnly<List<Ticket>> = proof_only([]),
@@ -65,7 +67,10 @@ pub type Schedule {
     }
   }
   claim every original, _ in @next_race { @raced.has(original) }
-  claim every _, count in @raced { 1 <= count <= @allowance.retries + 1 }
+  claim every _, count in @called_off { count >= 1 }
+  claim every original, count in @raced {
+    1 <= count <= @allowance.retries + 1 + (@called_off.get(original) else 0)
+  }
   // A frame waits once, and only while it's neither running nor won.
   claim every i, a in @waiting {
     every j, b in @waiting {
@@ -151,6 +156,8 @@ pub fn Schedule.start_next(edit self, now: MonotonicTime) -> Ticket? {
 
 pub fn Schedule.duplicates_of(self, original: Ticket) -> Int { @raced.get(original) else 0 }
 
+pub fn Schedule.call_offs_of(self, original: Ticket) -> Int { @called_off.get(original) else 0 }
+
 // Whether an attempt may be given a duplicate now, if there's a slot for it.
 pub fn Schedule.may_race(self, original: Ticket, now: MonotonicTime) -> Bool {
   // Nothing stands in the way of an original's first duplicate.
@@ -165,7 +172,7 @@ pub fn Schedule.may_race(self, original: Ticket, now: MonotonicTime) -> Bool {
   @running.has(original)
     and not @won.has(original.frame)
     and not @running.any(rival => rival.frame == original.frame and rival.is_duplicate())
-    and @duplicates_of(original) <= @allowance.retries
+    and @duplicates_of(original) - @call_offs_of(original) <= @allowance.retries
 }
 
 // Whether an original that the `earlier` schedule could have raced has had a duplicate since.
@@ -231,7 +238,12 @@ pub fn Schedule.win(edit self, frame: FrameNumber) {
 
 // Frees an attempt's slot. If that leaves its frame with no result and no rival that might give
 // one, the frame is retried or given up.
-pub fn Schedule.finish(edit self, ticket: Ticket, now: MonotonicTime) {
+pub fn Schedule.finish(
+  edit self,
+  ticket: Ticket,
+  now: MonotonicTime,
+  was_called_off: Bool = false,
+) {
   claim any i, ended in old @running { ended == ticket and @running == (old @running).without(i) }
 
   // A frame is only given up once its last retry has failed.
@@ -263,16 +275,26 @@ pub fn Schedule.finish(edit self, ticket: Ticket, now: MonotonicTime) {
     if ticket.is_duplicate()
         and original.frame == ticket.frame
         and not @won.has(original.frame)
-        and @duplicates_of(original) <= @allowance.retries {
+        and @duplicates_of(original) - @call_offs_of(original) <= @allowance.retries {
       @may_race(original, now + @allowance.retry_delay)
     }
+  }
+
+  // A call-off gives its own original one duplicate back, and nothing else does.
+  claim every original: Ticket {
+    is_refunded = was_called_off
+      and ticket.is_duplicate()
+      and original == Ticket { frame: ticket.frame, round: ticket.round }
+    @call_offs_of(original) == (old self).call_offs_of(original) + if is_refunded { 1 } else { 0 }
   }
 
   position = @running.find(ticket) else panic("only a running attempt can finish")
   _ = @running.remove(position)
   @finished = proof_only(@finished + [ticket])
   if ticket.is_duplicate() {
-    @next_race[Ticket { frame: ticket.frame, round: ticket.round }] = now + @allowance.retry_delay
+    original = Ticket { frame: ticket.frame, round: ticket.round }
+    @next_race[original] = now + @allowance.retry_delay
+    if was_called_off { @called_off.increment(original) }
   }
 
   if @won.has(ticket.frame) or @running.any(rival => rival.frame == ticket.frame) { return }

@@ -76,6 +76,27 @@ test "beyond the race slots, a duplicate needs a spare slot" {
   expect raced.map(duplicate => duplicate.frame) == [1, 2]
 }
 
+test "a call-off doesn't count toward the retries, but is followed by the delay" {
+  var schedule = schedule_of([1], slots: 2, retries: 0)
+  (original, now) = (schedule.start(), Clock.monotonic())
+  first = schedule.start_duplicate(original, now) else panic("a slot is spare")
+  schedule.finish(first, now, was_called_off: true)
+  expect schedule.start_duplicate(original, now + 29s) is none
+  second = schedule.start_duplicate(original, now + 30s) else panic("the delay is up")
+  expect second.label() != first.label()
+  schedule.finish(second, now + 30s)
+  expect schedule.start_duplicate(original, now + 1h) is none
+}
+
+test "a round has failed if its original does while the duplicate is being called off" {
+  var schedule = schedule_of([1], slots: 2)
+  (original, now) = (schedule.start(), Clock.monotonic())
+  duplicate = schedule.start_duplicate(original, now) else panic("a slot is spare")
+  schedule.finish(original, now)
+  schedule.finish(duplicate, now, was_called_off: true)
+  expect schedule.start(after: 30s) == Ticket { frame: 1, round: 2 }
+}
+
 type Event = start | race(u8, Bool) | succeed(u8) | crash(u8)
 
 test "in any order of events, each frame is won or has all its rounds, with two attempts at most" (

@@ -31,3 +31,12 @@ expect_exit() {
   wait "$1" || code=$?
   test $code = "$2" || { echo "it exited with $code, and not with $2"; exit 1; }
 }
+
+# Renders a shot in a new folder, $1, with the rest of the arguments. A run that's held up fails.
+race_in() (
+  mkdir "$1"
+  cd "$1"
+  shift
+  timeout 40 "$PROGRAM" --shot shot --name f.##.x --patience 1s --retries 0 --retry-delay 0s "$@" \
+    > report 2> log
+)

@@ -3,27 +3,18 @@
 set -eu
 . "$(dirname "$0")/helpers.sh"
 
-# Renders a shot in a new folder, $1, with the rest of the arguments. A run that's held up fails.
-race() (
-  mkdir "$1"
-  cd "$1"
-  shift
-  timeout 40 "$PROGRAM" --shot shot --name f.##.x --patience 1s --retries 0 --retry-delay 0s "$@" \
-    > report 2> log
-)
-
-race refused --frames 1-2 --slots 1 --race-slots=-1 --render 'echo ok > "$OUTPUT"' &
+race_in refused --frames 1-2 --slots 1 --race-slots=-1 --render 'echo ok > "$OUTPUT"' &
 expect_exit $! 2
 grep -q race-slots refused/log
 
 # Frame 3 spins in the only slot.
-race single --frames 1-5 --slots 1 --race-slots=1 --render '
+race_in single --frames 1-5 --slots 1 --race-slots=1 --render '
   if [ $FRAME.$DUPLICATE = 3.0 ]; then while :; do :; done; fi
   echo ok > "$OUTPUT"'
 grep -q raced single/log
 
 # Two frames that spin take turns in the race slot.
-race turns --frames 1-9 --slots 2 --race-slots=1 --render '
+race_in turns --frames 1-9 --slots 2 --race-slots=1 --render '
   case $FRAME.$DUPLICATE in
     3.0|6.0) while :; do :; done;;
     3.1) sleep 0.3;;
@@ -33,11 +24,11 @@ race turns --frames 1-9 --slots 2 --race-slots=1 --render '
 grep -q raced turns/log
 
 # A frame fails if another is running.
-race originals --frames 1-4 --slots 1 --race-slots=3 --render '
+race_in originals --frames 1-4 --slots 1 --race-slots=3 --render '
   mkdir "$LAUNCH_DIR/busy" && sleep 0.2 && rmdir "$LAUNCH_DIR/busy" && echo ok > "$OUTPUT"'
 
 # The rest of the shot is rendered during a race.
-race midway --frames 1-16 --slots 2 --race-slots=1 --render '
+race_in midway --frames 1-16 --slots 2 --race-slots=1 --render '
   case $FRAME.$DUPLICATE in
     3.0) while :; do :; done;;
     3.1) touch "$LAUNCH_DIR/racing"; until test -s "$LAUNCH_DIR/shot/f.16.x"; do sleep 0.1; done;;
@@ -48,7 +39,7 @@ race midway --frames 1-16 --slots 2 --race-slots=1 --render '
 grep -q raced midway/log
 
 # An explosion isn't raced.
-race explosion --frames 1-9 --slots 3 --race-slots=3 --check 'test ! -e "$LAUNCH_DIR/twice"' \
+race_in explosion --frames 1-9 --slots 3 --race-slots=3 --check 'test ! -e "$LAUNCH_DIR/twice"' \
   --render '
   if [ $DUPLICATE = 1 ]; then touch "$LAUNCH_DIR/twice"; fi
   t=2.5
