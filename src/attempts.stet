@@ -99,6 +99,9 @@ pub type Attempt {
   pub readonly killed_helpers: Bool = false,
   // Whether its command had exited when it was last measured. Its job lasts while helpers finish.
   pub readonly has_exited: Bool = false,
+  // How long only a lack of room has kept it from a duplicate, up to `waiting_since`.
+  pub readonly waited: Duration = 0s,
+  waiting_since: MonotonicTime? = none,
   started: MonotonicTime,
   // The processor time of the render, once that has ended.
   earlier_cpu: Duration = 0s,
@@ -156,12 +159,18 @@ pub fn Attempt.measure(edit self, processes: Snapshot, now: MonotonicTime) {
   @meter.record(Cost { wall: now - @started, cpu: @earlier_cpu + cpu })
 }
 
+pub fn Attempt.set_waiting(edit self, is_waiting: Bool, now: MonotonicTime) {
+  if @waiting_since is some(since) { @waited += now - since }
+  @waiting_since = if is_waiting { now } else { none }
+}
+
 pub fn Attempt.stop(edit self, outcome: Outcome, now: MonotonicTime) {
   proved require outcome is not :won
   claim if not (old self).is_stopping() { @stage == :stopping(outcome) and Job.stop called }
 
   if @is_stopping() { return }
   @stage = :stopping(outcome)
+  @set_waiting(false, now)
   @job.stop(now)
 }
 
@@ -213,6 +222,7 @@ pub fn Attempt.advance(edit self, setup: Setup, now: MonotonicTime) -> Outcome? 
   }
 
   if ending.killed_helpers { @killed_helpers = true }
+  @set_waiting(false, now)
 
   // The kernel's total is up to date, but /proc may have shown helpers that it leaves out.
   @earlier_cpu = max(@earlier_cpu + (ending.cpu else 0s), @meter.reading.cost.cpu)

@@ -149,6 +149,7 @@ fn run(options: Options, folder: Path) -> u8 {
       skipped: options.frames.size() - gaps.absent.size - gaps.placeholders.size,
       gaps: setup.shot.gaps(options.frames),
       elapsed: Clock.monotonic() - started,
+      patience: options.patience,
       was_interrupted,
       history,
       log_folder: setup.shot.run_folder().display(),

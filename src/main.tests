@@ -4,6 +4,7 @@ import server/scenarios {
   CommandResult, HostProcess, becomes_true, main_host, power_loss, read_file, remove_file,
   run_command, start_command, wait, write_file,
 }
+import sim
 import unix
 import ./fake_renderer { fake_shell }
 
@@ -686,5 +687,54 @@ test "of two stuck duplicates, only the longest-running is called off" with scen
     log = race("{options} --hang-limit 40s --render {plans}").stderr
     expect raced_frames(log) == "frame4 frame2 frame6 frame4 frame2"
     expect attempts_that("called off", log) == "frame4-duplicate"
+  })
+}
+
+fn waits_in(options: Str) -> Text? {
+  race(options).stdout.lines().first_where(line => line.starts_with("Waited"))
+}
+
+test "a frame waits from when it deserves a duplicate until it's stopped, for a slot or for memory"
+    with scenarios {
+  with_workstation(() => {
+    // In each of its two rounds, frame 2 is a runaway after about 4 seconds.
+    options = "--frames 1-2 --slots 1 --race-slots {each(0, 1)} --patience 1s --timeout 14s"
+    expect waits_in("{options} --retries 1 --render 1,2=spin@900")
+      == "Waited 0:00:20 for room to race: 2"
+  })
+}
+
+test "a frame's wait ends when it's raced, or when it finishes" with scenarios {
+  sim.set_max_delay(0ms)  // Otherwise the looks drift off the whole seconds.
+  with_workstation(() => {
+    // The race slot is taken from 2 seconds to 11. Frame 4 starts at 2, and is a runaway by 7.
+    (plan, seconds) = each(("spin", 4), ("8", 3))
+    options = "--frames 1-20 --slots 2 --race-slots 1 --patience 1s"
+    expect waits_in("{options} --render 1,2.1=hang,2.1d=gpu8,4.1={plan}")
+      == "Waited 0:00:0{seconds} for room to race: 4"
+  })
+}
+
+test "a frame doesn't wait while anything else keeps it from a duplicate" with scenarios {
+  with_workstation(() => {
+    plans = each(
+      "2.1=hang,2.1d=fail,4.1=hang,4.1d=gpu20 --retries 0",
+      "2.1=hang,2.1d=fail/1,4.1=hang,4.1d=gpu20 --retry-delay 30s",
+      "3.1=spin,3.1d=gpu20,4.1=spin",  // Frame 4's last resort has to follow frame 3's.
+    )
+    options = "--frames 1-6 --slots 2 --race-slots 1 --patience 3s --timeout 1m"
+    expect waits_in("{options} --render 1,{plans}") is none
+  })
+}
+
+test "waits for a last resort count too, and are reported after Ctrl-C" with scenarios {
+  sim.set_max_delay(0ms)  // Otherwise the looks drift off the whole seconds.
+  with_workstation(() => {
+    process =
+      start_command(command("--frames 1-6 --slots 2 --patience 1s --render 1,3=spin,4=spin"))
+    wait(32s)
+    process.signal(:int)
+    expect process.wait_for_exit(5s) == 130
+    expect process.stdout().contains("\nWaited 0:00:20 for room to race: 3-4\nLogs: ")
   })
 }

@@ -212,3 +212,19 @@ fn Runner.race_as_last_resort(edit self, now: MonotonicTime) {
   if not @schedule.has_slot_to_race() { return }
   if @next_last_resort(now) is some(ticket) { _ = @start(:race(ticket, :last_resort), now) }
 }
+
+// Whether only the lack of a slot or of memory keeps the attempt from a duplicate.
+fn Runner.is_waiting(self, attempt: Attempt, running: [FrameCost], now: MonotonicTime) -> Bool {
+  if @has_room_for(attempt.ticket()) or not @schedule.may_race(attempt.ticket(), now) {
+    return false
+  }
+
+  @suspicion_of(attempt, running) is not none
+    or (@needs_last_resort(attempt) and not @schedule.has_last_resort())
+}
+
+fn Runner.note_waits(edit self, now: MonotonicTime) {
+  running = @running_costs()
+  waiting = @attempts.map(attempt => @is_waiting(attempt, running, now))
+  for position, edit attempt in @attempts { attempt.set_waiting(waiting[position], now) }
+}

@@ -7,13 +7,15 @@ import ./pace { Suspicion }
 import ./schedule { Ticket }
 import ./shot { Gaps }
 
-// `last_words` is the last line in the log of an attempt that didn't win.
+// `last_words` is the last line in the log of an attempt that didn't win. `waited` is how long it
+// waited for room to race.
 pub data Record {
   ticket: Ticket,
   outcome: Outcome,
   cost: Cost,
   killed_helpers: Bool = false,
   last_words: Text = "",
+  waited: Duration = 0s,
 }
 
 pub data History {
@@ -29,6 +31,7 @@ pub data Report {
   skipped: Int,
   gaps: Gaps,
   elapsed: Duration,
+  patience: Duration,
   was_interrupted: Bool,
   history: History,
   log_folder: Text,
@@ -43,6 +46,7 @@ pub fn Report.text(self) -> Text {
     lines.push("Kept after a helper was killed: {as_ranges(cut_off)}")
   }
 
+  if @waits_line() is some(line) { lines.push(line) }
   lines.push("Logs: {@log_folder}")
   "{lines.join("\n")}\n{@history.troubles()}"
 }
@@ -92,6 +96,23 @@ fn Report.summary(self) -> List<Text> {
   }
 
   lines
+}
+
+// Lists the frames that waited for at least the patience, over all of their rounds.
+fn Report.waits_line(self) -> Text? {
+  var waits = Map<FrameNumber, Duration>()
+  for record in @history.records {
+    if record.waited > 0s {
+      waits.get_or_insert(record.ticket.frame, 0s) += record.waited
+    }
+  }
+
+  waits.retain((_, waited) => waited >= @patience)
+  if waits.is_empty() { return none }
+
+  var total = 0s
+  for _, waited in waits { total += waited }
+  "Waited {as_clock(total)} for room to race: {as_ranges(waits.keys().sorted())}"
 }
 
 // These passed the check, but a helper may still have been writing them.

@@ -12,6 +12,7 @@ fn report_of(history: History) -> List<Text> {
     skipped: 0,
     gaps: Gaps { absent: [], placeholders: [] },
     elapsed: 1h,
+    patience: 30s,
     was_interrupted: false,
     history,
     log_folder: "logs",
@@ -34,4 +35,26 @@ test "a duplicate that was called off counts with the losers" {
 
   expect lines.has("Duplicates won 1 of 1 race. Losers used 0:01:20 of processor time.")
   expect lines.has("    3      1  duplicate  0:01:00  0:00:40  called off")
+}
+
+fn after_waiting(frame: FrameNumber, waited: Duration, round: Int = 1) -> Record {
+  cost = Cost { wall: 1h, cpu: 0s }
+  Record { ticket: Ticket { frame, round }, outcome: :won, cost, killed_helpers: true, waited }
+}
+
+test "frames that waited for the patience in all are listed just before the logs, with their sum" {
+  lines = report_of(History {
+    records: [
+      after_waiting(21, 30s),
+      after_waiting(5, 20s),
+      after_waiting(7, 29.9s),
+      after_waiting(20, 30s),
+      after_waiting(12, 40s),
+      after_waiting(5, 15s, round: 2),
+    ],
+  })
+
+  expect lines.last_items(2) == ["Waited 0:02:15 for room to race: 5, 12, 20-21", "Logs: logs"]
+  brief = report_of(History { records: [after_waiting(7, 29.9s), after_waiting(8, 29.9s)] })
+  expect not brief.any(line => line.starts_with("Waited"))
 }

@@ -126,6 +126,7 @@ fn Runner.start_attempts(edit self) {
   @race_slow_frames(now)
   @race_as_last_resort(now)
   @call_off_stuck_duplicates(now)
+  @note_waits(now)
 }
 
 fn Runner.fill_slots(edit self) {
@@ -312,6 +313,7 @@ fn clear_away(ended: Attempt, outcome: Outcome) -> Record {
     outcome,
     cost: ended.meter.reading.cost,
     killed_helpers: ended.killed_helpers,
+    waited: ended.waited,
   }
 
   tasks.uncanceled(forever, () => {

@@ -47,3 +47,10 @@ race_in explosion --frames 1-9 --slots 3 --race-slots=3 --check 'test ! -e "$LAU
   timeout $t sh -c "while :; do :; done"
   echo ok > "$OUTPUT"'
 if grep raced explosion/log; then exit 1; fi
+
+# With no race slot, the report says that one was wanted.
+race_in waiting --frames 1-3 --slots 1 --render '
+  if [ $FRAME = 2 ]; then sleep 6; fi
+  echo ok > "$OUTPUT"'
+grep -B 1 '^Logs: ' waiting/report | grep -q '^Waited 0:00:0[1-5] for room to race: 2$'
+if grep Waited single/report; then exit 1; fi
