@@ -57,6 +57,18 @@ fn Runner.next_call_off(self) -> Size? {
 
   var candidates = List<(Size, Duration)>()
   for position, attempt in @attempts {
+    invariant every candidate in candidates {
+      candidate.0 < position
+        and @is_expendable(@attempts[candidate.0])
+        and candidate.1 == @attempts[candidate.0].meter.reading.cost.wall
+    }
+
+    invariant every other in @attempts[..position] {
+      if @is_expendable(other) {
+        any candidate in candidates { candidate.1 == other.meter.reading.cost.wall }
+      }
+    }
+
     if @may_call_off(attempt) { candidates.push((position, attempt.meter.reading.cost.wall)) }
   }
 

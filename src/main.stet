@@ -50,6 +50,9 @@ claim never uses runner.Runner.start except [
   runner.Runner.fill_slots,
 ]
 
+// The same goes for what may be called off.
+claim never uses runner.Runner.call_off_for except [runner.Runner.call_off_stuck_duplicates]
+
 // Renders a shot. Each command is a shell line that runs in a scratch folder, with $FRAME, $OUTPUT
 // and $LAUNCH_DIR set.
 data Options {

@@ -123,6 +123,19 @@ fn Runner.race_slow_frames(edit self, now: MonotonicTime) {
     }
   }
 
+  // It's never overtaken by one that's behind it in line, unless it's short of memory.
+  claim every attempt in old @attempts {
+    every other in old @attempts {
+      if (old self).is_stuck(attempt)
+          and @memory.fits_duplicate_of(attempt.scratch.ticket)
+          and (old self).goes_before(attempt, other)
+          and not @schedule.has_served(attempt.scratch.ticket, old @schedule, now) {
+        @schedule.duplicates_of(other.scratch.ticket)
+          == (old @schedule).duplicates_of(other.scratch.ticket)
+      }
+    }
+  }
+
   if not @schedule.has_slot_to_race() { return }
   suspects = @suspects()
   for at, next in suspects {
@@ -133,6 +146,18 @@ fn Runner.race_slow_frames(edit self, now: MonotonicTime) {
     invariant every other: Ticket {
       @schedule.duplicates_of(other) >= (old @schedule).duplicates_of(other)
         and (@schedule.may_race(other, now) or @schedule.has_served(other, old @schedule, now))
+    }
+
+    invariant every other: Ticket {
+      if @schedule.duplicates_of(other) != (old @schedule).duplicates_of(other) {
+        any i in 0..at {
+          suspects[i].ticket == other and every j in 0..i {
+            if @memory.fits_duplicate_of(suspects[j].ticket) {
+              @schedule.has_served(suspects[j].ticket, old @schedule, now)
+            }
+          }
+        }
+      }
     }
 
     _ = @start(:race(next.ticket, next.suspicion), now)
@@ -215,6 +240,8 @@ fn Runner.race_as_last_resort(edit self, now: MonotonicTime) {
 
 // Whether only the lack of a slot or of memory keeps the attempt from a duplicate.
 fn Runner.is_waiting(self, attempt: Attempt, running: [FrameCost], now: MonotonicTime) -> Bool {
+  proved require running == @running_costs()
+
   if @has_room_for(attempt.ticket()) or not @schedule.may_race(attempt.ticket(), now) {
     return false
   }

@@ -46,6 +46,9 @@ type Runner {
       if (old @schedule).accounts_for(frame) { @schedule.accounts_for(frame) }
     }
   }
+  claim every method {
+    every original in old @caused_call_off { @caused_call_off.has(original) }
+  }
   // A frame only counts as won once it's in the shot folder.
   claim every method {
     every frame in @schedule.won { (old @schedule).won.has(frame) or is_delivered(frame) }
@@ -163,6 +166,13 @@ fn Runner.has_memory_beside(self, others: Int, original: Ticket) -> Bool {
 
 // Whether there's both a slot and the memory for the original's duplicate.
 fn Runner.has_room_for(self, original: Ticket) -> Bool {
+  claim result
+    == (@schedule.has_slot_to_race()
+      and (@attempts.size + 1 <= @schedule.allowance.slots
+        or (@memory.available_kb is some(available)
+          and @memory.resident_kb.get(original) is some(resident)
+          and available >= resident)))
+
   @schedule.has_slot_to_race() and @has_memory_beside(@attempts.size, original)
 }
 
@@ -207,6 +217,12 @@ fn Runner.start(edit self, work: Work, now: MonotonicTime) -> Bool {
   claim if work is :race(original, suspicion) and (old self).has_room_for(original) {
     @schedule.has_served(original, old @schedule, now)
       or (suspicion is :last_resort and (old @schedule).has_last_resort())
+  }
+
+  claim every ticket: Ticket {
+    if @schedule.duplicates_of(ticket) != (old @schedule).duplicates_of(ticket) {
+      work is :race(original, _) and ticket == original and (old self).has_room_for(original)
+    }
   }
 
   // No other loses its turn.
@@ -330,6 +346,11 @@ fn clear_away(ended: Attempt, outcome: Outcome) -> Record {
 // Notes what became of an attempt, and frees its slot.
 fn conclude(record: Record, edit schedule: Schedule, edit history: History) {
   claim identical(schedule.raced, old schedule.raced)
+  claim every other: Ticket {
+    record.outcome is :called_off
+      or schedule.call_offs_of(other) == (old schedule).call_offs_of(other)
+  }
+
   claim every other: Ticket {
     if other.frame != record.ticket.frame {
       schedule.next_race.get(other) == (old schedule.next_race).get(other)

@@ -211,8 +211,9 @@ pub fn Schedule.start_duplicate(
 
   if not @has_slot_to_race() or not @may_race(original, now) { return none }
   if is_last_resort and @has_last_resort() { return none }
-  duplicate = Ticket { ..original, duplicate: @duplicates_of(original) + 1, is_last_resort }
-  @raced[original] = duplicate.duplicate
+  edit count = @raced.get_or_insert(original, 0)
+  count += 1
+  duplicate = Ticket { ..original, duplicate: count, is_last_resort }
   @running.push(duplicate)
   duplicate
 }
@@ -280,6 +281,11 @@ pub fn Schedule.finish(
     }
   }
 
+  // The slot of a duplicate whose original carries on can always be used for another race.
+  claim if ticket.is_duplicate() and @running.any(rival => rival.frame == ticket.frame) {
+    @has_slot_to_race()
+  }
+
   // A call-off gives its own original one duplicate back, and nothing else does.
   claim every original: Ticket {
     is_refunded = was_called_off
@@ -294,7 +300,7 @@ pub fn Schedule.finish(
   if ticket.is_duplicate() {
     original = Ticket { frame: ticket.frame, round: ticket.round }
     @next_race[original] = now + @allowance.retry_delay
-    if was_called_off { @called_off.increment(original) }
+    if was_called_off { @called_off.get_or_insert(original, 0) += 1 }
   }
 
   if @won.has(ticket.frame) or @running.any(rival => rival.frame == ticket.frame) { return }
