@@ -46,6 +46,8 @@
 - A stalled or runaway original that has had no duplicate, and lacks only a slot, has the
   longest-running stuck duplicate called off, once at most. The slot isn't reserved for it, but goes
   to whichever frame is first in line. The other frame's `--retry-delay` begins when it's freed.
+- A duplicate isn't called off while its own command or its original's has exited, and left helpers
+  to finish.
 - A frame's waits for room are added up over all of its rounds. They're looked at once a second.
 - A duplicate is 10 steps nicer than the runner, up to 19. It uses up no round, carries on if its
   original fails, and is never raced itself.
