@@ -1,14 +1,5 @@
 # Notes
 
-## Open questions
-- **Should memory be set aside for a duplicate that's still loading?** It isn't. Each duplicate is
-  compared with MemAvailable as it stands, as the ticket says, so with several race slots, those
-  that start close together all count on the same free memory.
-- **Should a call-off count on the memory that it would free?** It doesn't. An original that's short
-  of memory now lacks more than a slot, so it calls nothing off.
-- **Do all the frames that lack room for a last resort wait, or only the first in line?** Here all
-  do, though only one could start. While a last resort is running, none of them does.
-
 ## Rules that must always hold
 1. The shot folder only ever holds whole frames, each from a single attempt, even if the runner is
    killed or the power fails.
@@ -39,6 +30,8 @@
 - A duplicate that would bring the running attempts above `--slots` needs MemAvailable to be at
   least its original's resident memory. If either can't be read, the frame is passed over. Attempts
   that are being stopped count as running, and memory never holds back an original.
+- No memory is set aside for a duplicate that's still loading, so those that start close together
+  all count on the same MemAvailable.
 - Stalled and runaway frames go before last resorts. Within each of those two kinds, originals that
   have had no duplicate go first, and then the longest-running. One that was called off counts.
 - A frame that's waiting out `--retry-delay` is passed over, for the last resort too, so that it
@@ -46,9 +39,13 @@
 - A stalled or runaway original that has had no duplicate, and lacks only a slot, has the
   longest-running stuck duplicate called off, once at most. The slot isn't reserved for it, but goes
   to whichever frame is first in line. The other frame's `--retry-delay` begins when it's freed.
+- A call-off doesn't count on the memory that it would free, so an original that's short of memory
+  calls nothing off.
 - A duplicate isn't called off while its own command or its original's has exited, and left helpers
   to finish.
 - A frame's waits for room are added up over all of its rounds. They're looked at once a second.
+- All the frames that lack room for a last resort count as waiting, though only one could start.
+  While a last resort is running, none of them does.
 - A duplicate is 10 steps nicer than the runner, up to 19. It uses up no round, carries on if its
   original fails, and is never raced itself.
 - Last resorts and other duplicates count toward the same `--retries`, unless they're called off.
