@@ -1,5 +1,10 @@
 # Notes
 
+## Open questions
+- **Is it a reject if its check fails just as the runner stops the attempt?** It isn't. If a rival's
+  win, a limit or a signal comes before the runner has seen the check and its helpers end, the
+  report gives that as the outcome, and the output is swept.
+
 ## Rules that must always hold
 1. The shot folder only ever holds whole frames, each from a single attempt, even if the runner is
    killed or the power fails.
@@ -10,10 +15,14 @@
 5. A heavy sequence isn't rendered twice: a frame that's hard at work isn't raced while a neighbor
    has needed about as much processor time. The only exception is a last-resort duplicate, and at
    most one of those runs at a time.
-6. An attempt that's over leaves no processes or partial files behind.
+6. An attempt that's over leaves no processes or partial files behind. If its reject is kept,
+   everything else in its scratch folder is still swept.
 7. No frame is forgotten: each is rendered, or is tried as often as I allowed and then reported, or
    has a placeholder. The report never says "Complete" while a placeholder stands in for a frame.
 8. A frame's only live attempt is never called off.
+9. Keeping a reject never changes an attempt's outcome, a frame's retries or the exit code.
+10. Only rejects go into the `--rejects` folder, each from a single attempt and under its frame's
+    name. Other names there are left alone. Without `--rejects`, none is kept.
 
 ## Other rules
 - A frame that's already in the shot folder isn't put to the `--check`. Links in its folder are
@@ -25,6 +34,14 @@
   that fails the attempt, since a helper may have been writing the output. With one, the check
   decides. The report of that run lists the frame if it's kept, even if the helper was the check's.
 - The check runs in its attempt's slot, at its priority, and counts toward its time.
+- A check that crashes, or that someone else kills, has failed by itself, so its output is a reject.
+  An output that fails for being missing, empty or linked isn't one.
+- A reject is kept as the check left it. If that's no longer a file or a folder, it can't be kept.
+- `--rejects` is refused if it's in the shot folder or SHOT.racer/scratch, is one of those, is on
+  another mount or can't be read and written. Its links are followed once, at the start, and it
+  isn't made again if it's removed during the run.
+- A link that has a reject's name is replaced, and not followed. A folder of that name that is or
+  holds the shot folder or SHOT.racer stays, and the reject can't be kept.
 - Running duplicates count against the race slots first, even one whose original has failed. Beyond
   those, a duplicate needs a spare slot: there have to be more free slots than waiting frames.
 - A duplicate that would bring the running attempts above `--slots` needs MemAvailable to be at
