@@ -5,7 +5,7 @@ import ./jobs { Ending, Job, Launcher }
 import ./meter { Cost, Meter }
 import ./proc { Snapshot }
 import ./schedule { Ticket }
-import ./shot { Flaw, Scratch, Shot }
+import ./shot { Flaw, Rejects, Scratch, Shot }
 
 // A signal reaches the run by way of another thread, so this is how long it's given to arrive.
 const signal_lag = 20ms
@@ -19,6 +19,7 @@ pub data Setup {
   launcher: Launcher,
   render: Text,
   check: Text?,
+  rejects: Rejects?,
   patience: Duration,
   hang_limit: Duration,
   timeout: Duration,

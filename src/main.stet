@@ -2,6 +2,7 @@
 must only panic explicitly
 
 import cli
+import error
 import io
 import sockets
 import system
@@ -14,13 +15,15 @@ import ./jobs { Job, Launcher }
 import ./report { Report, placeholders_line }
 import ./runner
 import ./schedule { Allowance }
-import ./shot { Scratch, Shot }
+import ./shot { Rejects, Scratch, Shot }
 
 // Only these functions change files, and each has claims that say where. Apart from making the shot
-// folder, the rename in `publish` and the shot's links in /tmp, they keep to the work folder.
+// folder, the rename in `publish`, the shot's links in /tmp and the folder for rejects, they keep
+// to the work folder.
 claim never uses files except [
   files.read,
   Shot.open,
+  Shot.open_rejects,
   Shot.save_report,
   Shot.gaps,
   Shot.save_timing,
@@ -63,12 +66,13 @@ data Options {
   race_slots: Size = 0,      // how many more slots there are that only duplicates may use
   render: ShellLine,         // renders frame $FRAME to the file or folder $OUTPUT
   check: ShellLine?,         // exits with 0 if $OUTPUT is good
+  rejects: cli.File?,        // where to keep each frame's latest output that failed the check
   patience: Period = 30s,    // no frame is raced sooner than this
   hang_limit: Period = 30m,  // stop an attempt that has been idle for this long
   timeout: Period?,          // stop an attempt that has run for this long
   retries: Size = 2,         // how many more tries a failing frame gets
   retry_delay: Delay = 30s,  // the wait before each of those
-}
+} where rejects is none or check is not none, "--rejects needs a --check"
 
 Options is cli.Cli {
   shot as "--shot FOLDER"
@@ -76,6 +80,7 @@ Options is cli.Cli {
   name as "--name PATTERN"
   render as "--render COMMAND"
   check as "--check COMMAND"
+  rejects as "--rejects FOLDER"
 }
 
 type Slots = Int where 1 <= it <= Size.max_items()
@@ -121,6 +126,7 @@ fn run(options: Options, folder: Path) -> u8 {
   }
 
   shot = Shot.open(folder, options.name, run_name())
+  rejects = rejects_for(shot, options.rejects)
   launcher = Launcher.new(shot)
   gaps = shot.gaps(options.frames)
   if placeholders_line(gaps) is some(line) { Log.line(system.unquoted_line(line)) }
@@ -138,6 +144,7 @@ fn run(options: Options, folder: Path) -> u8 {
     launcher,
     render: options.render,
     check: options.check,
+    rejects,
     patience: options.patience,
     hang_limit: options.hang_limit,
     timeout: options.timeout else forever,
@@ -161,6 +168,11 @@ fn run(options: Options, folder: Path) -> u8 {
     deliver(report.text(), setup.shot)
     if report.gaps.is_empty() { 0 } else { 1 }
   })
+}
+
+fn rejects_for(shot: Shot, option: cli.File?) -> Rejects? {
+  folder = try option
+  shot.open_rejects(folder.path()) catch e { fail error.other("can't use --rejects: {e}") }
 }
 
 // By morning the terminal may be gone or the disk full, so each copy is tried whatever became of

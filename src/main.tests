@@ -738,3 +738,27 @@ test "waits for a last resort count too, and are reported after Ctrl-C" with sce
     expect process.stdout().contains("\nWaited 0:00:20 for room to race: 3-4\nLogs: ")
   })
 }
+
+test "--rejects is refused before any render, without a check or a folder that can be used"
+    with scenarios {
+  with_workstation(() => {
+    write_file("notes.txt", "mine")
+    options = each(
+      "--rejects review/bad",
+      "--check check --rejects notes.txt",
+      "--check check --rejects notes.txt/bad",
+      "--check check --rejects shot",
+      "--check check --rejects /tmp/another-mount",
+    )
+    result = race("--frames 1-2 --slots 2 --render 1 {options}")
+    expect result.exit_code == 2 and result.stderr.contains("--rejects")
+    expect Exec.start_settings.is_empty() and read_file("notes.txt") == "mine"
+  })
+}
+
+test "the folder for rejects is made at the start, with its parents" with scenarios {
+  with_workstation(() => {
+    result = race("--frames 1 --slots 1 --render 1 --check check --rejects review/bad")
+    expect result.exit_code == 0 and main_host().edit_disk(disk => disk.is_folder("review/bad"))
+  })
+}

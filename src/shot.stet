@@ -5,11 +5,14 @@
 //   SHOT.racer/RUN/            the logs and the report of one run
 //   SHOT.racer/timings         what the frames of every run cost
 //   /tmp/frame-racer-*         a short link to each scratch folder
+part rejects
+
 import codec
 import error
 import file_details
 import io
 import system
+import unix
 import ./frames { FrameNumber, FrameRange, NamePattern }
 import ./ledger
 import ./meter { Cost }

@@ -212,3 +212,31 @@ test "a code that was cut short is dropped, and a long line is quoted by its end
   expect last_words_of("oops\n\u{1b}{each("", "[", "[3", "(")}") == "oops"
   expect last_words_of("{"a".repeat(100_000)}\u{1b}[31m!\u{1b}[0m\n") == "{"a".repeat(199)}!"
 }
+
+test "rejects can't go in the shot folder or the scratch folders, however those are spelled" {
+  shot = open_shot()
+  file_details.make_symlink("shot", "latest")
+  folder = each<Path>(
+    "shot",
+    "./shot/.",
+    "shot/review/bad",
+    "latest/bad",
+    "shot.racer/../shot/bad",
+    "shot.racer/scratch",
+    "shot.racer/scratch/bad",
+  )
+  expect shot.open_rejects(folder) fails error.Error { .. }
+  expect io.list_names("shot").is_empty()
+}
+
+test "rejects may go beside the shot folder, above it, or with the logs" {
+  folder = each<Path>("shot-bad", ".", "shot.racer/rejects")
+  _ = open_shot().open_rejects(folder)
+  expect io.exists(folder)
+}
+
+test "a folder for rejects that can't be written is refused" {
+  io.make_folders("bad")
+  file_details.chmod("bad", each(0o500, 0o600))
+  expect open_shot().open_rejects("bad") fails io.Error { reason: :denied, .. }
+}
