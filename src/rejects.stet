@@ -31,3 +31,39 @@ fn Shot.refuse_own_folder(self, folder: Path) {
     fail error.other("{folder} has to be outside the scratch folders")
   }
 }
+
+// Moves an attempt's output to its frame's name among the rejects, in place of whatever is there.
+// That may end up in the scratch folder, so sweep it afterward.
+pub fn Shot.keep_reject(self, scratch: Scratch, rejects: Rejects) {
+  // A link may have taken the folder's place since the start.
+  @refuse_own_folder(rejects.folder)
+  place = below(rejects.folder, @names.name_of(scratch.ticket.frame))
+  old_kind = io.stat_no_follow(place)?.kind
+  if old_kind == :folder and (io.is_within(@folder, place) or io.is_within(@work, place)) {
+    fail error.other("{place} holds the shot's own files")
+  }
+
+  new_kind = io.stat_no_follow(scratch.output)?.kind
+  if new_kind is not some(:file | :folder) {
+    fail error.other("the check left no file or folder at $OUTPUT")
+  }
+
+  if new_kind == :folder { io.sync_tree(scratch.output) }
+
+  // A rename can't replace a folder that has anything in it, or put a folder in a file's place.
+  if old_kind is none or (old_kind != :folder and new_kind != :folder) {
+    io.rename(scratch.output, place)
+  } else if not io.swap(scratch.output, place) {
+    scratch.replace_in_two_steps(place)
+  }
+}
+
+// This is for a disk that can't swap two names, such as NFS.
+fn Scratch.replace_in_two_steps(self, place: Path) {
+  aside = below(@folder, "replaced-" + codec.hex(Random.bytes(6)))
+  io.rename(place, aside, durable: false)
+  io.rename(@output, place) catch e {
+    if io.stat_no_follow(place) is none { io.rename(aside, place, durable: false) }
+    fail e
+  }
+}

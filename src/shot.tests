@@ -240,3 +240,94 @@ test "a folder for rejects that can't be written is refused" {
   file_details.chmod("bad", each(0o500, 0o600))
   expect open_shot().open_rejects("bad") fails io.Error { reason: :denied, .. }
 }
+
+// Writes a file, or a folder with one pass that's named after its contents.
+fn write_output(path: Path, contents: Str, is_folder: Bool) {
+  if is_folder { io.make_folders(path, durable: false) }
+  write(if is_folder { "{path}/{contents}" } else { path }, contents)
+}
+
+// Returns what `write_output` was given, and checks that a folder has just that one pass.
+fn read_output(path: Path) -> Text {
+  if io.stat_no_follow(path)?.kind != :folder { return io.read_text(path) }
+  [pass] = io.list_names(path) else panic("passes were mixed or lost")
+  expect io.read_text("{path}/{pass}") == pass
+  pass
+}
+
+fn rejected(shot: Shot, is_folder: Bool) -> Scratch {
+  scratch = shot.make_scratch(Ticket { frame: 7, round: 1 })
+  write_output(scratch.output, "new", is_folder)
+  scratch
+}
+
+test "a reject replaces whatever has its name, and touches nothing else" {
+  Fs.supports_swaps = each(true, false)
+  shot = open_shot()
+  rejects = shot.open_rejects("bad")
+  finish(shot, 1)
+  shot.sweep_all()
+  write("bad/notes", "mine")
+  match each("nothing", "file", "folder", "link") {
+    "file" => write_output("bad/f.07", "old", is_folder: false)
+    "folder" => write_output("bad/f.07", "old", is_folder: true)
+    "link" => {
+      target = each<Path>("../shot", "../shot/f.01", "notes", "nowhere")
+      file_details.make_symlink(target, "bad/f.07")
+    }
+    else => {}
+  }
+
+  scratch = rejected(shot, is_folder: each(false, true))
+  shot.keep_reject(scratch, rejects)
+  scratch.sweep()
+  expect io.list_names("bad") == ["f.07", "notes"] and read_output("bad/f.07") == "new"
+  expect io.read_text("bad/notes") == "mine" and io.list_names("shot.racer/scratch").is_empty()
+  expect io.list_names("shot") == ["f.01"] and io.read_text("shot/f.01") == "pixels"
+}
+
+test "a reject never replaces the shot folder, the work folder or one that holds them" {
+  (folder, pattern) = each<(Path, Str)>(("v7", "v#"), ("v7/shot", "v#"), ("v7", "v#.racer"))
+  shot = Shot.open(folder, NamePattern.read(pattern) else panic("it's a pattern"), "monday")
+  finish(shot, 1)
+  expect shot.keep_reject(rejected(shot, false), shot.open_rejects(".")) fails error.Error { .. }
+  expect timed_frames(shot) == [1]
+}
+
+test "a reject doesn't follow a link to the shot folder that's made during the run" {
+  shot = open_shot()
+  rejects = shot.open_rejects("bad")
+  io.remove("bad")
+  file_details.make_symlink("shot", "bad")
+  expect shot.keep_reject(rejected(shot, false), rejects) fails error.Error { .. }
+  expect io.list_names("shot").is_empty()
+}
+
+test "the earlier reject stays if a check removes its output, or leaves a link there" {
+  shot = open_shot()
+  (rejects, scratch) = (shot.open_rejects("bad"), rejected(shot, false))
+  write_output("bad/f.07", "old", is_folder: each(false, true))
+  io.remove(scratch.output)
+  if each(false, true) { file_details.make_symlink("elsewhere", scratch.output) }
+  expect shot.keep_reject(scratch, rejects) fails error.Error { .. }
+  expect read_output("bad/f.07") == "old"
+}
+
+test "a disk fault or a power cut leaves the earlier reject or the new one, and whole" {
+  shot = open_shot()
+  (rejects, scratch) = (shot.open_rejects("bad"), rejected(shot, is_folder: each(false, true)))
+  write_output("bad/f.07", "old", is_folder: each(false, true))
+  io.sync_tree("bad")
+
+  // A power cut between the two steps may leave neither, so that's only tried with swaps.
+  (is_power_cut, has_swaps) = each((true, true), (false, true), (false, false))
+  Fs.supports_swaps = has_swaps
+  changes = each(0..10)
+  if is_power_cut { Disk.power_loss_after = changes } else { Fs.failing_changes = [changes] }
+
+  var is_kept = true
+  shot.keep_reject(scratch, rejects) catch _ { is_kept = false }
+  scratch.sweep() catch _ {}
+  if is_power_cut { Disk.restart(each(0..10)) }
+  expect read_output("bad/f.07") == "new" or (not is_kept and read_output("bad/f.07") == "old")
+}
