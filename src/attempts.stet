@@ -59,6 +59,11 @@ pub Outcome is Shown {
   }
 }
 
+// Whether the check failed by itself. One that the runner stopped has another outcome.
+pub fn Outcome.is_rejection(self) -> Bool {
+  self is :failed(:exited(:check, _) | :killed(:check, _) | :vanished(:check))
+}
+
 // An attempt that's stopping already has its outcome.
 pub type Stage = running(Phase) | stopping(Outcome)
 

@@ -4,7 +4,7 @@
 // `gpu90` loads its scene for a second, and then uses a twentieth of a core for 90.
 // `fail/hang/10` has a plan for each time that it's played, as by one duplicate after another.
 // `spin@900` holds 900 kB of memory, and a plan that doesn't say holds 100.
-// The command `check` refuses a frame that's black or incomplete.
+// The command `check` refuses a frame that's black or incomplete, and `stuck-check` never ends.
 import io
 import system
 import tasks
@@ -102,6 +102,9 @@ pub fn fake_shell(_program: Str) -> u8 {
   {
     if command == "check" {
       check(output)
+    } else if command == "stuck-check" {
+      _ = tasks.sleep(forever)
+      1
     } else {
       turn = take_turn(plan_for(command, frame, attempt), attempt)
       (plan, resident_kb) = turn.cut('@')

@@ -29,6 +29,7 @@ claim never uses files except [
   Shot.save_timing,
   Shot.make_scratch,
   Shot.publish,
+  Shot.keep_reject,
   Shot.sweep_all,
   Scratch.sweep,
   Scratch.discard_log,

@@ -14,6 +14,7 @@ pub data Record {
   outcome: Outcome,
   cost: Cost,
   killed_helpers: Bool = false,
+  kept_reject: Bool = false,
   last_words: Text = "",
   waited: Duration = 0s,
 }
@@ -46,6 +47,8 @@ pub fn Report.text(self) -> Text {
     lines.push("Kept after a helper was killed: {as_ranges(cut_off)}")
   }
 
+  rejected = @history.frames_with_rejects()
+  if not rejected.is_empty() { lines.push("Rejects kept: {as_ranges(rejected)}") }
   if @waits_line() is some(line) { lines.push(line) }
   lines.push("Logs: {@log_folder}")
   "{lines.join("\n")}\n{@history.troubles()}"
@@ -121,6 +124,11 @@ fn History.kept_after_kill(self) -> List<FrameNumber> {
     .filter(record => record.outcome is :won and record.killed_helpers)
     .map(record => record.ticket.frame)
     .sorted()
+}
+
+fn History.frames_with_rejects(self) -> List<FrameNumber> {
+  kept = @records.filter(record => record.kept_reject).map(record => record.ticket.frame)
+  Set.of(kept).keys().sorted()
 }
 
 // Returns a table of all the attempts at each frame that had one that didn't win.

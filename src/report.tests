@@ -58,3 +58,22 @@ test "frames that waited for the patience in all are listed just before the logs
   brief = report_of(History { records: [after_waiting(7, 29.9s), after_waiting(8, 29.9s)] })
   expect not brief.any(line => line.starts_with("Waited"))
 }
+
+test "frames with a reject are listed once each, just before the waits and the logs" {
+  var records: List<Record> = [after_waiting(5, 30s)]
+  for frame in [9, 3, 8, 3, 7] {
+    records.push(Record {
+      ticket: Ticket { frame, round: 1 },
+      outcome: :failed(:exited(:check, 1)),
+      cost: Cost { wall: 1m, cpu: 1m },
+      kept_reject: true,
+    })
+  }
+
+  expect report_of(History { records }).join("\n").contains("""
+    Kept after a helper was killed: 5
+    Rejects kept: 3, 7-9
+    Waited 0:00:30 for room to race: 5
+    Logs: logs
+    """)
+}

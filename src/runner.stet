@@ -288,7 +288,7 @@ fn Runner.advance_attempt(edit self, position: Size) -> Bool {
   }
 
   outcome = @attempts[position].advance(@setup, Clock.monotonic()) else return false
-  record = clear_away(@attempts.remove(position), outcome)
+  record = clear_away(@attempts.remove(position), outcome, @setup)
   frame = record.ticket.frame
   if outcome is :won { @timings.add(frame, record.cost) }
   if outcome is :won | :lost and not @schedule.won.has(frame) {
@@ -317,8 +317,8 @@ fn stop_rivals(edit attempts: List<Attempt>, frame: FrameNumber) {
   }
 }
 
-// Removes an attempt's files, apart from the log of one that won or failed.
-fn clear_away(ended: Attempt, outcome: Outcome) -> Record {
+// Removes an attempt's files, apart from a reject and the log of one that won or failed.
+fn clear_away(ended: Attempt, outcome: Outcome, setup: Setup) -> Record {
   claim result.ticket == ended.scratch.ticket and result.outcome == outcome
   claim result.cost == ended.meter.reading.cost and result.killed_helpers == ended.killed_helpers
   claim Scratch.sweep called
@@ -330,6 +330,15 @@ fn clear_away(ended: Attempt, outcome: Outcome) -> Record {
     cost: ended.meter.reading.cost,
     killed_helpers: ended.killed_helpers,
     waited: ended.waited,
+  }
+
+  if outcome.is_rejection() and setup.rejects is some(rejects) {
+    tasks.uncanceled(forever, () => {
+      setup.shot.keep_reject(ended.scratch, rejects)
+      record.kept_reject = true
+    }) catch e {
+      announce(record.ticket, "couldn't keep its reject: {e}")
+    }
   }
 
   tasks.uncanceled(forever, () => {
