@@ -113,6 +113,7 @@ pub type Attempt {
   earlier_cpu: Duration = 0s,
 }
   claim @stage is not :stopping(:won)
+  claim if @stage is :stopping(outcome) { not outcome.is_rejection() }
   claim every method { identical(@scratch, old @scratch) }
   claim every method {
     if old @killed_helpers { @killed_helpers }
@@ -171,7 +172,7 @@ pub fn Attempt.set_waiting(edit self, is_waiting: Bool, now: MonotonicTime) {
 }
 
 pub fn Attempt.stop(edit self, outcome: Outcome, now: MonotonicTime) {
-  proved require outcome is not :won
+  proved require outcome is not :won and not outcome.is_rejection()
   claim if not (old self).is_stopping() { @stage == :stopping(outcome) and Job.stop called }
 
   if @is_stopping() { return }
@@ -215,6 +216,24 @@ pub fn Attempt.advance(edit self, setup: Setup, now: MonotonicTime) -> Outcome? 
   // It goes by how its command really ended.
   claim before Attempt.follow(_, ending, _) {
     last Job.poll returned some(polled) and polled == ending
+  }
+
+  // Its output is only a reject if its check ended badly without having been told to stop.
+  claim if result is some(outcome) and outcome.is_rejection() {
+    (old @stage) is :running(:check)
+      and Job.stop never called
+      and Shot.publish never called
+      and last Job.poll returned some(polled)
+      and polled.status is not :exited(0)
+  }
+
+  // And then it is one, unless the run has had a signal.
+  claim if (old @stage) is :running(:check) and has_had_signal returned false {
+    every Job.poll returned polled {
+      if polled is some(ending) and ending.status is not :exited(0) {
+        result is some(outcome) and outcome.is_rejection()
+      }
+    }
   }
 
   claim if result is not none { Job.poll returned some(_) }

@@ -39,6 +39,9 @@ claim never uses files except [
 // `Attempt.follow` has the claims about what may be published, and nothing goes around it.
 claim never uses Shot.publish except [Attempt.follow]
 
+// `clear_away` has those about which outputs are kept as rejects.
+claim never uses Shot.keep_reject except [runner.clear_away]
+
 // An attempt always knows that its job was told to stop, and only a stray is signaled by its pid.
 claim never uses Job.stop except [Attempt.stop]
 claim never uses ProcessControl except [jobs.kill_marked]
@@ -104,6 +107,7 @@ fn run(options: Options, folder: Path) -> u8 {
   claim before runner.render(given, todo, allowed, _) {
     given.render == options.render
       and given.check == options.check
+      and (given.rejects is none) == (options.rejects is none)
       and given.patience == options.patience
       and allowed.slots == options.slots
       and allowed.race_slots == options.race_slots
@@ -112,6 +116,8 @@ fn run(options: Options, folder: Path) -> u8 {
         range == options.frames and lacking.absent == todo
       }
   }
+
+  claim if options.rejects is none { Shot.open_rejects never called }
 
   // The report and the exit code go by a last look at the shot folder.
   claim before Report.text(told) {

@@ -5,6 +5,17 @@ pub type Rejects { folder: Path }
 
 // Makes the folder, and fails if rejects couldn't be kept in it.
 pub fn Shot.open_rejects(self, folder: Path) -> Rejects {
+  claim never uses files except [files.read, io.make_folders]
+  claim before io.make_folders(made, _) {
+    made == folder and io.is_within(folder, @folder) returned false
+  }
+
+  claim if succeeds {
+    io.make_folders returned _ and any io.real_path(asked) returned real {
+      asked == folder and result.folder == system.any_path(real)
+    }
+  }
+
   @refuse_own_folder(folder)
   io.make_folders(folder)
   real_folder = system.any_path(io.real_path(folder))
@@ -32,9 +43,36 @@ fn Shot.refuse_own_folder(self, folder: Path) {
   }
 }
 
+// Whether the path is the frame's name among the rejects, and the system has said that a change
+// there can't reach the shot folder, from inside it or from above.
+spec fn Shot.is_place_for(self, scratch: Scratch, rejects: Rejects, path: Path) -> Bool {
+  is_at(path, rejects.folder, @names.name_of(scratch.ticket.frame))
+    and io.is_within(rejects.folder, @folder) returned false
+    and (io.is_within(@folder, path) returned false
+      or any io.stat_no_follow(asked) returned stat { asked == path and stat?.kind != :folder })
+}
+
 // Moves an attempt's output to its frame's name among the rejects, in place of whatever is there.
 // That may end up in the scratch folder, so sweep it afterward.
 pub fn Shot.keep_reject(self, scratch: Scratch, rejects: Rejects) {
+  claim never uses files except [files.read, io.sync_tree, io.rename, io.swap]
+
+  // Things only move between the attempt's own scratch folder and its own frame's name.
+  claim before io.rename(from, to, _) {
+    (is_inside(to, scratch.folder) and @is_place_for(scratch, rejects, from))
+      or ((from == scratch.output or is_inside(from, scratch.folder))
+        and @is_place_for(scratch, rejects, to))
+  }
+
+  claim before io.swap(from, to, _) {
+    from == scratch.output and @is_place_for(scratch, rejects, to)
+  }
+
+  // The output moves as a whole, so its passes can't be mixed with another's.
+  claim if succeeds {
+    io.rename(scratch.output) returned _ or io.swap(scratch.output) returned true
+  }
+
   // A link may have taken the folder's place since the start.
   @refuse_own_folder(rejects.folder)
   place = below(rejects.folder, @names.name_of(scratch.ticket.frame))

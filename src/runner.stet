@@ -324,6 +324,16 @@ fn clear_away(ended: Attempt, outcome: Outcome, setup: Setup) -> Record {
   claim Scratch.sweep called
   claim before Scratch.sweep(swept) { identical(swept, ended.scratch) }
 
+  // If rejects are wanted, each one's move is tried before the sweep, and no other output's is.
+  claim (Shot.keep_reject called) == (setup.rejects is not none and outcome.is_rejection())
+  claim before Shot.keep_reject(_, scratch, rejects) {
+    identical(scratch, ended.scratch)
+      and identical(some(rejects), setup.rejects)
+      and Scratch.sweep never called
+  }
+
+  claim result.kept_reject == (Shot.keep_reject returned _)
+
   var record = Record {
     ticket: ended.ticket(),
     outcome,
