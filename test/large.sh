@@ -9,3 +9,11 @@ set -eu
 test "$(cat shot/*)" = "$(seq 500)"
 test "$(grep -c 'the check exited with 1' report)" = 50
 cmp report shot.racer/*/report.txt
+
+# Every frame is rejected twice, and its second folder of passes replaces the first.
+"$PROGRAM" --shot strict --frames 1-80 --name f.#### --slots 64 --retries 1 --retry-delay 0s \
+  --render 'mkdir "$OUTPUT"; echo "$FRAME" > "$OUTPUT/pass$ROUND"' --check false --rejects bad \
+  > report 2> log && exit 1
+grep -qx 'Rejects kept: 1-80' report
+test "$(cat bad/*/*)" = "$(seq 80)"
+test "$(cat bad/*/pass2)" = "$(seq 80)"
