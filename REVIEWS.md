@@ -90,3 +90,81 @@ Each of these was tried, and could hurt.
   interrupting 256 slots, which took 6 seconds.
 
 Not tried: NFS, a full disk, a power cut, running short of memory, and a real renderer.
+
+## 2027-01-07, of c01fbe6
+A second look at the same code, where the first didn't go. Two more bugs, seen on the built program.
+Neither put a bad frame in the shot folder. The three above weren't tried again.
+
+### 1. A heavy sequence is raced from end to end if every other frame is light
+That's an effect on twos, where the frames in between are cheap holds. This twos.py keeps a core
+busy for 8 to 12 seconds on each odd frame from 3 on, and for 0.6 on the others:
+
+    import os, time
+    f = int(os.environ['FRAME'])
+    work = 8 + f % 5 if f > 2 and f % 2 else 0.6
+    while time.process_time() < work: pass
+    open(os.environ['OUTPUT'], 'w').write('ok')
+
+    frame-racer --shot shot --frames 1-24 --name f# --slots 3 --race-slots 3 --patience 1s \
+      --render 'python3 "$LAUNCH_DIR/twos.py"'
+
+- **Right:** at most the first few are raced. SPEC.md says that a heavy sequence doesn't get rendered
+  twice from end to end, and README.md that an explosion's frames vouch for each other. Each heavy
+  frame is hard at work, two frames from another that has needed about as much. Without `and f % 2`,
+  none is raced.
+- **Seen,** in both runs: 9 of the 11 heavy frames are raced as runaways, from frame 3 to frame 23,
+  long after the first heavy ones have finished. Duplicates win none, and use 40 seconds of processor
+  time. With `--race-slots 1` it's 7 of 11, and the report's `Waited` line invites more race slots.
+  With none, one frame is raced.
+
+### 2. After Ctrl-Z and `fg`, good frames are thrown away as hung
+Press Ctrl-Z half a second after starting this, and type `fg` 12 seconds later:
+
+    frame-racer --shot shot --frames 1-2 --name f# --slots 2 --retries 0 --hang-limit 10s \
+      --render 'sleep 1; echo ok > "$OUTPUT"' \
+      --check 'timeout 2 sha1sum /dev/zero; test -s "$OUTPUT"'
+
+- **Right:** both frames are done, as they are without the pause. Neither command hung: the renders
+  exited cleanly during the pause, and the checks are hard at work. SPEC.md keeps such an attempt.
+- **Seen,** at a terminal and twice by SIGTSTP and SIGCONT: each check is stopped after a second at
+  full load, with `used no processor time for the whole --hang-limit`. Both outputs are swept, and the
+  report says `Missing: 1-2`. With retries left, the cost would be a round and a whole new render.
+- `--timeout 10s` in place of the hang limit loses them too, though they need 3 seconds. A check of
+  0.2 seconds gets through.
+- The pause also counts as the frames' time, in the report and in SHOT.racer/timings. After a pause
+  of 20 seconds, one-second frames were said to take 20, and a hung frame beside them held on for 42
+  seconds, against 4 with no pause.
+
+### For the owner to decide
+Each of these was tried, and could hurt.
+- **A short outage gives up the whole shot.** With the default retries, a render that fails at once
+  for the first 75 seconds, as with no license server, used up every round of 240 frames in 67.
+- **Frames don't get the shot folder's group.** In a setgid shot folder under umask 027, a file that's
+  written there directly has the team's group. A frame has the artist's, so the team can't read it.
+- **If SHOT.racer is a link, `scratch` is deleted where it leads.** After `ln -s work shot.racer`, a
+  run removed work/scratch/notes, which wasn't its own, without a word.
+- **`bash -ic '…'` hangs every frame if the run has a terminal.** That's a way to get a studio's
+  aliases. It works by hand, and under `setsid`. Here each frame sits until `--hang-limit`, and the
+  report doesn't say why.
+- **A frame with an empty pass is kept.** With no check, a folder with an empty beauty.exr and a
+  nonempty meta.txt was called "Complete".
+- **A placeholder that appears during a run costs a good render.** Its attempt `lost the race`,
+  though it had no rival, and is swept. The report does list the placeholder.
+- **Ctrl-S at the terminal stalls the shot.** No more frames were kept until Ctrl-Q.
+- **A renderer that forks may never be raced.** One that shared 1 GB among 33 processes waited for
+  room until `--timeout`, with 22 GB available. README.md names this.
+- **Renaming the shot folder during a run loses the report.** Every later frame is also rendered
+  three times and swept. NOTES.md says to leave the folder alone.
+
+### Tried, and fine
+- The 3 seconds after SIGTERM, for renderers under `timeout`, `setsid` and job control. A helper that
+  keeps forking into new sessions. A loser that floods its log.
+- Starting with SIGCHLD ignored, with the standard streams closed, and with standard error full or
+  piped to `head`. The signals, descriptors and limits that a render inherits.
+- Names that aren't UTF-8, in the shot, an output and the launch folder. A scratch folder 3,000 deep,
+  a linked SHOT.racer/scratch, and odd spellings of the shot, the frames and the times.
+- A limit on file size, which cut the timings short, and a rerun after it. Frames of 4 GB and of 40
+  passes, and 128 slots close to `--timeout`. All 19,999,999 frames, interrupted, which took 1 GB.
+- 400 slots with only 1,024 descriptors. A few attempts failed for that, and their retries were kept.
+
+Still not tried: NFS, a disk that's really full, a power cut and a real renderer.
