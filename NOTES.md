@@ -1,10 +1,5 @@
 # Notes
 
-## Open questions
-- **Is it a reject if its check fails just as the runner stops the attempt?** It isn't. If a rival's
-  win, a limit or a signal comes before the runner has seen the check and its helpers end, the
-  report gives that as the outcome, and the output is swept.
-
 ## Rules that must always hold
 1. The shot folder only ever holds whole frames, each from a single attempt, even if the runner is
    killed or the power fails.
@@ -36,6 +31,9 @@
 - The check runs in its attempt's slot, at its priority, and counts toward its time.
 - A check that crashes, or that someone else kills, has failed by itself, so its output is a reject.
   An output that fails for being missing, empty or linked isn't one.
+- A check that fails just as the runner stops its attempt rejects nothing. If a rival's win, a limit
+  or a signal comes before the runner has seen the check and its helpers end, the report gives that
+  as the outcome, and the output is swept.
 - A reject is kept as the check left it. If that's no longer a file or a folder, it can't be kept.
 - `--rejects` is refused if it's in the shot folder or SHOT.racer/scratch, is one of those, is on
   another mount or can't be read and written. Its links are followed once, at the start, and it
