@@ -1,0 +1,34 @@
+#!/bin/sh
+# Tries to make the built program, $PROGRAM, change a finished frame. It runs in an empty folder.
+set -eu
+. "$(dirname "$0")/helpers.sh"
+
+# Renders with the rest of the arguments, and checks that the exit code is $1.
+run() {
+  expected=$1
+  shift
+  "$PROGRAM" --name f.##.x --slots 1 --retry-delay 0s "$@" > report 2> log &
+  expect_exit $! "$expected"
+}
+
+# Rejects can't go in another shot's folder.
+mkdir v1 v1.racer
+echo good > v1/f.01.x
+touch v1.racer/timings
+for folder in v1 v1/review/bad; do
+  run 2 --shot v2 --frames 1-1 --retries 0 --render 'echo black > "$OUTPUT"' --check false \
+    --rejects $folder
+  grep -q -e --rejects log
+  test "$(ls -A v1) $(cat v1/f.01.x)" = 'f.01.x good'
+done
+
+# Frame 2 is held by a link to an earlier reject of frame 1, which therefore stays.
+mkdir held bad
+echo fine > bad/f.01.x
+ln -s ../bad/f.01.x held/f.02.x
+run 0 --shot held --frames 1-2 --retries 1 --check 'grep -qx fine "$OUTPUT"' --rejects bad \
+  --render 'if [ $ROUND = 1 ]; then echo black; else cat "$LAUNCH_DIR/held/f.02.x"; fi > "$OUTPUT"'
+grep -q "frame1-round1: couldn't keep its reject" log
+test "$(cat held/* | xargs)" = 'fine fine'
+test ! -e held.racer/scratch
+if grep Rejects report; then exit 1; fi
