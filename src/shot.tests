@@ -331,3 +331,127 @@ test "a disk fault or a power cut leaves the earlier reject or the new one, and 
   if is_power_cut { Disk.restart(each(0..10)) }
   expect read_output("bad/f.07") == "new" or (not is_kept and read_output("bad/f.07") == "old")
 }
+
+// Returns all that a viewer would find at the paths and below them, wherever links lead.
+fn contents_of(paths: [Path]) -> List<Text> {
+  var contents = List<Text>(), seen = Set<Int>(), unvisited = copy paths
+  while unvisited.pop() is some(path) {
+    stat = (io.stat(path) catch _ { none }) else continue
+    if stat.kind is :file { contents.push("{path}: {io.read_text(path)}") }
+    if stat.kind is :folder and seen.add(stat.inode) {
+      unvisited.extend(io.walk(path, enter: _ => false).map(entry => entry.path.any_links()))
+    }
+  }
+
+  contents
+}
+
+fn is_kept(shot: Shot, folder: Path, is_folder: Bool) -> Bool {
+  scratch = rejected(shot, is_folder)
+  shot.keep_reject(scratch, shot.open_rejects(folder)) catch _ { return false }
+  scratch.sweep()
+  true
+}
+
+test "a reject is kept unless it would go in another shot's folder, or take that folder's place" {
+  other = each<Path>("a", "a/b", "a/f.07", "a/f.07/b", "a/b/f.07", "a/f.08", "ab", "a.racer")
+  finish(open_shot(folder: other), 7, is_folder: each(false, true))
+  file_details.make_symlink("a", "latest")
+  file_details.make_symlink("/here/latest/b/..", "absolute")
+  io.make_folders("a/b")
+  (folder, real) = each<(Path, Path)>(
+    ("a", "a"),
+    ("./a/", "a"),
+    ("a/b/..", "a"),
+    ("latest", "a"),
+    ("absolute", "a"),
+    ("/here/latest/b", "a/b"),
+    ("latest/b/new/bad", "a/b/new/bad"),
+  )
+
+  (names, frames) = (io.list_names(other), contents_of([other]))
+  is_harmless = not io.is_within(real, other) and not io.is_within(other, "{real}/f.07")
+  expect is_kept(open_shot(), folder, is_folder: each(false, true)) == is_harmless
+  expect io.list_names(other) == names and contents_of([other]) == frames
+}
+
+// Frame 7's reject goes to bad/f.07, and g.03 is a frame of another pass.
+table Spot     | path: Str {
+  frame        | "shot/f.02"
+  pass         | "shot/f.02/pass"
+  other_frame  | "shot/g.03"
+  not_a_frame  | "shot/review"
+  reject       | "bad/f.07"
+  reject_pass  | "bad/f.07/pass"
+  other_reject | "bad/f.08"
+  outside      | "store"
+  outside_pass | "store/pass"
+}
+
+type Target = spot(Spot) | rejects | pass_of(Spot)
+type Thing = file | folder | hard_link(Spot) | link(Target) | absolute_link(Target)
+type Layout = List<(Spot, Thing)> where it.size <= 8
+
+fn Target.path(self) -> Text {
+  match self {
+    :spot(spot) => spot.path
+    :rejects => "bad"
+    :pass_of(spot) => "{spot.path}/pass"
+  }
+}
+
+// What clashes with an earlier thing is left out.
+fn lay_out(layout: Layout) {
+  for (spot, thing) in layout {
+    path = system.any_path(spot.path)
+    {
+      io.make_folders(system.any_path("./{spot.path}".cut_last('/').0))
+      match thing {
+        :file => io.save_new(path, spot.path)
+        :folder => io.make_folders(path)
+        :hard_link(other) => file_details.make_hard_link(system.any_path(other.path), path)
+        :link(target) => file_details.make_symlink(
+          system.any_path("../".repeat(spot.path.count("/")) + target.path()),
+          path,
+        )
+        :absolute_link(target) =>
+          file_details.make_symlink(system.any_path("/here/{target.path()}"), path)
+      }
+    } catch _ {}
+  }
+}
+
+fn expect_frames_are_safe(layout: Layout, is_folder: Bool) {
+  shot = open_shot()
+  io.make_folders("bad")
+  lay_out(layout)
+  frames: List<Path> = ["shot/f.02", "shot/g.03"]
+  before = contents_of(frames)
+  was_kept = is_kept(shot, "bad", is_folder)
+  expect contents_of(frames) == before
+  if was_kept { return }
+
+  // It was refused for a reason, since a reject with enough passes does change a frame.
+  io.remove_tree("bad/f.07")
+  for depth in 0..=layout.size + 1 {
+    write_output(system.any_path("bad/f.07" + "/pass".repeat(depth)), "black", is_folder: true)
+  }
+
+  expect contents_of(frames) != before
+}
+
+test "a reject is kept unless it could change a frame" (layout: Layout, is_folder: Bool) {
+  expect_frames_are_safe(layout, is_folder)
+}
+
+test "that holds when a frame leads to the rejects by way of another link" {
+  (hop, end) = (each(Spot.outside, :outside_pass, :other_reject), each(Spot.reject, :reject_pass))
+  expect_frames_are_safe(
+    [
+      (end, each(Thing.file, :link(:spot(:other_frame)))),
+      (hop, :absolute_link(each(Target.spot(end), :rejects, :spot(hop)))),
+      (each(Spot.frame, :pass, :not_a_frame), :link(each(Target.spot(hop), :spot(:outside)))),
+    ],
+    is_folder: each(false, true),
+  )
+}
