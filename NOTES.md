@@ -18,6 +18,7 @@
 9. Keeping a reject never changes an attempt's outcome, a frame's retries or the exit code.
 10. Only rejects go into the `--rejects` folder, each from a single attempt and under its frame's
     name. Other names there are left alone. Without `--rejects`, none is kept.
+11. A finished frame never changes because of a later render's output or a reject.
 
 ## Other rules
 - A frame that's already in the shot folder isn't put to the `--check`. Links in its folder are
@@ -39,7 +40,9 @@
   another mount or can't be read and written. Its links are followed once, at the start, and it
   isn't made again if it's removed during the run.
 - A link that has a reject's name is replaced, and not followed. A folder of that name that is or
-  holds the shot folder or SHOT.racer stays, and the reject can't be kept.
+  holds SHOT.racer or any shot's folder stays, and the reject can't be kept.
+- Another shot's folder is known by where FOLDER's links lead, and counts even if only its `.racer`
+  folder is left. If FOLDER becomes a shot's during the run, no more rejects can be kept.
 - Running duplicates count against the race slots first, even one whose original has failed. Beyond
   those, a duplicate needs a spare slot: there have to be more free slots than waiting frames.
 - A duplicate that would bring the running attempts above `--slots` needs MemAvailable to be at

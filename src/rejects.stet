@@ -16,7 +16,7 @@ pub fn Shot.open_rejects(self, folder: Path) -> Rejects {
     }
   }
 
-  @refuse_own_folder(folder)
+  @refuse_unsafe_folder(folder)
   io.make_folders(folder)
   real_folder = system.any_path(io.real_path(folder))
   if not is_same_mount(@work, real_folder) {
@@ -32,8 +32,8 @@ pub fn Shot.open_rejects(self, folder: Path) -> Rejects {
   Rejects { folder: real_folder }
 }
 
-// A reject would pass for a frame in the shot folder, and be swept among the scratch folders.
-fn Shot.refuse_own_folder(self, folder: Path) {
+// A reject would pass for a frame in any shot's folder, and be swept among the scratch folders.
+fn Shot.refuse_unsafe_folder(self, folder: Path) {
   if io.is_within(folder, @folder) {
     fail error.other("{folder} has to be outside the shot folder")
   }
@@ -41,6 +41,35 @@ fn Shot.refuse_own_folder(self, folder: Path) {
   if io.is_within(folder, below(@work, "scratch")) {
     fail error.other("{folder} has to be outside the scratch folders")
   }
+
+  var path =
+    route_from(io.real_path("."), folder.display()).end else fail io.error(folder, :invalid)
+  while path != "/" {
+    if is_shot_folder(path) {
+      fail error.other("{folder} has to be outside {path}, which is another shot's folder")
+    }
+
+    path = parent_of(path)
+  }
+}
+
+fn is_shot_folder(real_path: Str) -> Bool {
+  // A name may be too long to have a work folder.
+  work = io.stat(work_folder(real_path)) catch io.Error { reason: :invalid, .. } { none }
+  work?.kind == :folder
+}
+
+// What can't be read is passed over, or an earlier reject's modes could make it stay for good.
+fn is_or_holds_shot(folder: Path) -> Bool {
+  if is_shot_folder(folder.display()) { return true }
+
+  entries = io.walk(folder, enter: _ => true, on_failure: (_, e) => {
+    if e.reason is not :denied { fail e }
+  }) catch io.Error { reason: :denied, .. } {
+    return false
+  }
+
+  entries.any(entry => entry.stat.kind is :folder and is_shot_folder(entry.path.display()))
 }
 
 // Whether the path is the frame's name among the rejects, and the system has said that a change
@@ -74,11 +103,15 @@ pub fn Shot.keep_reject(self, scratch: Scratch, rejects: Rejects) {
   }
 
   // A link may have taken the folder's place since the start.
-  @refuse_own_folder(rejects.folder)
+  @refuse_unsafe_folder(rejects.folder)
   place = below(rejects.folder, @names.name_of(scratch.ticket.frame))
   old_kind = io.stat_no_follow(place)?.kind
   if old_kind == :folder and (io.is_within(@folder, place) or io.is_within(@work, place)) {
     fail error.other("{place} holds the shot's own files")
+  }
+
+  if old_kind == :folder and is_or_holds_shot(place) {
+    fail error.other("{place} holds another shot's frames")
   }
 
   new_kind = io.stat_no_follow(scratch.output)?.kind

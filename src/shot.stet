@@ -5,7 +5,7 @@
 //   SHOT.racer/RUN/            the logs and the report of one run
 //   SHOT.racer/timings         what the frames of every run cost
 //   /tmp/frame-racer-*         a short link to each scratch folder
-part rejects
+part rejects, routes
 
 import codec
 import error

@@ -354,7 +354,7 @@ fn is_kept(shot: Shot, folder: Path, is_folder: Bool) -> Bool {
 }
 
 test "a reject is kept unless it would go in another shot's folder, or take that folder's place" {
-  other = each<Path>("a", "a/b", "a/f.07", "a/f.07/b", "a/b/f.07", "a/f.08", "ab", "a.racer")
+  other = each<Path>("a", "a/b", "a/f.07", "a/f.07/b", "a/b/f.07", "a/f.08", "ab")
   finish(open_shot(folder: other), 7, is_folder: each(false, true))
   file_details.make_symlink("a", "latest")
   file_details.make_symlink("/here/latest/b/..", "absolute")
@@ -454,4 +454,8 @@ test "that holds when a frame leads to the rejects by way of another link" {
     ],
     is_folder: each(false, true),
   )
+}
+
+test "a folder whose name is too long for a shot's can have rejects" {
+  expect is_kept(open_shot(), system.any_path("x".repeat(255)), is_folder: false)
 }
