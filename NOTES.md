@@ -43,6 +43,11 @@
   holds SHOT.racer or any shot's folder stays, and the reject can't be kept.
 - Another shot's folder is known by where FOLDER's links lead, and counts even if only its `.racer`
   folder is left. If FOLDER becomes a shot's during the run, no more rejects can be kept.
+- The links in frames are followed once, at the start. Any name in the shot folder that has a digit
+  counts as a frame there, whatever `--frames` and `--name` say, and so does a placeholder.
+- A reject can't be kept if a frame leads to its name or through it, even if nothing is there yet.
+  None can if a frame leads to FOLDER or a folder above it, or can't be looked into. Links from other
+  shots' frames aren't seen.
 - Running duplicates count against the race slots first, even one whose original has failed. Beyond
   those, a duplicate needs a spare slot: there have to be more free slots than waiting frames.
 - A duplicate that would bring the running attempts above `--slots` needs MemAvailable to be at

@@ -1,7 +1,11 @@
 // The folder where the artist can look at the outputs that the check rejected.
 part of shot
 
-pub type Rejects { folder: Path }
+pub type Rejects { folder: Path, reach: Reach }
+
+// What the shot's frames lead to in the folder for rejects: some of its names, or for the reason
+// given, perhaps all of it.
+type Reach = names(Set<Text>) | all(Text)
 
 // Makes the folder, and fails if rejects couldn't be kept in it.
 pub fn Shot.open_rejects(self, folder: Path) -> Rejects {
@@ -18,7 +22,8 @@ pub fn Shot.open_rejects(self, folder: Path) -> Rejects {
 
   @refuse_unsafe_folder(folder)
   io.make_folders(folder)
-  real_folder = system.any_path(io.real_path(folder))
+  real_path = io.real_path(folder)
+  real_folder = system.any_path(real_path)
   if not is_same_mount(@work, real_folder) {
     fail error.other("{folder} has to be on the same mount as the shot folder")
   }
@@ -29,7 +34,31 @@ pub fn Shot.open_rejects(self, folder: Path) -> Rejects {
     }
   }
 
-  Rejects { folder: real_folder }
+  reach = @reach_into(real_path) catch e { Reach.all("a frame can't be looked into: {e}") }
+  Rejects { folder: real_folder, reach }
+}
+
+// Follows every link in every frame. One that leads to nothing counts too, since a reject could
+// then pass for that frame.
+fn Shot.reach_into(self, real_folder: Str) -> Reach {
+  // Whatever has a number in its name may be a frame, of another range or another --name.
+  frames = io.list_names(@folder).filter(name => name.bytes.any(byte => byte.is_digit()))
+  var unvisited = frames.map(name => Step { folder: @folder.display(), name })
+  var names = Set<Text>(), seen = Set<Text>()
+  while unvisited.pop() is some(first) {
+    route = route_from(first.folder, first.name)
+    for step in route.steps {
+      if step.folder == real_folder { names.add(step.name) }
+    }
+
+    end = route.end else continue
+    path = system.any_path(end)
+    if io.stat(path)?.kind != :folder or not seen.add(end) { continue }
+    if io.is_within(system.any_path(real_folder), path) { return :all("a frame leads to {path}") }
+    for name in io.list_names(path) { unvisited.push(Step { folder: end, name }) }
+  }
+
+  :names(names)
 }
 
 // A reject would pass for a frame in any shot's folder, and be swept among the scratch folders.
@@ -104,7 +133,13 @@ pub fn Shot.keep_reject(self, scratch: Scratch, rejects: Rejects) {
 
   // A link may have taken the folder's place since the start.
   @refuse_unsafe_folder(rejects.folder)
-  place = below(rejects.folder, @names.name_of(scratch.ticket.frame))
+  name = @names.name_of(scratch.ticket.frame)
+  place = below(rejects.folder, name)
+  match rejects.reach {
+    :names(names) => if names.has(name) { fail error.other("a frame leads to {place}") }
+    :all(reason) => fail error.other("{reason}")
+  }
+
   old_kind = io.stat_no_follow(place)?.kind
   if old_kind == :folder and (io.is_within(@folder, place) or io.is_within(@work, place)) {
     fail error.other("{place} holds the shot's own files")

@@ -5,30 +5,33 @@ part of shot
 // Linux gives up on a path after this many.
 const max_links = 40
 
-// `steps` has each path that's looked up on the way. There's no `end` if the links go in a circle.
-data Route { steps: List<Text>, end: Text? }
+// A name that's looked up in a folder.
+data Step { folder: Text, name: Text }
+
+// There's no `end` if the links go in a circle.
+data Route { steps: List<Step>, end: Text? }
 
 // Follows `path` from the folder `start`. A name that's missing is taken for a folder that's yet
 // to be made.
 fn route_from(start: Str, path: Str) -> Route {
   var at: Text = if path.starts_with("/") { "/" } else { start }
-  var ahead = names_in(path).reversed(), steps = List<Text>(), links = 0
+  var ahead = names_in(path).reversed(), steps = List<Step>(), links = 0
   while ahead.pop() is some(name) {
     if name == ".." {
       at = parent_of(at)
       continue
     }
 
-    step = child_of(at, name)
-    steps.push(step)
-    if file_details.metadata(system.any_path(step), follow: false)?.kind != :link {
-      at = step
+    steps.push(Step { folder: at, name })
+    next = "{at.trim_suffix("/")}/{name}"
+    if file_details.metadata(system.any_path(next), follow: false)?.kind != :link {
+      at = next
       continue
     }
 
     if links >= max_links { return Route { steps, end: none } }
     links += 1
-    target = system.decode_file_name(file_details.link_target(system.any_path(step)))
+    target = system.decode_file_name(file_details.link_target(system.any_path(next)))
     if target.starts_with("/") { at = "/" }
     ahead.extend(names_in(target).reversed())
   }
@@ -39,8 +42,6 @@ fn route_from(start: Str, path: Str) -> Route {
 fn names_in(path: Str) -> List<Text> {
   path.split('/').filter(name => name is not "" | ".").map(name => copy name)
 }
-
-fn child_of(folder: Str, name: Str) -> Text { "{folder.trim_suffix("/")}/{name}" }
 
 fn parent_of(path: Str) -> Text {
   parent = path.cut_last('/').0

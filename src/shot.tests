@@ -459,3 +459,10 @@ test "that holds when a frame leads to the rejects by way of another link" {
 test "a folder whose name is too long for a shot's can have rejects" {
   expect is_kept(open_shot(), system.any_path("x".repeat(255)), is_folder: false)
 }
+
+test "no reject is kept while a frame can't be looked into" {
+  shot = open_shot()
+  finish(shot, 1, is_folder: true)
+  file_details.chmod("shot/f.01", 0o100)
+  expect not is_kept(shot, "bad", is_folder: false) and io.list_names("bad").is_empty()
+}

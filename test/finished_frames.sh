@@ -32,3 +32,14 @@ grep -q "frame1-round1: couldn't keep its reject" log
 test "$(cat held/* | xargs)" = 'fine fine'
 test ! -e held.racer/scratch
 if grep Rejects report; then exit 1; fi
+
+# That goes for names that aren't UTF-8 too, and for a link that only a reject would complete.
+odd=$(printf 'caf\351')
+mkdir "$odd"
+ln -s "$PWD/$odd/bad/f.01.x" "$odd/hop$odd"
+mkdir -p "$odd/shot/f.09.x"
+ln -s "../../hop$odd" "$odd/shot/f.09.x/$odd"
+run 1 --shot "$odd/shot" --frames 1-2 --retries 0 --render 'echo black > "$OUTPUT"' --check false \
+  --rejects "$odd/bad"
+test "$(ls -A "$odd/bad")" = f.02.x
+run 2 --shot v2 --frames 1 --render true --check false --rejects "$odd/shot/bad"
