@@ -43,3 +43,24 @@ run 1 --shot "$odd/shot" --frames 1-2 --retries 0 --render 'echo black > "$OUTPU
   --rejects "$odd/bad"
 test "$(ls -A "$odd/bad")" = f.02.x
 run 2 --shot v2 --frames 1 --render true --check false --rejects "$odd/shot/bad"
+
+# An output that shares a file with a cache would change with it, so it fails, and isn't a reject.
+linking='
+  echo $FRAME > "$LAUNCH_DIR/cache"
+  if [ $FRAME = 1 ]; then ln "$LAUNCH_DIR/cache" "$OUTPUT"
+  else mkdir "$OUTPUT"; ln "$LAUNCH_DIR/cache" "$OUTPUT/beauty"; fi'
+for options in '' '--check false --rejects linked-bad'; do
+  run 1 --shot linked --frames 1-2 --retries 0 --render "$linking" $options
+  test "$(grep -c 'hard link' log) $(grep -c 'hard link' report)" = '2 2'
+  test -z "$(ls -A linked)"
+done
+test -z "$(ls -A linked-bad)"
+
+# So does one that its check links to.
+run 1 --shot linked --frames 1 --retries 0 --render 'echo ok > "$OUTPUT"' \
+  --check 'ln "$OUTPUT" "$LAUNCH_DIR/proxy"'
+grep -q 'hard link' log
+
+# A frame that's already there counts, however many names it has.
+ln cache linked/f.01.x
+run 0 --shot linked --frames 1 --render false
