@@ -466,3 +466,41 @@ test "no reject is kept while a frame can't be looked into" {
   file_details.chmod("shot/f.01", 0o100)
   expect not is_kept(shot, "bad", is_folder: false) and io.list_names("bad").is_empty()
 }
+
+// How a render came by a file of its output. `moved` had a second name, which is gone.
+type Origin = written | copied | moved | hard_link | linked_to | symbolic_link
+type Passes = List<(Origin, Bool)> where 1 <= it.size <= 4
+
+fn make_pass(path: Path, origin: Origin, cache: Path) {
+  write(cache, "pixels")
+  if origin is :written | :linked_to { write(path, "pixels") }
+  if origin is :hard_link | :moved { file_details.make_hard_link(cache, path) }
+  if origin is :linked_to | :moved { io.remove(cache) }
+  match origin {
+    :copied => io.copy_file(cache, path)
+    :linked_to => file_details.make_hard_link(path, cache)
+    :symbolic_link => file_details.make_symlink(cache.any_links(), path)
+    else => {}
+  }
+}
+
+test "an output has a flaw exactly if writing elsewhere can change it" (
+  passes: Passes,
+  is_folder: Bool,
+) {
+  scratch = open_shot().make_scratch(Ticket { frame: 7, round: 1 })
+  io.make_folders("cache")
+  if is_folder {
+    io.make_folders("{scratch.output}/deep/deeper")
+    for index, (origin, is_deep) in passes {
+      folder: Path = if is_deep { "{scratch.output}/deep/deeper" } else { scratch.output }
+      make_pass("{folder}/{index}", origin, "/here/cache/{index}")
+    }
+  } else {
+    make_pass(scratch.output, passes[0].0, "/here/cache/0")
+  }
+
+  (flaw, before) = (scratch.flaw(), contents_of([scratch.output.any_links()]))
+  for entry in io.walk("cache", enter: _ => true) { io.open_to_write(entry.path).add("later") }
+  expect (flaw is none) == (contents_of([scratch.output.any_links()]) == before)
+}
