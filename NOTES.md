@@ -25,7 +25,9 @@
   followed. A pipe, a device or something that can't be looked into counts as a placeholder.
 - A placeholder that's cleared during a run isn't rendered by that run. The report lists its frame
   as missing, and the next run renders it.
-- An output fails if it's missing or empty, or has a link or a special file in it.
+- An output fails if it's missing or empty, or has a link or a special file in it. A hard link counts
+  wherever the file's second name is, even in the output or its scratch folder. That's looked at
+  before the check, and again if the check passes.
 - Helpers get 2 seconds to finish after their command exits, and are then killed. With no `--check`,
   that fails the attempt, since a helper may have been writing the output. With one, the check
   decides. The report of that run lists the frame if it's kept, even if the helper was the check's.

@@ -319,18 +319,24 @@ pub table Flaw | description: Str {
   missing      | "wrote nothing to $OUTPUT"
   empty        | "left $OUTPUT empty"
   not_files    | "left a link or a special file in $OUTPUT"
+  hard_link    | "left a hard link in $OUTPUT, where it needs a copy"
 }
 
 // An output is a file, or a folder of them. A link might lead back into the scratch folder, and so
-// to nothing once that's swept.
+// to nothing once that's swept. A file with a second name could be rewritten by way of that.
 pub fn Scratch.flaw(self) -> Flaw? {
   output = io.stat_no_follow(@output) else return :missing
-  parts: List<io.Stat> = if output.kind is :folder {
-    io.walk(@output, enter: _ => true).map(entry => entry.stat)
+  paths: List<Path> = if output.kind is :folder {
+    io.walk(@output, enter: _ => true).map(entry => entry.path)
   } else {
-    [output]
+    [@output]
   }
 
+  parts = paths.map(path => {
+    file_details.metadata(path, follow: false) else fail io.error(path, :missing)
+  })
+
+  if parts.any(part => part.kind is :file and part.links > 1) { return :hard_link }
   if parts.any(part => part.kind is not :file | :folder) { return :not_files }
   if parts.any(part => part.kind is :file and part.size > 0) { none } else { :empty }
 }
