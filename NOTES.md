@@ -19,6 +19,7 @@
 10. Only rejects go into the `--rejects` folder, each from a single attempt and under its frame's
     name. Other names there are left alone. Without `--rejects`, none is kept.
 11. A finished frame never changes because of a later render's output or a reject.
+12. An attempt that's at work is never stopped because I paused the run.
 
 ## Other rules
 - A frame that's already in the shot folder isn't put to the `--check`. Links in its folder are
@@ -81,6 +82,12 @@
   idleness.
 - "Idle" and "no processor time" mean under a thousandth of a core, measured over each 30 seconds,
   or over each `--patience` or `--hang-limit` if that's shorter.
+- A pause is timed to about a tenth of a second, and is known by the SIGCONT that ends it. So a stop
+  that sends none, as by a debugger or a frozen control group, counts as running time.
+- The report's total time and its waits leave pauses out too. `--retry-delay` and the seconds before
+  a SIGKILL run on through one.
+- Processor time that's used during a pause counts. A frame that carried on through one looks quicker
+  than it was, so its neighbors may be raced sooner.
 - Work that a daemon does for the render, as under Docker, isn't seen, so such a render looks
   stalled when it's overdue, and needs a `--hang-limit` above its longest frame.
 - An attempt that's stopped gets SIGTERM, and SIGKILL 3 seconds later. It keeps its slot until then.

@@ -1,4 +1,5 @@
-// One attempt at a frame, from the start of its render to its outcome.
+// One attempt at a frame, from the start of its render to its outcome. Each `elapsed` here is a
+// reading of the run's stopwatch, so no pause counts toward an attempt's time.
 import tasks
 import ./frames { FrameNumber }
 import ./jobs { Ending, Job, Launcher }
@@ -107,8 +108,8 @@ pub type Attempt {
   pub readonly has_exited: Bool = false,
   // How long only a lack of room has kept it from a duplicate, up to `waiting_since`.
   pub readonly waited: Duration = 0s,
-  waiting_since: MonotonicTime? = none,
-  started: MonotonicTime,
+  waiting_since: Duration? = none,
+  started: Duration,
   // The processor time of the render, once that has ended.
   earlier_cpu: Duration = 0s,
 }
@@ -123,7 +124,7 @@ pub type Attempt {
     if (old @stage) is :stopping(_) { @stage == old @stage }
   }
 
-pub fn Attempt.start(setup: Setup, ticket: Ticket) -> Attempt {
+pub fn Attempt.start(setup: Setup, ticket: Ticket, elapsed: Duration) -> Attempt {
   claim Launcher.start.calls.size <= 1
   claim if succeeds {
     result.scratch.ticket == ticket
@@ -141,7 +142,7 @@ pub fn Attempt.start(setup: Setup, ticket: Ticket) -> Attempt {
     job,
     meter: Meter.new(load_window: setup.patience, idle_window),
     stage: :running(:render),
-    started: Clock.monotonic(),
+    started: elapsed,
   }
 }
 
@@ -160,25 +161,25 @@ pub fn Attempt.is_at_work(self) -> Bool {
   not @is_stopping() and not @has_exited
 }
 
-pub fn Attempt.measure(edit self, processes: Snapshot, now: MonotonicTime) {
+pub fn Attempt.measure(edit self, processes: Snapshot, elapsed: Duration) {
   @has_exited = not processes.is_alive(@job.pid())
   cpu = processes.cpu_of_job(@job.pid()) else return
-  @meter.record(Cost { wall: now - @started, cpu: @earlier_cpu + cpu })
+  @meter.record(Cost { wall: elapsed - @started, cpu: @earlier_cpu + cpu })
 }
 
-pub fn Attempt.set_waiting(edit self, is_waiting: Bool, now: MonotonicTime) {
-  if @waiting_since is some(since) { @waited += now - since }
-  @waiting_since = if is_waiting { now } else { none }
+pub fn Attempt.set_waiting(edit self, is_waiting: Bool, elapsed: Duration) {
+  if @waiting_since is some(since) { @waited += elapsed - since }
+  @waiting_since = if is_waiting { elapsed } else { none }
 }
 
-pub fn Attempt.stop(edit self, outcome: Outcome, now: MonotonicTime) {
+pub fn Attempt.stop(edit self, outcome: Outcome, elapsed: Duration) {
   proved require outcome is not :won and not outcome.is_rejection()
   claim if not (old self).is_stopping() { @stage == :stopping(outcome) and Job.stop called }
 
   if @is_stopping() { return }
   @stage = :stopping(outcome)
-  @set_waiting(false, now)
-  @job.stop(now)
+  @set_waiting(false, elapsed)
+  @job.stop(Clock.monotonic())
 }
 
 // Whether an output for the frame was moved into the shot folder, or found its name taken there.
@@ -194,7 +195,7 @@ fn has_had_signal() -> Bool {
 
 // Moves the attempt on if its command has ended. Returns its outcome once it has no processes.
 // Unless the attempt is stopping, don't call this inside `tasks.uncanceled`, which hides a signal.
-pub fn Attempt.advance(edit self, setup: Setup, now: MonotonicTime) -> Outcome? {
+pub fn Attempt.advance(edit self, setup: Setup, elapsed: Duration) -> Outcome? {
   // It has won exactly if its own output was moved into the shot folder.
   claim (result is some(:won)) == (Shot.publish returned true)
 
@@ -241,27 +242,27 @@ pub fn Attempt.advance(edit self, setup: Setup, now: MonotonicTime) -> Outcome? 
     if polled is some(ending) and ending.killed_helpers { @killed_helpers }
   }
 
-  ending = tasks.uncanceled(forever, () => @job.poll(now)) else {
-    @enforce_limits(setup, now)
+  ending = tasks.uncanceled(forever, () => @job.poll(Clock.monotonic())) else {
+    @enforce_limits(setup, elapsed)
     return none
   }
 
   if ending.killed_helpers { @killed_helpers = true }
-  @set_waiting(false, now)
+  @set_waiting(false, elapsed)
 
   // The kernel's total is up to date, but /proc may have shown helpers that it leaves out.
   @earlier_cpu = max(@earlier_cpu + (ending.cpu else 0s), @meter.reading.cost.cpu)
-  @meter.record(Cost { wall: now - @started, cpu: @earlier_cpu })
-  if has_had_signal() { @stop(:interrupted, now) }
+  @meter.record(Cost { wall: elapsed - @started, cpu: @earlier_cpu })
+  if has_had_signal() { @stop(:interrupted, elapsed) }
   tasks.uncanceled(forever, () => @follow(ending, setup)) catch e {
     Outcome.failed(:trouble("{e}"))
   }
 }
 
 // A race can't help if the duplicate is stuck too, or if stuck frames hold every slot.
-fn Attempt.enforce_limits(edit self, setup: Setup, now: MonotonicTime) {
-  if @meter.reading.idle_for >= setup.hang_limit { @stop(:failed(:hung), now) }
-  if now - @started >= setup.timeout { @stop(:failed(:timed_out), now) }
+fn Attempt.enforce_limits(edit self, setup: Setup, elapsed: Duration) {
+  if @meter.reading.idle_for >= setup.hang_limit { @stop(:failed(:hung), elapsed) }
+  if elapsed - @started >= setup.timeout { @stop(:failed(:timed_out), elapsed) }
 }
 
 fn Attempt.follow(edit self, ending: Ending, setup: Setup) -> Outcome? {

@@ -110,7 +110,7 @@ fn Runner.call_off_for(edit self, original: Ticket, now: MonotonicTime) {
 
   if not @may_cause_call_off(original, now) { return }
   position = @next_call_off() else return
-  @attempts[position].stop(:called_off, now)
+  @attempts[position].stop(:called_off, @stopwatch.elapsed)
   @caused_call_off.add(original)
 }
 

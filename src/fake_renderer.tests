@@ -52,7 +52,10 @@ fn show_memory(resident_kb: Str) {
 fn work(seconds: Int) {
   for second in 1..=seconds {
     show_cpu(1s * second)
-    _ = tasks.sleep(1s)
+
+    // Of two sleeps that end together the older wakes first, so the runner looks before the exit.
+    _ = tasks.sleep(999ms)
+    _ = tasks.sleep(1ms)
   }
 }
 

@@ -170,15 +170,13 @@ fn Job.reap(self, now: MonotonicTime) -> Ending? {
 pub fn Job.pid(self) -> Int { Exec.pid(@child) }
 pub fn Job.id(self) -> exec.ChildId { @child.id() }
 
-// Waits until one of the jobs may have ended, but no longer than `limit`.
-pub fn wait_for_any(jobs: [exec.ChildId], limit: Duration) {
-  if jobs.is_empty() {
-    _ = tasks.sleep(limit)
-    return
-  }
+// Waits until one of the jobs may have ended, but no longer than `limit`. Returns false if it
+// waited that long for nothing.
+pub fn wait_for_any(jobs: [exec.ChildId], limit: Duration) -> Bool {
+  if jobs.is_empty() { return tasks.sleep(limit) is not :woke }
 
   targets: List<exec.Awaited> = jobs.map(job => :child(job))
-  if tasks.limit_waits(limit, () => Exec.wait_for_any(targets)) is :unknown {
-    _ = tasks.sleep(min(limit, 50ms))
-  }
+  answer = tasks.limit_waits(limit, () => Exec.wait_for_any(targets))
+  if answer is :unknown { _ = tasks.sleep(min(limit, 50ms)) }
+  answer is not :timed_out
 }

@@ -23,7 +23,7 @@ fn start(script: Script) -> Job {
 }
 
 fn poll_after(job: Job, limit: Duration) -> exec.StopResult? {
-  wait_for_any([job.id()], limit)
+  _ = wait_for_any([job.id()], limit)
   job.poll(Clock.monotonic())?.status
 }
 

@@ -157,15 +157,16 @@ fn run(options: Options, folder: Path) -> u8 {
     timeout: options.timeout else forever,
   }
 
-  started = Clock.monotonic()
-  history = runner.render(setup, gaps.absent, allowance, timings)
+  history = sockets.receive_signals([:cont], resumes => {
+    runner.render(setup, gaps.absent, allowance, timings, resumes)
+  })
+
   was_interrupted = tasks.is_canceled()
   tasks.uncanceled(forever, () => {
     report = Report {
       range: options.frames,
       skipped: options.frames.size() - gaps.absent.size - gaps.placeholders.size,
       gaps: setup.shot.gaps(options.frames),
-      elapsed: Clock.monotonic() - started,
       patience: options.patience,
       was_interrupted,
       history,

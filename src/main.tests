@@ -696,11 +696,12 @@ fn waits_in(options: Str) -> Text? {
 
 test "a frame waits from when it deserves a duplicate until it's stopped, for a slot or for memory"
     with scenarios {
+  sim.set_max_delay(0ms)  // Otherwise the looks drift off the whole seconds.
   with_workstation(() => {
-    // In each of its two rounds, frame 2 is a runaway after about 4 seconds.
+    // In each of its two rounds, frame 2 is a runaway from 5 seconds to 14.
     options = "--frames 1-2 --slots 1 --race-slots {each(0, 1)} --patience 1s --timeout 14s"
     expect waits_in("{options} --retries 1 --render 1,2=spin@900")
-      == "Waited 0:00:20 for room to race: 2"
+      == "Waited 0:00:18 for room to race: 2"
   })
 }
 

@@ -253,5 +253,7 @@ fn Runner.is_waiting(self, attempt: Attempt, running: [FrameCost], now: Monotoni
 fn Runner.note_waits(edit self, now: MonotonicTime) {
   running = @running_costs()
   waiting = @attempts.map(attempt => @is_waiting(attempt, running, now))
-  for position, edit attempt in @attempts { attempt.set_waiting(waiting[position], now) }
+  for position, edit attempt in @attempts {
+    attempt.set_waiting(waiting[position], @stopwatch.elapsed)
+  }
 }

@@ -24,6 +24,8 @@ pub data History {
   // Why each original that had a duplicate was given its last one.
   raced: Map<Ticket, Suspicion> = Map(),
   sweep_failure: Text? = none,
+  // How long the run took, apart from pauses.
+  elapsed: Duration = 0s,
 }
 
 // `gaps` has the frames that the shot folder lacked at the end.
@@ -31,7 +33,6 @@ pub data Report {
   range: FrameRange,
   skipped: Int,
   gaps: Gaps,
-  elapsed: Duration,
   patience: Duration,
   was_interrupted: Bool,
   history: History,
@@ -80,7 +81,9 @@ fn Report.summary(self) -> List<Text> {
   winners =
     @history.records.filter(record => record.outcome is :won).sorted_by(record => record.cost.wall)
   (rendered, skipped) = (winners.size.with_commas(), @skipped.with_commas())
-  lines.push("Rendered {rendered} in {as_clock(@elapsed)}, and skipped {skipped} already there.")
+  lines.push(
+    "Rendered {rendered} in {as_clock(@history.elapsed)}, and skipped {skipped} already there."
+  )
   if winners.last() is some(slowest) {
     median = as_clock(winners[winners.size / 2].cost.wall)
     worst = "{slowest.ticket.frame} at {as_clock(slowest.cost.wall)}"

@@ -11,7 +11,6 @@ fn report_of(history: History) -> List<Text> {
     range: FrameRange { first: 1, last: 30 },
     skipped: 0,
     gaps: Gaps { absent: [], placeholders: [] },
-    elapsed: 1h,
     patience: 30s,
     was_interrupted: false,
     history,

@@ -1,6 +1,7 @@
 // The loop that owns the schedule and the attempts, and renders a shot.
 part racing, call_offs
 
+import sockets { SignalQueue }
 import system
 import tasks
 import ./attempts { Attempt, Outcome, Setup, is_delivered }
@@ -13,6 +14,7 @@ import ./proc { Snapshot }
 import ./report { History, Record }
 import ./schedule { Allowance, Schedule, Ticket, has_had_rounds }
 import ./shot { Scratch, Shot }
+import ./stopwatch { Stopwatch, reading_interval }
 
 // How often /proc is read, and so the longest that the loop sleeps.
 const tick = 1s
@@ -27,6 +29,7 @@ type Runner {
   // The originals that have had another frame's duplicate called off.
   caused_call_off: Set<Ticket> = Set(),
   next_measurement: MonotonicTime,
+  stopwatch: Stopwatch,
 }
   // The live attempts are just those that the schedule has given slots to.
   claim @attempts.size == @schedule.running.size
@@ -56,12 +59,14 @@ type Runner {
 
 type Work = next_frame | race(Ticket, Suspicion)
 
-// Renders the frames, or stops early if the task is canceled. `timings` has those of earlier runs.
+// Renders the frames, or stops early if the task is canceled. `timings` has those of earlier runs,
+// and `resumes` receives :cont.
 pub fn render(
   setup: Setup,
   frames: [FrameNumber],
   allowance: Allowance,
   take timings: Timings,
+  resumes: SignalQueue,
 ) -> History {
   proved require every i in 0..frames.size {
     every j in 0..i { frames[j] < frames[i] }
@@ -80,6 +85,7 @@ pub fn render(
     schedule: Schedule.new(allowance),
     timings,
     next_measurement: Clock.monotonic(),
+    stopwatch: Stopwatch.start(resumes),
   }
 
   for at, frame in frames {
@@ -104,14 +110,21 @@ pub fn render(
   }
 
   tasks.uncanceled(forever, () => runner.wind_down())
+  runner.history.elapsed = runner.stopwatch.read()
   runner.history
 }
 
 // A claim can name this, where it can't name std's.
 fn is_interrupted() -> Bool { tasks.is_canceled() }
 
-fn Runner.wait(self) {
-  jobs.wait_for_any(@attempts.map(attempt => attempt.job.id()), tick)
+fn Runner.wait(edit self) {
+  running = @attempts.map(attempt => attempt.job.id())
+  deadline = Clock.monotonic() + tick
+  loop {
+    _ = @stopwatch.read()
+    left = deadline - Clock.monotonic()
+    if left <= 0s or jobs.wait_for_any(running, min(left, reading_interval)) { return }
+  }
 }
 
 fn Runner.step(edit self) {
@@ -140,8 +153,8 @@ fn Runner.fill_slots(edit self) {
 
 fn Runner.measure(edit self) {
   processes = Snapshot.read()
-  now = Clock.monotonic()
-  for edit attempt in @attempts { attempt.measure(processes, now) }
+  elapsed = @stopwatch.read()
+  for edit attempt in @attempts { attempt.measure(processes, elapsed) }
 
   // Without race slots, the attempts never outnumber `--slots`.
   if @schedule.allowance.race_slots > 0 { @memory = measure_memory(@attempts, processes) }
@@ -247,7 +260,7 @@ fn Runner.start(edit self, work: Work, now: MonotonicTime) -> Bool {
     @history.raced[original] = suspicion
   }
 
-  attempt = Attempt.start(@setup, ticket) catch e {
+  attempt = Attempt.start(@setup, ticket, @stopwatch.read()) catch e {
     outcome = Outcome.failed(:trouble("couldn't start: {e}"))
     conclude(
       Record { ticket, outcome, cost: Cost { wall: 0s, cpu: 0s } },
@@ -287,20 +300,20 @@ fn Runner.advance_attempt(edit self, position: Size) -> Bool {
       and @timings.finished.has(FrameCost { frame: record.ticket.frame, cost: record.cost })
   }
 
-  outcome = @attempts[position].advance(@setup, Clock.monotonic()) else return false
+  outcome = @attempts[position].advance(@setup, @stopwatch.read()) else return false
   record = clear_away(@attempts.remove(position), outcome, @setup)
   frame = record.ticket.frame
   if outcome is :won { @timings.add(frame, record.cost) }
   if outcome is :won | :lost and not @schedule.won.has(frame) {
     @schedule.win(frame)
-    stop_rivals(edit @attempts, frame)
+    stop_rivals(edit @attempts, frame, @stopwatch.elapsed)
   }
 
   conclude(record, edit @schedule, edit @history)
   true
 }
 
-fn stop_rivals(edit attempts: List<Attempt>, frame: FrameNumber) {
+fn stop_rivals(edit attempts: List<Attempt>, frame: FrameNumber, elapsed: Duration) {
   claim attempts.size == old attempts.size
   claim every i, attempt in attempts {
     was = (old attempts)[i]
@@ -313,7 +326,7 @@ fn stop_rivals(edit attempts: List<Attempt>, frame: FrameNumber) {
   }
 
   for edit rival in attempts {
-    if rival.ticket().frame == frame { rival.stop(:lost, Clock.monotonic()) }
+    if rival.ticket().frame == frame { rival.stop(:lost, elapsed) }
   }
 }
 
@@ -398,7 +411,8 @@ fn Runner.wind_down(edit self) {
   claim @attempts.is_empty() and Runner.sweep_all called
   claim if (old @attempts).is_empty() { @history.records == old @history.records }
 
-  for edit attempt in @attempts { attempt.stop(:interrupted, Clock.monotonic()) }
+  elapsed = @stopwatch.read()
+  for edit attempt in @attempts { attempt.stop(:interrupted, elapsed) }
   while not @attempts.is_empty() {
     @wait()
     @advance_attempts()
