@@ -504,3 +504,31 @@ test "an output has a flaw exactly if writing elsewhere can change it" (
   for entry in io.walk("cache", enter: _ => true) { io.open_to_write(entry.path).add("later") }
   expect (flaw is none) == (contents_of([scratch.output.any_links()]) == before)
 }
+
+fn mode_of(path: Path) -> Int? { file_details.metadata(path, follow: false)?.mode }
+
+// Any mode that lets the owner look into a folder.
+type Mode = Int where 0 <= it <= 0o1777 and (it & 0o500) == 0o500
+
+test "whatever its modes, an output is kept as a frame or a reject, and keeps them" (
+  mode: Mode,
+  scratch_mode: Mode,
+  old_mode: Mode,
+  is_folder: Bool,
+  is_old_folder: Bool,
+) {
+  Fs.supports_swaps = each(true, false)
+  shot = open_shot()
+  (rejects, scratch) = (shot.open_rejects("bad"), rejected(shot, is_folder))
+  write_output("bad/f.07", "old", is_old_folder)
+  file_details.chmod("bad/f.07", old_mode)
+  file_details.chmod(scratch.output, mode)
+  file_details.chmod(scratch.folder, scratch_mode)
+
+  is_frame = each(true, false)
+  if is_frame { expect shot.publish(scratch) } else { shot.keep_reject(scratch, rejects) }
+  scratch.sweep()
+  Disk.restart(0)
+  kept: Path = if is_frame { "shot/f.07" } else { "bad/f.07" }
+  expect read_output(kept) == "new" and mode_of(kept) == mode
+}
