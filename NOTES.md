@@ -29,6 +29,8 @@
 - An output fails if it's missing or empty, or has a link or a special file in it. A hard link counts
   wherever the file's second name is, even in the output or its scratch folder. That's looked at
   before the check, and again if the check passes.
+- A read-only folder is made writable for its move, as a frame or a reject, and then gets its mode
+  back. A kill or a power cut just then leaves it whole, but writable by its owner.
 - Helpers get 2 seconds to finish after their command exits, and are then killed. With no `--check`,
   that fails the attempt, since a helper may have been writing the output. With one, the check
   decides. The report of that run lists the frame if it's kept, even if the helper was the check's.

@@ -113,7 +113,10 @@ spec fn Shot.is_place_for(self, scratch: Scratch, rejects: Rejects, path: Path) 
 // Moves an attempt's output to its frame's name among the rejects, in place of whatever is there.
 // That may end up in the scratch folder, so sweep it afterward.
 pub fn Shot.keep_reject(self, scratch: Scratch, rejects: Rejects) {
-  claim never uses files except [files.read, io.sync_tree, io.rename, io.swap]
+  claim never uses files except [files.read, io.sync_tree, io.rename, io.swap, unlock, relock]
+  claim before unlock(path) {
+    path == scratch.folder or path == scratch.output or @is_place_for(scratch, rejects, path)
+  }
 
   // Things only move between the attempt's own scratch folder and its own frame's name.
   claim before io.rename(from, to, _) {
@@ -156,12 +159,14 @@ pub fn Shot.keep_reject(self, scratch: Scratch, rejects: Rejects) {
 
   if new_kind == :folder { io.sync_tree(scratch.output) }
 
-  // A rename can't replace a folder that has anything in it, or put a folder in a file's place.
-  if old_kind is none or (old_kind != :folder and new_kind != :folder) {
-    io.rename(scratch.output, place)
-  } else if not io.swap(scratch.output, place) {
-    scratch.replace_in_two_steps(place)
-  }
+  while_writable([scratch.folder, scratch.output, place], () => {
+    // A rename can't replace a folder that has anything in it, or put a folder in a file's place.
+    if old_kind is none or (old_kind != :folder and new_kind != :folder) {
+      io.rename(scratch.output, place)
+    } else if not io.swap(scratch.output, place) {
+      scratch.replace_in_two_steps(place)
+    }
+  })
 }
 
 // This is for a disk that can't swap two names, such as NFS.

@@ -5,7 +5,7 @@
 //   SHOT.racer/RUN/            the logs and the report of one run
 //   SHOT.racer/timings         what the frames of every run cost
 //   /tmp/frame-racer-*         a short link to each scratch folder
-part rejects, routes
+part read_only, rejects, routes
 
 import codec
 import error
@@ -344,7 +344,8 @@ pub fn Scratch.flaw(self) -> Flaw? {
 // Moves an output into the shot folder, by one rename that can't replace anything. Returns false
 // if the frame is already there.
 pub fn Shot.publish(self, scratch: Scratch) -> Bool {
-  claim never uses files except [files.read, io.sync_tree, io.rename_new]
+  claim never uses files except [files.read, io.sync_tree, io.rename_new, unlock, relock]
+  claim before unlock(path) { path == scratch.folder or path == scratch.output }
   claim io.rename_new.calls.size <= 1
 
   // The attempt's own output goes to its own frame's name, and is on the disk before it does.
@@ -364,14 +365,11 @@ pub fn Shot.publish(self, scratch: Scratch) -> Bool {
 
   // A rename syncs a file's contents first, but not those of the files in a folder.
   if io.stat_no_follow(scratch.output)?.kind == :folder { io.sync_tree(scratch.output) }
-  io.rename_new(
-    scratch.output,
-    @path_of(scratch.ticket.frame),
-  ) catch io.Error { reason: :exists, .. } {
-    return false
-  }
-
-  true
+  place = @path_of(scratch.ticket.frame)
+  while_writable([scratch.folder, scratch.output], () => {
+    io.rename_new(scratch.output, place) catch io.Error { reason: :exists, .. } { return false }
+    true
+  })
 }
 
 // Returns the last line of the attempt's log.

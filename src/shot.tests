@@ -532,3 +532,21 @@ test "whatever its modes, an output is kept as a frame or a reject, and keeps th
   kept: Path = if is_frame { "shot/f.07" } else { "bad/f.07" }
   expect read_output(kept) == "new" and mode_of(kept) == mode
 }
+
+test "whichever change fails, a read-only output is published whole or left as it was" {
+  shot = open_shot()
+  scratch = rejected(shot, is_folder: true)
+  file_details.chmod(scratch.output, 0o555)
+  Fs.failing_changes = [each(0..10)]
+  is_published = shot.publish(scratch) catch _ { false }
+  if is_published { expect read_output("shot/f.07") == "new" }
+  if not io.exists("shot/f.07") { expect mode_of(scratch.output) == 0o555 }
+}
+
+test "a read-only folder that loses the race leaves the winner's mode alone" {
+  shot = open_shot()
+  finish(shot, 7, is_folder: true)
+  scratch = rejected(shot, is_folder: true)
+  file_details.chmod(scratch.output, 0o555)
+  expect not shot.publish(scratch) and mode_of("shot/f.07") == 0o755
+}
