@@ -154,6 +154,18 @@ test "nor is an explosion whose time goes to the GPU" with scenarios {
   })
 }
 
+test "nor is an effect on twos" with scenarios {
+  set_time_limit(120s)
+  with_workstation(() => {
+    var plans = "1"
+    kind = each("", "gpu")
+    for frame in 3..24 by 2 { plans += ",{frame}={kind}{12 + frame % 5}" }
+    options = "--frames 1-24 --slots {each(2, 3, 8)} --race-slots 1 --patience 1s"
+    result = race("{options} --render {plans}")
+    expect result.exit_code == 0 and raced_frames(result.stderr) == ""
+  })
+}
+
 test "a frame that crawls alone is raced, and so is one that hangs in an explosion" with scenarios {
   with_workstation(() => {
     plans = each("10,4.1=gpu900", "10,3=gpu200,4=gpu200,5=gpu200,4.1=hang")
