@@ -45,9 +45,13 @@ pub spec fn Timings.is_near(self, other: FrameNumber, frame: FrameNumber) -> Boo
   }
 }
 
-// Whether two frames are in the same stretch of unfinished ones.
+// Whether at most one finished frame lies between two frames.
 pub spec fn Timings.is_beside(self, other: FrameNumber, frame: FrameNumber) -> Bool {
-  other != frame and every done in @finished { (done.frame < other) == (done.frame < frame) }
+  other != frame and every a in @finished {
+    every b in @finished {
+      not (other < a.frame < b.frame < frame or frame < a.frame < b.frame < other)
+    }
+  }
 }
 
 pub fn Timings.new() -> Timings { Timings {} }
@@ -85,6 +89,17 @@ pub fn Timings.neighbors_of(self, frame: FrameNumber, running: [FrameCost]) -> N
   }
 
   claim result.finished.is_empty() == @finished.is_empty()
+
+  // Heavy frames on twos can vouch for each other, whichever others have finished.
+  claim every other in running {
+    if 1 <= (other.frame - frame).abs() <= 2 { result.running.has(other.cost) }
+  }
+
+  claim if every done in @finished { done.frame != frame } {
+    every other in @finished {
+      if (other.frame - frame).abs() <= 2 { result.finished.has(other.cost) }
+    }
+  }
 
   // No other frame has a say.
   claim every cost in result.finished {
