@@ -8,8 +8,8 @@
 4. No more originals run than `--slots`, and no more attempts than `--slots` plus `--race-slots`. A
    duplicate never takes a waiting frame's slot. No frame ever has two duplicates running.
 5. A heavy sequence isn't rendered twice: a frame that's hard at work isn't raced while a neighbor
-   has needed about as much processor time. The only exception is a last-resort duplicate, and at
-   most one of those runs at a time.
+   has needed about as much processor time. That holds for a sequence on twos as well. The only
+   exception is a last-resort duplicate, and at most one of those runs at a time.
 6. An attempt that's over leaves no processes or partial files behind. If its reject is kept,
    everything else in its scratch folder is still swept.
 7. No frame is forgotten: each is rendered, or is tried as often as I allowed and then reported, or

@@ -306,11 +306,20 @@ test "a frame that someone adds during a race is kept, and isn't rendered again"
   })
 }
 
-test "runaways are each raced if a finished frame lies between them" with scenarios {
+test "runaways are each raced if two finished frames lie between them" with scenarios {
+  with_workstation(() => {
+    result = race("--frames 1-6 --slots {each(3, 8)} --render 10,2.1=spin,5.1=spin")
+    expect result.exit_code == 0 and winners() == "1.1 2.1d 3.1 4.1 5.1d 6.1" and is_swept()
+    expect result.stderr.count("far more processor time") == 2
+  })
+}
+
+test "with one between them, they wait for the last resort" with scenarios {
   with_workstation(() => {
     result = race("--frames 1-5 --slots {each(3, 8)} --render 10,2.1=spin,4.1=spin")
     expect result.exit_code == 0 and winners() == "1.1 2.1d 3.1 4.1d 5.1" and is_swept()
-    expect result.stderr.count("far more processor time") == 2
+    expect result.stderr.lines().first_where(line => line.ends_with("being raced"))
+      == "frame2-round1: ran twenty times as long as its neighbors, so it's being raced"
   })
 }
 
@@ -634,12 +643,12 @@ test "a stalled frame goes before a last resort, even for its second duplicate" 
 test "a stuck duplicate is called off for a frame that has had none, and is followed by another"
     with scenarios {
   with_workstation(() => {
-    options = "--frames 1-5 {each("--slots 2 --race-slots 1", "--slots 3")} --patience 1s"
-    plans = "1,2.1=spin,2.1d={each("hang", "spin")}/1,4.1=spin"
+    options = "--frames 1-6 {each("--slots 2 --race-slots 1", "--slots 3")} --patience 1s"
+    plans = "1,2.1=spin,2.1d={each("hang", "spin")}/1,5.1=spin"
     result = race("{options} --retries 0 --retry-delay 0s --timeout 1m --render {plans}")
     expect attempts_that("called off", result.stderr) == "frame2-duplicate"
-    expect raced_frames(result.stderr) == "frame2 frame4 frame2"
-    expect result.exit_code == 0 and winners() == "1.1 2.1d 3.1 4.1d 5.1" and is_swept()
+    expect raced_frames(result.stderr) == "frame2 frame5 frame2"
+    expect result.exit_code == 0 and winners() == "1.1 2.1d 3.1 4.1 5.1d 6.1" and is_swept()
     expect result.stdout.count("called off") == 1
     expect paths_with("frame2-round1-duplicate.log").is_empty()
   })
@@ -674,11 +683,11 @@ test "a frame that's short of memory too calls nothing off" with scenarios {
 test "a duplicate whose original has failed isn't called off" with scenarios {
   with_workstation(() => {
     // Frame 2's original is stopped before its duplicate has used enough to look stuck.
-    log = compete("--hang-limit 4s --retries 0", "2.1d=30,4.1=spin,6.1=spin")
+    log = compete("--hang-limit 4s --retries 0", "2.1d=30,4.1=spin,7.1=spin")
     expect attempts_that("called off", log) == ""
 
     // Once frame 2 has taken 30 seconds, frame 4 has a heavy neighbor, and so is raced last.
-    expect raced_frames(log) == "frame2 frame6 frame4"
+    expect raced_frames(log) == "frame2 frame7 frame4"
     expect log.contains("frame2-round1: used no") and winners().starts_with("1.1 2.1d 3.1 4.1d")
   })
 }
@@ -720,11 +729,11 @@ test "a frame waits from when it deserves a duplicate until it's stopped, for a 
 test "a frame's wait ends when it's raced, or when it finishes" with scenarios {
   sim.set_max_delay(0ms)  // Otherwise the looks drift off the whole seconds.
   with_workstation(() => {
-    // The race slot is taken from 2 seconds to 11. Frame 4 starts at 2, and is a runaway by 7.
+    // The race slot is next seen free at 12 seconds. Frame 5 starts at 3, and is a runaway by 8.
     (plan, seconds) = each(("spin", 4), ("8", 3))
     options = "--frames 1-20 --slots 2 --race-slots 1 --patience 1s"
-    expect waits_in("{options} --render 1,2.1=hang,2.1d=gpu8,4.1={plan}")
-      == "Waited 0:00:0{seconds} for room to race: 4"
+    expect waits_in("{options} --render 1,2.1=hang,2.1d=gpu8,5.1={plan}")
+      == "Waited 0:00:0{seconds} for room to race: 5"
   })
 }
 

@@ -77,7 +77,15 @@ pub fn Timings.add(edit self, frame: FrameNumber, cost: Cost) {
   }
 }
 
-// A running frame is a neighbor unless a finished one lies in between.
+// Returns how many finished frames lie between two others.
+fn Timings.count_between(self, a: FrameNumber, b: FrameNumber) -> Int {
+  require a != b
+
+  @position_of(max(a, b)) - @position_of(min(a, b) + 1)
+}
+
+// A running frame is a neighbor unless two finished ones lie in between. One may be a cheap hold,
+// in an effect on twos.
 pub fn Timings.neighbors_of(self, frame: FrameNumber, running: [FrameCost]) -> Neighbors {
   // No neighbor is overlooked.
   claim every other in @finished {
@@ -112,7 +120,7 @@ pub fn Timings.neighbors_of(self, frame: FrameNumber, running: [FrameCost]) -> N
 
   position = @position_of(frame)
   nearest = @finished[..position].last_items(reach) + @finished[position..].first_items(reach)
-  beside = running.filter(other => other.frame != frame and @position_of(other.frame) == position)
+  beside = running.filter(other => other.frame != frame and @count_between(other.frame, frame) <= 1)
   Neighbors { finished: nearest.map(other => other.cost), running: beside.map(other => other.cost) }
 }
 

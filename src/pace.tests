@@ -59,6 +59,13 @@ test "neighbors are the nearest frames, in whatever order they finished" {
   expect neighbors.running.map(cost => cost.wall) == [4s, 7s]
 }
 
+test "a running frame is a neighbor across one finished frame, however far off, but not two" {
+  var timings = Timings.new()
+  for frame in [2, 4, 7, 30] { timings.add(frame, busy_for(1s)) }
+  running = [1, 3, 5, 29, 31].map(frame => FrameCost { frame, cost: busy_for(1s * frame) })
+  expect timings.neighbors_of(5, running).running.map(cost => cost.wall) == [3s, 29s]
+}
+
 test "a frame at the end of the shot has neighbors on one side, and none counts twice" {
   var timings = Timings.new()
   for frame in [-2, 1, -1, 1] { timings.add(frame, busy_for(1m + 1s * frame)) }
