@@ -25,6 +25,9 @@ fn while_writable<R: Owned>(paths: [Path], move: fn() -> R fails io.Error) -> R 
 }
 
 fn unlock(path: Path) -> Unlocked? {
+  claim never uses files except [files.read, io.Folder.open_to_edit, file_details.set_metadata]
+  claim before io.Folder.open_to_edit(opened) { opened == path }
+
   metadata = try file_details.metadata(path, follow: false)
   if metadata.kind is not :folder or FileInfo.check_access(path, :write) is :done { return none }
 
@@ -35,6 +38,8 @@ fn unlock(path: Path) -> Unlocked? {
 
 // This can't fail, since a frame that has been moved is kept whatever its mode.
 fn relock(unlocked: [Unlocked]) {
+  claim never uses files except [file_details.set_metadata, io.Folder.sync]
+
   for entry in unlocked {
     {
       file_details.set_metadata(entry.folder, mode: entry.mode)
