@@ -26,9 +26,9 @@
   followed. A pipe, a device or something that can't be looked into counts as a placeholder.
 - A placeholder that's cleared during a run isn't rendered by that run. The report lists its frame
   as missing, and the next run renders it.
-- An output fails if it's missing or empty, or has a link or a special file in it. A hard link counts
-  wherever the file's second name is, even in the output or its scratch folder. That's looked at
-  before the check, and again if the check passes.
+- An output fails if it's missing or empty, or has a link or a special file in it. A hard link
+  counts wherever the file's second name is, even in the output or its scratch folder. That's looked
+  at before the check, and again if the check passes.
 - A read-only folder is made writable for its move, as a frame or a reject, and then gets its mode
   back. A kill or a power cut just then leaves it whole, but writable by its owner.
 - Helpers get 2 seconds to finish after their command exits, and are then killed. With no `--check`,
@@ -40,7 +40,8 @@
 - A check that fails just as the runner stops its attempt rejects nothing. If a rival's win, a limit
   or a signal comes before the runner has seen the check and its helpers end, the report gives that
   as the outcome, and the output is swept.
-- A reject is kept as the check left it. If that's no longer a file or a folder, it can't be kept.
+- A reject is kept as the check left it, even with a hard link that the check made. If that's no
+  longer a file or a folder, it can't be kept.
 - `--rejects` is refused if it's in the shot folder or SHOT.racer/scratch, is one of those, is on
   another mount or can't be read and written. Its links are followed once, at the start, and it
   isn't made again if it's removed during the run.
@@ -51,8 +52,8 @@
 - The links in frames are followed once, at the start. Any name in the shot folder that has a digit
   counts as a frame there, whatever `--frames` and `--name` say, and so does a placeholder.
 - A reject can't be kept if a frame leads to its name or through it, even if nothing is there yet.
-  None can if a frame leads to FOLDER or a folder above it, or can't be looked into. Links from other
-  shots' frames aren't seen.
+  None can if a frame leads to FOLDER or a folder above it, or can't be looked into. Links from
+  other shots' frames aren't seen.
 - Running duplicates count against the race slots first, even one whose original has failed. Beyond
   those, a duplicate needs a spare slot: there have to be more free slots than waiting frames.
 - A duplicate that would bring the running attempts above `--slots` needs MemAvailable to be at
@@ -84,12 +85,13 @@
   idleness.
 - "Idle" and "no processor time" mean under a thousandth of a core, measured over each 30 seconds,
   or over each `--patience` or `--hang-limit` if that's shorter.
-- A pause is timed to about a tenth of a second, and is known by the SIGCONT that ends it. So a stop
-  that sends none, as by a debugger or a frozen control group, counts as running time.
+- A pause is known by the SIGCONT that ends it, so a stop that sends none, as by a frozen control
+  group, counts as running time. It's timed to about a tenth of a second, but if the runner was
+  waiting for the disk, that wait is left out with it.
 - The report's total time and its waits leave pauses out too. `--retry-delay` and the seconds before
   a SIGKILL run on through one.
-- Processor time that's used during a pause counts. A frame that carried on through one looks quicker
-  than it was, so its neighbors may be raced sooner.
+- Processor time that's used during a pause counts. A frame that carried on through one looks
+  quicker than it was, so its neighbors may be raced sooner.
 - Work that a daemon does for the render, as under Docker, isn't seen, so such a render looks
   stalled when it's overdue, and needs a `--hang-limit` above its longest frame.
 - An attempt that's stopped gets SIGTERM, and SIGKILL 3 seconds later. It keeps its slot until then.
