@@ -71,8 +71,9 @@ fn Shot.refuse_unsafe_folder(self, folder: Path) {
     fail error.other("{folder} has to be outside the scratch folders")
   }
 
-  var path =
-    route_from(io.real_path("."), folder.display()).end else fail io.error(folder, :invalid)
+  spelled = folder.display()
+  start = if spelled.starts_with("/") { "/" } else { io.real_path(".") }
+  var path = route_from(start, spelled).end else fail io.error(folder, :invalid)
   while path != "/" {
     if is_shot_folder(path) {
       fail error.other("{folder} has to be outside {path}, which is another shot's folder")

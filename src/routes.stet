@@ -11,11 +11,10 @@ data Step { folder: Text, name: Text }
 // There's no `end` if the links go in a circle.
 data Route { steps: List<Step>, end: Text? }
 
-// Follows `path` from the folder `start`. A name that's missing is taken for a folder that's yet
-// to be made.
+// Follows the names in `path` from the folder `start`. One that's missing is taken for a folder
+// that's yet to be made.
 fn route_from(start: Str, path: Str) -> Route {
-  var at: Text = if path.starts_with("/") { "/" } else { start }
-  var ahead = names_in(path).reversed(), steps = List<Step>(), links = 0
+  var at: Text = start, ahead = names_in(path).reversed(), steps = List<Step>(), links = 0
   while ahead.pop() is some(name) {
     if name == ".." {
       at = parent_of(at)

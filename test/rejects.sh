@@ -80,3 +80,10 @@ expect_refusal --rejects review/bad
 for folder in notes.txt shot shot/bad dangling dangling/bad shot.racer/scratch/bad /proc; do
   expect_refusal --check "$check" --rejects $folder
 done
+
+# Rejects are still kept once the folder that the run started in is gone.
+mkdir launch
+env -C launch "$PROGRAM" --shot ../late --frames 1 --name f.##.x --slots 1 --retries 0 \
+  --render 'rmdir "$LAUNCH_DIR"; echo black > "$OUTPUT"' --check false --rejects ../late-bad &
+expect_exit $! 1
+grep -qx black late-bad/f.01.x
