@@ -3,20 +3,14 @@
 set -eu
 . "$(dirname "$0")/helpers.sh"
 
-# Renders with the rest of the arguments, and checks that the exit code is $1.
-run() {
-  expected=$1
-  shift
-  "$PROGRAM" --name f.##.x --slots 1 --retry-delay 0s "$@" > report 2> log &
-  expect_exit $! "$expected"
-}
+common_options='--name f.##.x --slots 1 --retry-delay 0s'
 
 # Rejects can't go in another shot's folder.
 mkdir v1 v1.racer
 echo good > v1/f.01.x
 touch v1.racer/timings
 for folder in v1 v1/review/bad; do
-  run 2 --shot v2 --frames 1-1 --retries 0 --render 'echo black > "$OUTPUT"' --check false \
+  expect_run 2 --shot v2 --frames 1-1 --retries 0 --render 'echo black > "$OUTPUT"' --check false \
     --rejects $folder
   grep -q -e --rejects log
   test "$(ls -A v1) $(cat v1/f.01.x)" = 'f.01.x good'
@@ -26,12 +20,12 @@ done
 mkdir held bad
 echo fine > bad/f.01.x
 ln -s ../bad/f.01.x held/f.02.x
-run 0 --shot held --frames 1-2 --retries 1 --check 'grep -qx fine "$OUTPUT"' --rejects bad \
+expect_run 0 --shot held --frames 1-2 --retries 1 --check 'grep -qx fine "$OUTPUT"' --rejects bad \
   --render 'if [ $ROUND = 1 ]; then echo black; else cat "$LAUNCH_DIR/held/f.02.x"; fi > "$OUTPUT"'
 grep -q "frame1-round1: couldn't keep its reject" log
 test "$(cat held/* | xargs)" = 'fine fine'
 test ! -e held.racer/scratch
-if grep Rejects report; then exit 1; fi
+expect_no Rejects report
 
 # That goes for names that aren't UTF-8 too, and for a link that only a reject would complete.
 odd=$(printf 'caf\351')
@@ -39,10 +33,10 @@ mkdir "$odd"
 ln -s "$PWD/$odd/bad/f.01.x" "$odd/hop$odd"
 mkdir -p "$odd/shot/f.09.x"
 ln -s "../../hop$odd" "$odd/shot/f.09.x/$odd"
-run 1 --shot "$odd/shot" --frames 1-2 --retries 0 --render 'echo black > "$OUTPUT"' --check false \
-  --rejects "$odd/bad"
+expect_run 1 --shot "$odd/shot" --frames 1-2 --retries 0 --render 'echo black > "$OUTPUT"' \
+  --check false --rejects "$odd/bad"
 test "$(ls -A "$odd/bad")" = f.02.x
-run 2 --shot v2 --frames 1 --render true --check false --rejects "$odd/shot/bad"
+expect_run 2 --shot v2 --frames 1 --render true --check false --rejects "$odd/shot/bad"
 
 # An output that shares a file with a cache would change with it, so it fails, and isn't a reject.
 linking='
@@ -50,17 +44,17 @@ linking='
   if [ $FRAME = 1 ]; then ln "$LAUNCH_DIR/cache" "$OUTPUT"
   else mkdir "$OUTPUT"; ln "$LAUNCH_DIR/cache" "$OUTPUT/beauty"; fi'
 for options in '' '--check false --rejects linked-bad'; do
-  run 1 --shot linked --frames 1-2 --retries 0 --render "$linking" $options
+  expect_run 1 --shot linked --frames 1-2 --retries 0 --render "$linking" $options
   test "$(grep -c 'hard link' log) $(grep -c 'hard link' report)" = '2 2'
   test -z "$(ls -A linked)"
 done
 test -z "$(ls -A linked-bad)"
 
 # So does one that its check links to.
-run 1 --shot linked --frames 1 --retries 0 --render 'echo ok > "$OUTPUT"' \
+expect_run 1 --shot linked --frames 1 --retries 0 --render 'echo ok > "$OUTPUT"' \
   --check 'ln "$OUTPUT" "$LAUNCH_DIR/proxy"'
 grep -q 'hard link' log
 
 # A frame that's already there counts, however many names it has.
 ln cache linked/f.01.x
-run 0 --shot linked --frames 1 --render false
+expect_run 0 --shot linked --frames 1 --render false

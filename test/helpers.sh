@@ -1,5 +1,34 @@
 # What the scripts in this folder share.
 
+top=$PWD
+
+# A script may set these for `expect_run`: options that all of its runs have, a command to run them
+# under, and the seconds after which a run counts as held up, or 0 for no limit.
+common_options=
+run_under=
+run_limit=40
+
+# Runs the program with the rest of the arguments, and checks that its exit code is $1. What it
+# prints goes to the files `report` and `log`.
+expect_run() {
+  expected=$1
+  shift
+  timeout $run_limit $run_under "$PROGRAM" $common_options "$@" > report 2> log &
+  expect_exit $! "$expected"
+}
+
+# Moves to a new folder, $1, so that a case doesn't meet the files of an earlier one.
+begin_case() {
+  mkdir "$top/$1"
+  cd "$top/$1"
+}
+
+# Checks that no line of the file $2 has the text $1.
+expect_no() {
+  test -f "$2"
+  if grep -e "$1" "$2"; then echo "$2 shouldn't say that"; exit 1; fi
+}
+
 # Runs a command until it succeeds, for up to 30 seconds.
 eventually() {
   for _ in $(seq 300); do
@@ -31,12 +60,3 @@ expect_exit() {
   wait "$1" || code=$?
   test $code = "$2" || { echo "it exited with $code, and not with $2"; exit 1; }
 }
-
-# Renders a shot in a new folder, $1, with the rest of the arguments. A run that's held up fails.
-race_in() (
-  mkdir "$1"
-  cd "$1"
-  shift
-  timeout 40 "$PROGRAM" --shot shot --name f.##.x --patience 1s --retries 0 --retry-delay 0s "$@" \
-    > report 2> log
-)

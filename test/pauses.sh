@@ -3,6 +3,8 @@
 set -eu
 . "$(dirname "$0")/helpers.sh"
 
+common_options='--shot shot --name f.##.x --patience 1s --retries 0 --retry-delay 0s'
+
 # Returns a render whose first frame stops the runner for $1 seconds.
 pausing_for() {
   echo '
@@ -16,15 +18,18 @@ pausing_for() {
     echo ok > "$OUTPUT"'
 }
 
-race_in hang --frames 1-2 --slots 2 --hang-limit 4s --render "$(pausing_for 5)" \
+begin_case hang
+expect_run 0 --frames 1-2 --slots 2 --hang-limit 4s --render "$(pausing_for 5)" \
   --check 'timeout 2 sha1sum /dev/zero; test -s "$OUTPUT"'
 
-race_in timeout --frames 1-2 --slots 2 --timeout 5s --render "$(pausing_for 6)" \
+begin_case timeout
+expect_run 0 --frames 1-2 --slots 2 --timeout 5s --render "$(pausing_for 6)" \
   --check 'sleep 1.5; test -s "$OUTPUT"'
-grep -q 'the slowest was . at 0:00:0[1-4]' timeout/report
+grep -q 'the slowest was . at 0:00:0[1-4]' report
 
 # Ctrl-Z and `fg` signal the runner's whole process group. `timeout` gives it a group of its own, as
 # a terminal's shell would. Frame 3 really hangs.
+begin_case terminal
 timeout 60 "$PROGRAM" --shot shot --frames 1-3 --name f# --slots 3 --hang-limit 6s --retries 0 \
   --check 'timeout 2 sha1sum /dev/zero; test -s "$OUTPUT"' --render '
     touch "$LAUNCH_DIR/started$FRAME"

@@ -7,9 +7,7 @@ set -eu
 mkdir -p shot/f.03.x
 echo old > shot/f.01.x
 touch shot/f.02.x shot/f.03.x/beauty
-"$PROGRAM" --shot shot --frames 1-5 --name f.##.x --slots 2 --render 'echo ok > "$OUTPUT"' \
-  > report 2> log &
-expect_exit $! 1
+expect_run 1 --shot shot --frames 1-5 --name f.##.x --slots 2 --render 'echo ok > "$OUTPUT"'
 test "$(head -n 1 log)" = 'Placeholders: 2-3'
 test "$(cat shot/f.0[1245].x shot/f.03.x/* | xargs)" = 'old ok ok'
 
@@ -50,9 +48,8 @@ done
 
 contents() { ls -lRi --full-time wrapped store; }
 before=$(contents)
-"$PROGRAM" --shot wrapped --frames 1-49 --name f# --slots 2 \
-  --render 'touch "$LAUNCH_DIR/rendered"' > report 2> log &
-expect_exit $! 1
+expect_run 1 --shot wrapped --frames 1-49 --name f# --slots 2 \
+  --render 'touch "$LAUNCH_DIR/rendered"'
 test ! -e rendered
 test "$(contents)" = "$before"
 grep -qx 'Placeholders: 8-49' log

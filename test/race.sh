@@ -4,7 +4,7 @@ set -eu
 . "$(dirname "$0")/helpers.sh"
 
 # Frame 2 hangs with half an output. It ignores SIGTERM, and has a helper in a session of its own.
-"$PROGRAM" --shot stuck --frames 1-3 --name f# --slots 2 --patience 1s --render '
+expect_run 0 --shot stuck --frames 1-3 --name f# --slots 2 --patience 1s --render '
   echo "top $DUPLICATE" > "$OUTPUT"
   if [ "$FRAME$DUPLICATE" = 20 ]; then
     trap "" TERM
@@ -21,7 +21,7 @@ test ! -e stuck.racer/scratch
 expect_gone losers
 
 # Frames 3 and 4 are heavy, and do their work in a detached helper while their own shell sleeps.
-"$PROGRAM" --shot heavy --frames 1-4 --name f# --slots 6 --patience 2s --render '
+expect_run 0 --shot heavy --frames 1-4 --name f# --slots 6 --patience 2s --render '
   if [ "$FRAME" -ge 3 ]; then
     (setsid timeout 7 sh -c "while :; do :; done" &)
     sleep 7
@@ -29,19 +29,19 @@ expect_gone losers
     timeout 0.3 sh -c "while :; do :; done"
     sleep 0.7
   fi
-  echo "$DUPLICATE" > "$OUTPUT"' 2> heavy.log
-if grep raced heavy.log; then exit 1; fi
+  echo "$DUPLICATE" > "$OUTPUT"'
+expect_no raced log
 
 # Both rivals wait for each other, and then exit together, with outputs of several files.
-"$PROGRAM" --shot tie --frames 1-2 --name f# --slots 2 --patience 1s --render '
+expect_run 0 --shot tie --frames 1-2 --name f# --slots 2 --patience 1s --render '
   mkdir "$OUTPUT"
   for pass in beauty depth; do echo "$DUPLICATE" > "$OUTPUT/$pass"; done
   if [ "$FRAME" = 2 ]; then
     gate=$LAUNCH_DIR/gate
     if [ "$DUPLICATE" = 0 ]; then mkfifo "$gate"; cat "$gate"; else : > "$gate"; fi
-  fi' 2> tie.log
+  fi'
 cmp tie/f2/beauty tie/f2/depth
-test "$(grep -c 'frame2.*done' tie.log) $(grep -c 'frame2.*lost' tie.log)" = '1 1'
+test "$(grep -c 'frame2.*done' log) $(grep -c 'frame2.*lost' log)" = '1 1'
 
 # A runner that's killed takes its processes with it, and the next run sweeps up and carries on.
 "$PROGRAM" --shot killed --frames 1-2 --name f# --slots 1 --render '

@@ -3,72 +3,72 @@
 set -eu
 . "$(dirname "$0")/helpers.sh"
 
+common_options='--shot shot --name f.##.x --slots 2 --retry-delay 0s'
 check='grep -rq good "$OUTPUT"'
 
-# Renders with the rest of the arguments, and checks that the exit code is $1.
-run() {
-  expected=$1
-  shift
-  "$PROGRAM" --shot shot --name f.##.x --slots 2 --retry-delay 0s "$@" > report 2> log &
-  expect_exit $! "$expected"
-  test ! -e shot.racer/scratch
-}
-
+expect_swept() { test ! -e shot.racer/scratch; }
 expect_names() { test "$(ls -A "$1" | xargs)" = "$2"; }
 
 # The latest reject stays, even if its frame succeeds. A failed render leaves none.
-run 1 --frames 1-4 --check "$check" --rejects review/bad --render '
+expect_run 1 --frames 1-4 --check "$check" --rejects review/bad --render '
   case $FRAME.$ROUND in
     2.*|3.1) echo "black $ROUND" > "$OUTPUT";;
     4.*) echo half > "$OUTPUT"; exit 1;;
     *) echo good > "$OUTPUT";;
   esac'
+expect_swept
 grep -qx 'Rejects kept: 2-3' report
 expect_names review/bad 'f.02.x f.03.x'
 test "$(cat review/bad/* | xargs)" = 'black 3 black 1'
 
 # A folder replaces a file, and then another folder, whose passes go with it.
 echo mine > review/bad/notes.txt
-run 1 --frames 1-3 --retries 1 --check "$check" --rejects review/bad \
+expect_run 1 --frames 1-3 --retries 1 --check "$check" --rejects review/bad \
   --render 'mkdir "$OUTPUT"; echo black > "$OUTPUT/pass$ROUND"; echo junk > junk'
+expect_swept
 grep -qx 'Rejects kept: 2' report
 expect_names review/bad 'f.02.x f.03.x notes.txt'
 expect_names review/bad/f.02.x pass2
 test "$(cat review/bad/f.03.x review/bad/notes.txt | xargs)" = 'black 1 mine'
 
 # A check that crashes has failed by itself. This time a file replaces the folder.
-run 1 --frames 2 --retries 0 --check 'kill -KILL $$' --rejects review/bad \
+expect_run 1 --frames 2 --retries 0 --check 'kill -KILL $$' --rejects review/bad \
   --render 'echo garbled > "$OUTPUT"'
+expect_swept
 grep -qx garbled review/bad/f.02.x
 
 # One that fails because it's told to stop hasn't.
-run 1 --frames 2 --retries 0 --timeout 1s --check 'trap "exit 1" TERM; sleep 100 & wait' \
+expect_run 1 --frames 2 --retries 0 --timeout 1s --check 'trap "exit 1" TERM; sleep 100 & wait' \
   --rejects review/bad --render 'echo unchecked > "$OUTPUT"'
+expect_swept
 grep -qx garbled review/bad/f.02.x
-grep -q Rejects report && exit 1
+expect_no Rejects report
 
 # A duplicate's reject is kept, here by way of a link.
 rm -r shot shot.racer review/bad
 ln -s review linked
-run 0 --frames 1-4 --patience 1s --retries 0 --timeout 40s --check "$check" --rejects linked/bad/ \
-  --render '
+expect_run 0 --frames 1-4 --patience 1s --retries 0 --timeout 40s --check "$check" \
+  --rejects linked/bad/ --render '
     case $FRAME.$DUPLICATE in
       3.0) sleep 5; until [ -e "$LAUNCH_DIR/review/bad/f.03.x" ]; do sleep 1; done;;
       3.1) echo "black duplicate" > "$OUTPUT"; exit 0;;
     esac
     echo good > "$OUTPUT"'
+expect_swept
 grep -qx 'Rejects kept: 3' report
 expect_names review/bad f.03.x
 test "$(cat review/bad/f.03.x shot/f.03.x | xargs)" = 'black duplicate good'
 
 # A reject that can't be kept is swept, and the run goes on.
-run 0 --frames 5 --check "$check" --rejects gone --render '
+expect_run 0 --frames 5 --check "$check" --rejects gone --render '
   if rmdir "$LAUNCH_DIR/gone"; then echo black; else echo good; fi > "$OUTPUT"'
+expect_swept
 grep -q "frame5-round1: couldn't keep its reject" log
-grep -q Rejects report && exit 1
+expect_no Rejects report
 
 expect_refusal() {
-  run 2 --frames 6 --render 'touch "$LAUNCH_DIR/rendered"' "$@"
+  expect_run 2 --frames 6 --render 'touch "$LAUNCH_DIR/rendered"' "$@"
+  expect_swept
   grep -q -e --rejects log
   test ! -e rendered
   expect_names shot 'f.01.x f.02.x f.03.x f.04.x f.05.x'

@@ -3,17 +3,12 @@
 set -eu
 . "$(dirname "$0")/helpers.sh"
 
-# Renders the shot $1, with the rest of the arguments. A run that's held up is ended, and fails.
-race() {
-  shot=$1
-  shift
-  timeout 40 "$PROGRAM" --shot "$shot" --name f.##.x --patience 1s "$@" > report 2> log
-}
+common_options='--name f.##.x --patience 1s'
 
 expect_duplicate_won() { grep -Eq "^ +$1 +1 +duplicate .* done$" report; }
 
 # Frame 3 spins, and its first duplicate fails.
-race flaky --frames 1-5 --slots 3 --retries 1 --retry-delay 0s --render '
+expect_run 0 --shot flaky --frames 1-5 --slots 3 --retries 1 --retry-delay 0s --render '
   if [ $FRAME = 3 ]; then
     if [ $DUPLICATE = 0 ]; then while :; do :; done; elif mkdir "$LAUNCH_DIR/once"; then exit 1; fi
   fi
@@ -22,7 +17,7 @@ grep -q raced log
 expect_duplicate_won 3
 
 # Frames 3 and 4 both spin.
-race pair --frames 1-6 --slots 4 --render '
+expect_run 0 --shot pair --frames 1-6 --slots 4 --render '
   case $FRAME.$DUPLICATE in 3.0|4.0) while :; do :; done;; esac
   echo ok > "$OUTPUT"'
 grep -q raced log
@@ -31,16 +26,16 @@ expect_duplicate_won 4
 
 # An explosion looks the same at first, and has at most one frame rendered twice.
 : > twice
-race explosion --frames 1-6 --slots 6 --render '
+expect_run 0 --shot explosion --frames 1-6 --slots 6 --render '
   if [ $DUPLICATE = 1 ]; then echo $FRAME >> "$LAUNCH_DIR/twice"; fi
   case $FRAME in 3|4|5) timeout 4 sh -c "while :; do :; done";; esac
   echo ok > "$OUTPUT"'
 test "$(wc -l < twice)" -le 1
 
 # Frame 3 fails, and then spins in the next run, where it's the only frame.
-race rerun --frames 1-5 --slots 2 --retries 0 --render 'test $FRAME != 3 && echo ok > "$OUTPUT"' &
-expect_exit $! 1
-race rerun --frames 1-5 --slots 2 --render '
+expect_run 1 --shot rerun --frames 1-5 --slots 2 --retries 0 \
+  --render 'test $FRAME != 3 && echo ok > "$OUTPUT"'
+expect_run 0 --shot rerun --frames 1-5 --slots 2 --render '
   if [ $DUPLICATE = 0 ]; then while :; do :; done; fi
   echo ok > "$OUTPUT"'
 grep -q raced log

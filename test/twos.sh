@@ -3,10 +3,12 @@
 set -eu
 . "$(dirname "$0")/helpers.sh"
 
-race_in twos --frames 1-8 --slots 4 --race-slots 3 --check 'test ! -e "$LAUNCH_DIR/twice"' \
+common_options='--shot shot --name f.##.x --patience 1s --retries 0 --retry-delay 0s'
+
+expect_run 0 --frames 1-8 --slots 4 --race-slots 3 --check 'test ! -e "$LAUNCH_DIR/twice"' \
   --render '
   if [ $DUPLICATE = 1 ]; then touch "$LAUNCH_DIR/twice"; fi
   case $FRAME in 3|5|7) t=4;; *) t=0.3;; esac
   timeout $t sh -c "while :; do :; done"
   echo ok > "$OUTPUT"'
-if grep raced twos/log; then exit 1; fi
+expect_no raced log
