@@ -58,3 +58,10 @@ grep -q 'hard link' log
 # A frame that's already there counts, however many names it has.
 ln cache linked/f.01.x
 expect_run 0 --shot linked --frames 1 --render false
+
+# A reject doesn't take the place of another shot's folder that has its name.
+common_options='--name v# --slots 1 --retry-delay 0s'
+expect_run 0 --shot shot --frames=1-1 --retries 1 --rejects . --check 'grep -qx good "$OUTPUT"' \
+  --render 'if [ $ROUND = 1 ]; then echo black; else cat "$LAUNCH_DIR/v1/f.01.x"; fi > "$OUTPUT"'
+grep -q "couldn't keep its reject" log
+test "$(ls -A v1) $(cat v1/f.01.x)" = 'f.01.x good'

@@ -20,6 +20,16 @@ test "$(ls -A stuck | xargs)" = 'f1 f2 f3'
 test ! -e stuck.racer/scratch
 expect_gone losers
 
+# A frame that sleeps is called stalled. Its duplicate only succeeds if it's ten steps nicer.
+expect_run 0 --shot asleep --frames=1-3 --name f.##.x --slots 2 --retry-delay 0s --retries 0 \
+  --patience 1s --render '
+  case $FRAME.$DUPLICATE in
+    2.0) nice -n 10 nice > "$LAUNCH_DIR/low"; sleep 6; exit 1;;
+    2.1) test $(nice) = $(cat "$LAUNCH_DIR/low") || exit 1;;
+  esac
+  echo ok > "$OUTPUT"'
+grep -q stalled log
+
 # Frames 3 and 4 are heavy, and do their work in a detached helper while their own shell sleeps.
 expect_run 0 --shot heavy --frames 1-4 --name f# --slots 6 --patience 2s --render '
   if [ "$FRAME" -ge 3 ]; then

@@ -1,5 +1,6 @@
 #!/bin/sh
-# Tests the built program, $PROGRAM, with real processes. It runs in an empty folder.
+# Looks at where the built program, $PROGRAM, runs an attempt, and at the ways that one can fail.
+# It runs in an empty folder.
 set -eu
 . "$(dirname "$0")/helpers.sh"
 
@@ -36,3 +37,34 @@ test ! -e stopped/f1
 expect_run 1 --shot colored --frames 1 --name f# --slots 1 --retries 0 \
   --render "printf '\033[31mERROR: no license\033[0m\n\033[0m\n'; exit 1"
 grep -q 'last said: ERROR: no license$' report
+
+common_options='--shot shot --frames=1-1 --name f.##.x --slots 1 --retry-delay 0s'
+
+expect_no_frame() { test -z "$(ls -A shot)"; }
+
+# A render that spins is stopped at the timeout, and its retry is kept.
+begin_case timeout
+expect_run 0 --retries 1 --timeout 1s \
+  --render 'if [ $ROUND = 1 ]; then while :; do :; done; fi; echo ok > "$OUTPUT"'
+grep -q -e --timeout log
+
+# The outcome names the hang limit, which works even when the patience is longer.
+begin_case hang
+expect_run 1 --retries 0 --hang-limit 1s \
+  --render 'echo half > "$OUTPUT"; trap "exit 0" TERM; sleep 30 & wait'
+grep -q -e --hang-limit log
+expect_no_frame
+
+# With no check, the outcome blames a helper that had to be killed.
+begin_case helpers
+expect_run 1 --retries 0 --render 'echo half > "$OUTPUT"; setsid sleep 30 &'
+grep -q helpers log
+expect_no_frame
+
+# A missing output, an empty one, a link and a bad exit code each use up a round.
+begin_case flaws
+expect_run 1 --retries 3 --render '
+  echo ok > real
+  case $ROUND in 1) ;; 2) : > "$OUTPUT";; 3) ln -s real "$OUTPUT";; 4) exit 7;; esac'
+grep -q frame1-round4 log
+expect_no_frame
