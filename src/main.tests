@@ -1,4 +1,3 @@
-// These tests run the real main on a simulated machine, where fake_renderer.tests plays the shell.
 import exec
 import server/scenarios {
   CommandResult, HostProcess, becomes_true, main_host, power_loss, read_file, remove_file,
@@ -6,46 +5,15 @@ import server/scenarios {
 }
 import sim
 import unix
-import ./fake_renderer { fake_shell }
-
-fn with_workstation(scene: fn()) {
-  scenarios.run(
-    main,
-    autostart: false,
-    files: [("/proc/meminfo", "MemAvailable: 500 kB\n")],
-    other_programs: fake_shell,
-    scene,
-  )
+import ./whole_runs/workstation {
+  attempts_that, is_swept, paths_with, raced_frames, run_shot, saved_report, seconds_until_race,
+  start_race, start_shot, winners, with_workstation,
 }
-
-fn command(options: Str) -> Text { "--shot shot --name f# {options}" }
-fn race(options: Str) -> CommandResult { run_command(command(options)) }
-
-fn paths_with(part: Str) -> List<Text> {
-  main_host().edit_disk(disk => disk.files.keys().filter(path => path.contains(part)))
-}
-
-// Returns the attempt that each file in the shot folder came from, and checks that each is whole.
-fn winners() -> Text {
-  paths_with("shot/")
-    .sorted()
-    .map(path => {
-      contents = read_file(path) else panic("it was just listed")
-      attempt = contents.cut(' ').0
-      expect contents == "{attempt} top, {attempt} bottom"
-      copy attempt
-    })
-    .join(" ")
-}
-
-fn saved_report() -> Text? { read_file(try paths_with("/report.txt").first()) }
-
-fn is_swept() -> Bool { paths_with("/scratch/").is_empty() }
 
 test "frames are rendered as many at a time as there are slots" with scenarios {
   with_workstation(() => {
     started = Clock.monotonic()
-    expect race("--frames 1-5 --slots 2 --render 10").exit_code == 0
+    expect run_shot("--frames 1-5 --slots 2 --render 10").exit_code == 0
     expect 30s <= Clock.monotonic() - started < 31s
     expect winners() == "1.1 2.1 3.1 4.1 5.1" and is_swept()
   })
@@ -53,7 +21,7 @@ test "frames are rendered as many at a time as there are slots" with scenarios {
 
 test "a failing frame is retried, and doesn't hold up the others" with scenarios {
   with_workstation(() => {
-    result = race("--frames 1-4 --slots 1 --render 10,1.1=fail,2=fail,3=nothing")
+    result = run_shot("--frames 1-4 --slots 1 --render 10,1.1=fail,2=fail,3=nothing")
     expect result.exit_code == 1 and winners() == "1.2 4.1" and is_swept()
     expect result.stderr.count("the render exited with 3") == 4
     expect result.stderr.count("wrote nothing to $OUTPUT") == 3
@@ -62,7 +30,7 @@ test "a failing frame is retried, and doesn't hold up the others" with scenarios
 
 test "a frame that fails the check stays out of the shot folder" with scenarios {
   with_workstation(() => {
-    result = race("--frames 1-3 --slots 2 --render 10,1.1=black,2=black --check check")
+    result = run_shot("--frames 1-3 --slots 2 --render 10,1.1=black,2=black --check check")
     expect result.exit_code == 1 and winners() == "1.2 3.1" and is_swept()
     expect result.stderr.count("the check exited with 1") == 4
   })
@@ -72,9 +40,9 @@ test "whatever fails, the shot folder has whole frames, and another run complete
     with scenarios {
   with_workstation(() => {
     options = "--frames 1-2 --slots 2 --render 2 --check check --retry-delay 1s"
-    _ = simulate(() => race(options))
+    _ = simulate(() => run_shot(options))
     before = winners()
-    expect race(options).exit_code == 0 and is_swept()
+    expect run_shot(options).exit_code == 0 and is_swept()
     expect winners().words().count() == 2 and before.words().all(kept => winners().contains(kept))
   })
 }
@@ -82,14 +50,14 @@ test "whatever fails, the shot folder has whole frames, and another run complete
 test "a frame that's in the shot folder is left alone" with scenarios {
   with_workstation(() => {
     write_file("shot/f2", "old top, old bottom")
-    expect race("--frames 1-3 --slots 2 --render 10,2=hang").exit_code == 0
+    expect run_shot("--frames 1-3 --slots 2 --render 10,2=hang").exit_code == 0
     expect winners() == "1.1 old 3.1"
   })
 }
 
 test "Ctrl-C stops and sweeps the attempts, and keeps the finished frames" with scenarios {
   with_workstation(() => {
-    process = start_command(command("--frames 1-9 --slots 2 --render 10"))
+    process = start_shot("--frames 1-9 --slots 2 --render 10")
     wait(15s)
     process.signal(:int)
     expect process.wait_for_exit(5s) == 130
@@ -104,13 +72,13 @@ test "Ctrl-C stops and sweeps the attempts, and keeps the finished frames" with 
 test "options that make no sense are refused" with scenarios {
   with_workstation(() => {
     options = each("--frames 2-1 --slots 1", "--frames 1 --slots 0", "--slots 1")
-    expect race("{options} --render 10").exit_code == 2 and winners() == ""
+    expect run_shot("{options} --render 10").exit_code == 2 and winners() == ""
   })
 }
 
 test "a duplicate beats a frame that hangs or spins, and the loser is swept away" with scenarios {
   with_workstation(() => {
-    result = race("--frames 1-6 --slots 2 --render 10,2.1={each("hang", "spin")} --check check")
+    result = run_shot("--frames 1-6 --slots 2 --render 10,2.1={each("hang", "spin")} --check check")
     expect result.exit_code == 0 and winners() == "1.1 2.1d 3.1 4.1 5.1 6.1" and is_swept()
     expect result.stderr.contains("frame2-round1: lost the race")
     expect Exec.start_settings.count(start => start.priority == 10) == 2  // Its render and check.
@@ -121,7 +89,8 @@ test "one rival wins and the other loses, however close they finish" with scenar
   with_workstation(() => {
     // The duplicate starts after about 41 seconds.
     seconds = each(49..=54)
-    result = race("--frames 1-2 --slots 2 --render 10,2.1={seconds} {each("", "--check check")}")
+    result =
+      run_shot("--frames 1-2 --slots 2 --render 10,2.1={seconds} {each("", "--check check")}")
     expect result.stderr.contains("being raced") and result.stderr.count("lost the race") == 1
     expect result.exit_code == 0 and result.stderr.count(": done") == 2 and is_swept()
     expect winners() is "1.1 2.1" | "1.1 2.1d"
@@ -133,7 +102,7 @@ test "one rival wins and the other loses, however close they finish" with scenar
 test "a duplicate that finishes first but fails the check doesn't stop the original"
     with scenarios {
   with_workstation(() => {
-    result = race("--frames 1-2 --slots 2 --render 10,2.1=100,2.1d=black --check check")
+    result = run_shot("--frames 1-2 --slots 2 --render 10,2.1=100,2.1d=black --check check")
     expect result.exit_code == 0 and winners() == "1.1 2.1"
     expect result.stderr.count("being raced") == 2  // After about 41 and 72 seconds.
   })
@@ -141,7 +110,8 @@ test "a duplicate that finishes first but fails the check doesn't stop the origi
 
 test "an explosion isn't rendered twice, even with slots to spare" with scenarios {
   with_workstation(() => {
-    result = race("--frames 1-8 --slots {each(2, 3, 8, 16)} --render 10,4=200,5=260,6=300,7=240")
+    result =
+      run_shot("--frames 1-8 --slots {each(2, 3, 8, 16)} --render 10,4=200,5=260,6=300,7=240")
     expect result.exit_code == 0 and not result.stderr.contains("being raced")
   })
 }
@@ -149,7 +119,7 @@ test "an explosion isn't rendered twice, even with slots to spare" with scenario
 test "nor is an explosion whose time goes to the GPU" with scenarios {
   with_workstation(() => {
     plans = "10,4=gpu200,5=gpu260,6=gpu300,7=gpu240"
-    result = race("--frames 1-8 --slots {each(4, 8, 16)} --render {plans}")
+    result = run_shot("--frames 1-8 --slots {each(4, 8, 16)} --render {plans}")
     expect result.exit_code == 0 and not result.stderr.contains("being raced")
   })
 }
@@ -161,7 +131,7 @@ test "nor is an effect on twos" with scenarios {
     kind = each("", "gpu")
     for frame in 3..24 by 2 { plans += ",{frame}={kind}{12 + frame % 5}" }
     options = "--frames 1-24 --slots {each(2, 3, 8)} --race-slots 1 --patience 1s"
-    result = race("{options} --render {plans}")
+    result = run_shot("{options} --render {plans}")
     expect result.exit_code == 0 and raced_frames(result.stderr) == ""
   })
 }
@@ -169,7 +139,7 @@ test "nor is an effect on twos" with scenarios {
 test "a frame that crawls alone is raced, and so is one that hangs in an explosion" with scenarios {
   with_workstation(() => {
     plans = each("10,4.1=gpu900", "10,3=gpu200,4=gpu200,5=gpu200,4.1=hang")
-    result = race("--frames 1-6 --slots 8 --render {plans}")
+    result = run_shot("--frames 1-6 --slots 8 --render {plans}")
     expect result.stderr.count("being raced") == 1 and winners() == "1.1 2.1 3.1 4.1d 5.1 6.1"
   })
 }
@@ -177,7 +147,7 @@ test "a frame that crawls alone is raced, and so is one that hangs in an explosi
 test "a stuck frame is raced in a free slot while another waits for its retry" with scenarios {
   with_workstation(() => {
     plans = "10,1.1=fail,3.1=hang"
-    result = race("--frames 1-4 --slots {each(3, 8)} --retry-delay 1h --render {plans}")
+    result = run_shot("--frames 1-4 --slots {each(3, 8)} --retry-delay 1h --render {plans}")
     expect result.exit_code == 0 and winners() == "1.2 2.1 3.1d 4.1"
   })
 }
@@ -185,22 +155,15 @@ test "a stuck frame is raced in a free slot while another waits for its retry" w
 test "whatever fails during a race, each frame is whole and from one attempt" with scenarios {
   with_workstation(() => {
     options = "--frames 1-2 --slots 2 --patience 1s --retries 0 --render 1"
-    _ = simulate(() => race("{options},2.1=6"))
+    _ = simulate(() => run_shot("{options},2.1=6"))
     before = winners()
-    expect race(options).exit_code == 0 and is_swept()
+    expect run_shot(options).exit_code == 0 and is_swept()
     expect winners().words().count() == 2 and before.words().all(kept => winners().contains(kept))
   })
 }
 
-// Frame 2 hangs. Its duplicate starts after about 43 seconds, renders for 10 and is checked for 1.
-fn start_race() -> HostProcess {
-  process = start_command(command("--frames 1-2 --slots 2 --render 10,2.1=hang --check check"))
-  expect becomes_true(1m, () => process.stderr().contains("being raced"))
-  process
-}
-
 fn expect_rerun_completes() {
-  expect race("--frames 1-2 --slots 2 --render 1").exit_code == 0 and is_swept()
+  expect run_shot("--frames 1-2 --slots 2 --render 1").exit_code == 0 and is_swept()
   expect winners() == "1.1 2.1"
 }
 
@@ -232,7 +195,7 @@ test "after a kill or a power cut in a race, neither rival's output is ever publ
 test "a second run is refused during a race, and doesn't disturb it" with scenarios {
   with_workstation(() => {
     process = start_race()
-    second = race("--frames 1-2 --slots 2 --render 1")
+    second = run_shot("--frames 1-2 --slots 2 --render 1")
     expect second.exit_code == 2 and second.stderr.contains("another run is rendering")
     expect process.wait_for_exit(1m) == 0 and winners() == "1.1 2.1d" and is_swept()
   })
@@ -240,7 +203,7 @@ test "a second run is refused during a race, and doesn't disturb it" with scenar
 
 test "a hung frame is retried even if no slot is ever spare" with scenarios {
   with_workstation(() => {
-    result = race("--frames 1-2 --slots 1 --hang-limit 2m --render 10,1.1=hang,2=300")
+    result = run_shot("--frames 1-2 --slots 1 --hang-limit 2m --render 10,1.1=hang,2=300")
     expect result.exit_code == 0 and winners() == "1.2 2.1" and is_swept()
   })
 }
@@ -251,7 +214,7 @@ test "a hung attempt is stopped soon after the hang limit, whatever the patience
     (patience, limit) = (each(1s, 30s, 7m, 2h), each(5s, 2m, 30m))
     options = "--patience {patience.seconds()}s --hang-limit {limit.seconds()}s"
     started = Clock.monotonic()
-    result = race("--frames 1 --slots 1 --retries 0 {options} --render hang")
+    result = run_shot("--frames 1 --slots 1 --retries 0 {options} --render hang")
     expect result.stderr.contains("used no processor time")
     expect limit <= Clock.monotonic() - started <= limit + min(limit, 1m) + 5s
   })
@@ -259,7 +222,7 @@ test "a hung attempt is stopped soon after the hang limit, whatever the patience
 
 test "a frame that hangs every time is given up, so that the run ends" with scenarios {
   with_workstation(() => {
-    result = race("--frames 1-3 --slots 2 --hang-limit 2m --retries 1 --render 10,2=hang")
+    result = run_shot("--frames 1-3 --slots 2 --hang-limit 2m --retries 1 --render 10,2=hang")
     expect result.exit_code == 1 and winners() == "1.1 3.1" and is_swept()
     expect result.stderr.count("used no processor time") == 4
   })
@@ -267,7 +230,7 @@ test "a frame that hangs every time is given up, so that the run ends" with scen
 
 test "a frame that spins is stopped at the timeout" with scenarios {
   with_workstation(() => {
-    result = race("--frames 1 --slots 1 --timeout 1m --render 59,1.1=spin")
+    result = run_shot("--frames 1 --slots 1 --timeout 1m --render 59,1.1=spin")
     expect result.exit_code == 0 and winners() == "1.2"
   })
 }
@@ -276,7 +239,7 @@ test "the morning report says what's missing, and what became of each troubled f
     with scenarios {
   with_workstation(() => {
     write_file("shot/f1", "old top, old bottom")
-    result = race("--frames 1-6 --slots 2 --retries 1 --render 10,3.1=hang,4=fail,6=15")
+    result = run_shot("--frames 1-6 --slots 2 --retries 1 --render 10,3.1=hang,4=fail,6=15")
     expect result.exit_code == 1 and saved_report() == result.stdout
     expect result.stdout.lines().filter(line => not line.starts_with("Logs: ")).join("\n") == """
       INCOMPLETE: the shot folder has 5 of 6 frames (1-6).
@@ -308,7 +271,7 @@ test "a frame that someone adds during a race is kept, and isn't rendered again"
 
 test "runaways are each raced if two finished frames lie between them" with scenarios {
   with_workstation(() => {
-    result = race("--frames 1-6 --slots {each(3, 8)} --render 10,2.1=spin,5.1=spin")
+    result = run_shot("--frames 1-6 --slots {each(3, 8)} --render 10,2.1=spin,5.1=spin")
     expect result.exit_code == 0 and winners() == "1.1 2.1d 3.1 4.1 5.1d 6.1" and is_swept()
     expect result.stderr.count("far more processor time") == 2
   })
@@ -316,7 +279,7 @@ test "runaways are each raced if two finished frames lie between them" with scen
 
 test "with one between them, they wait for the last resort" with scenarios {
   with_workstation(() => {
-    result = race("--frames 1-5 --slots {each(3, 8)} --render 10,2.1=spin,4.1=spin")
+    result = run_shot("--frames 1-5 --slots {each(3, 8)} --render 10,2.1=spin,4.1=spin")
     expect result.exit_code == 0 and winners() == "1.1 2.1d 3.1 4.1d 5.1" and is_swept()
     expect result.stderr.lines().first_where(line => line.ends_with("being raced"))
       == "frame2-round1: ran twenty times as long as its neighbors, so it's being raced"
@@ -325,7 +288,7 @@ test "with one between them, they wait for the last resort" with scenarios {
 
 test "a run that can't look for strays carries on, and says so in its report" with scenarios {
   scenarios.run(main, autostart: false, other_programs: _ => 3, () => {
-    result = race("--frames 1 --slots 1 --render 1 --retries 0")
+    result = run_shot("--frames 1 --slots 1 --render 1 --retries 0")
     expect result.exit_code == 1 and result.stdout.contains("the render exited with 3")
     expect result.stdout.contains("Couldn't sweep") and result.stdout.contains("/proc")
   })
@@ -333,7 +296,7 @@ test "a run that can't look for strays carries on, and says so in its report" wi
 
 test "a spinning frame whose duplicate fails gets another" with scenarios {
   with_workstation(() => {
-    result = race("--frames 1-2 --slots 2 --timeout 5m --render 10,2.1=spin,2.1d=fail/10")
+    result = run_shot("--frames 1-2 --slots 2 --timeout 5m --render 10,2.1=spin,2.1d=fail/10")
     expect result.exit_code == 0 and winners() == "1.1 2.1d" and is_swept()
   })
 }
@@ -347,7 +310,7 @@ test "a stuck frame gets duplicates until one wins or the retries are spent, how
     options = "--patience 1s --retries {retries} --retry-delay 2s --timeout 40s --check check"
     limit = if failure == "hang" { "--hang-limit 2s" } else { "" }
     plans = "1,2.1={stuck},2.1d={"{failure}/".repeat(failures)}1"
-    result = race("--frames 1-2 --slots 4 {options} {limit} --render {plans}")
+    result = run_shot("--frames 1-2 --slots 4 {options} {limit} --render {plans}")
 
     // They use up no rounds, so the second is still there to fall back on.
     fallback = if retries > 0 { "1.1 2.2" } else { "1.1" }
@@ -363,7 +326,7 @@ test "a duplicate that follows a failed one waits for the retry delay" with scen
   with_workstation(() => {
     delay = each(5s, 90s)
     options = "--frames 1-2 --slots 4 --patience 1s --retry-delay {delay.seconds()}s"
-    process = start_command(command("{options} --render 1,2.1=spin,2.1d=black/1 --check check"))
+    process = start_shot("{options} --render 1,2.1=spin,2.1d=black/1 --check check")
     expect becomes_true(1m, () => process.stderr().contains("exited with"))
     wait(delay - 2s)
     expect process.stderr().count("being raced") == 1
@@ -375,14 +338,14 @@ test "a frame that no longer looks stuck gets no further duplicate" with scenari
   with_workstation(() => {
     // Frame 3 fails at first, and then proves as heavy as frame 2.
     plans = "10,2.1=140,2.1d=fail,3.1=fail,3.2=100"
-    result = race("--frames 1-3 --slots 4 --retry-delay 50s --render {plans}")
+    result = run_shot("--frames 1-3 --slots 4 --retry-delay 50s --render {plans}")
     expect result.stderr.count("being raced") == 1 and winners() == "1.1 2.1 3.2"
   })
 }
 
 test "two adjacent frames that spin are both won by duplicates" with scenarios {
   with_workstation(() => {
-    result = race("--frames 1-6 --slots 4 --timeout 5m --render 2,3.1=spin,4.1=spin")
+    result = run_shot("--frames 1-6 --slots 4 --timeout 5m --render 2,3.1=spin,4.1=spin")
     expect result.exit_code == 0 and winners() == "1.1 2.1 3.1d 4.1d 5.1 6.1" and is_swept()
   })
 }
@@ -399,20 +362,15 @@ test "whichever frames are stuck, duplicates win them once any frame has finishe
       expected.push(if is_stuck { "{frame}.1d" } else { "{frame}.1" })
     }
 
-    result = race("--frames 1-4 --slots 4 --patience 2s --timeout 3m --render {plans}")
+    result = run_shot("--frames 1-4 --slots 4 --patience 2s --timeout 3m --render {plans}")
     expect result.exit_code == 0 and winners() == expected.join(" ") and is_swept()
   })
-}
-
-// Returns the frames that have been given duplicates, in order.
-fn raced_frames(log: Str) -> Text {
-  log.lines().filter(line => line.ends_with("being raced")).map(line => line.cut('-').0).join(" ")
 }
 
 test "an explosion gets one duplicate, at twenty times its slowest neighbor" with scenarios {
   with_workstation(() => {
     options = "--frames 1-6 --slots {each(6, 16)} --patience 1s"
-    process = start_command(command("{options} --render 1,2=3,3=90,4=95,5=100"))
+    process = start_shot("{options} --render 1,2=3,3=90,4=95,5=100")
     wait(59s)
     expect raced_frames(process.stderr()) == ""
     wait(4s)
@@ -426,7 +384,7 @@ test "the last resort goes first to frames that have had none, and then to the l
   with_workstation(() => {
     // Frame 2 starts later, in its second round, and frame 3's duplicates all fail.
     plans = "1,2.1=fail,2.2=spin,3.1=60,3.1d=fail"
-    result = race("--frames 1-3 --slots 4 --retries 1 --retry-delay 0s --render {plans}")
+    result = run_shot("--frames 1-3 --slots 4 --retries 1 --retry-delay 0s --render {plans}")
     expect raced_frames(result.stderr) == "frame3 frame2 frame3" and winners() == "1.1 2.2d 3.1"
   })
 }
@@ -434,27 +392,17 @@ test "the last resort goes first to frames that have had none, and then to the l
 test "a frame that's waiting out the retry delay doesn't hold up the last resort" with scenarios {
   with_workstation(() => {
     plans = "1,2.1=60,2.1d=fail,3.1=spin"
-    result = race("--frames 1-3 --slots 4 --retry-delay 2m --timeout 2m --render {plans}")
+    result = run_shot("--frames 1-3 --slots 4 --retry-delay 2m --timeout 2m --render {plans}")
     expect raced_frames(result.stderr) == "frame2 frame3" and winners() == "1.1 2.1 3.1d"
   })
 }
 
 test "a frame that spins in a rerun is raced" with scenarios {
   with_workstation(() => {
-    expect race("--frames 1-3 --slots 2 --retries 0 --render 10,2=fail").exit_code == 1
-    expect race("--frames 1-3 --slots 2 --timeout 5m --render 10,2.1=spin").exit_code == 0
+    expect run_shot("--frames 1-3 --slots 2 --retries 0 --render 10,2=fail").exit_code == 1
+    expect run_shot("--frames 1-3 --slots 2 --timeout 5m --render 10,2.1=spin").exit_code == 0
     expect winners() == "1.1 2.1d 3.1"
   })
-}
-
-// Returns how many whole seconds pass before a run races a frame.
-fn seconds_until_race(options: Str) -> Int {
-  started = Clock.monotonic()
-  process = start_command(command(options))
-  expect becomes_true(2m, () => process.stderr().contains("being raced"))
-  elapsed = Clock.monotonic() - started
-  expect process.wait_for_exit(1m) == 0
-  elapsed.seconds()
 }
 
 test "a rerun judges a frame by what earlier runs' frames cost, however those runs ended"
@@ -462,9 +410,7 @@ test "a rerun judges a frame by what earlier runs' frames cost, however those ru
   set_time_limit(120s)
   with_workstation(() => {
     seconds = each(2, 5)
-    first = start_command(
-      command("--frames 1-2 --slots 1 --timeout 20s --retries 0 --render {seconds},2=hang")
-    )
+    first = start_shot("--frames 1-2 --slots 1 --timeout 20s --retries 0 --render {seconds},2=hang")
     expect becomes_true(1m, () => read_file("shot/f1") is not none)
     if each<unix.SignalKind?>(none, :int, :kill) is some(signal) { first.signal(signal) }
     expect first.wait_for_exit(1m) is not none
@@ -479,13 +425,13 @@ test "a rerun judges a frame by what earlier runs' frames cost, however those ru
 
 test "a rerun goes by the frames that are there now, at their latest cost" with scenarios {
   with_workstation(() => {
-    expect race("--frames 1-2 --slots 2 --render 2,2=40").exit_code == 0
+    expect run_shot("--frames 1-2 --slots 2 --render 2,2=40").exit_code == 0
     remove_file("shot/f2")
     match each("deleted", "replaced", "rendered again", "under another name") {
       "replaced" => write_file("shot/f2", "mine top, mine bottom")
-      "rendered again" => expect race("--frames 2 --slots 1 --render 1").exit_code == 0
+      "rendered again" => expect run_shot("--frames 2 --slots 1 --render 1").exit_code == 0
       "under another name" => {
-        expect race("--frames 2 --slots 1 --render 1").exit_code == 0
+        expect run_shot("--frames 2 --slots 1 --render 1").exit_code == 0
         expect run_command("--shot shot --name g# --frames 2 --slots 1 --render 40").exit_code == 0
       }
       else => {}
@@ -497,13 +443,13 @@ test "a rerun goes by the frames that are there now, at their latest cost" with 
 
 test "lost or damaged timings don't stop a run" with scenarios {
   with_workstation(() => {
-    expect race("--frames 1 --slots 1 --render 1").exit_code == 0
+    expect run_shot("--frames 1 --slots 1 --render 1").exit_code == 0
     remove_file("shot.racer/timings")
     if each<Str?>(none, "timings", "timings/folder") is some(path) {
       write_file("shot.racer/{path}", each("", "1 2 3\n\0\0"))
     }
 
-    expect race("--frames 1-2 --slots 1 --render 1").exit_code == 0 and winners() == "1.1 2.1"
+    expect run_shot("--frames 1-2 --slots 1 --render 1").exit_code == 0 and winners() == "1.1 2.1"
   })
 }
 
@@ -511,7 +457,7 @@ test "placeholders are named before any render, and again by the report's last l
     with scenarios {
   with_workstation(() => {
     for path in ["f1", "f2", "f9"] { write_file("shot/{path}", "") }
-    process = start_command(command("--frames 1-5 --slots 1 --render 10"))
+    process = start_shot("--frames 1-5 --slots 1 --render 10")
     wait(1s)
     expect process.stderr() == "Placeholders: 1-2\n"
 
@@ -531,21 +477,16 @@ test "placeholders are named before any render, and again by the report's last l
 
 test "race slots have to be a whole number from 0 up" with scenarios {
   with_workstation(() => {
-    result = race("--frames 1 --slots 1 --race-slots={each("-1", "1.5", "two", "")} --render 1")
+    result = run_shot("--frames 1 --slots 1 --race-slots={each("-1", "1.5", "two", "")} --render 1")
     expect result.exit_code == 2 and result.stderr.contains("race-slots") and winners() == ""
-    expect race("--frames 1 --slots 1 --race-slots 0 --render 1").exit_code == 0
+    expect run_shot("--frames 1 --slots 1 --race-slots 0 --render 1").exit_code == 0
   })
-}
-
-// Returns the attempts that had the outcome, in order.
-fn attempts_that(outcome: Str, log: Str) -> Text {
-  log.lines().filter_map(line => line.strip_suffix(": {outcome}")).join(" ").replace("-round1", "")
 }
 
 test "with a race slot, a stuck frame is raced while others are waiting" with scenarios {
   with_workstation(() => {
     plans = "1,2.1={each("hang", "spin")}"
-    result = race("--frames 1-4 --slots 1 --race-slots 1 --patience 1s --render {plans}")
+    result = run_shot("--frames 1-4 --slots 1 --race-slots 1 --patience 1s --render {plans}")
     expect result.exit_code == 0 and is_swept()
     expect attempts_that("done", result.stderr) == "frame1 frame2-duplicate frame3 frame4"
     expect Exec.start_settings.count(start => start.priority == 10) == 1
@@ -555,7 +496,7 @@ test "with a race slot, a stuck frame is raced while others are waiting" with sc
 test "originals leave the race slots alone" with scenarios {
   with_workstation(() => {
     started = Clock.monotonic()
-    expect race("--frames 1-3 --slots 1 --race-slots 3 --render 10").exit_code == 0
+    expect run_shot("--frames 1-3 --slots 1 --race-slots 3 --render 10").exit_code == 0
     expect 30s <= Clock.monotonic() - started < 31s
   })
 }
@@ -564,7 +505,7 @@ test "a failed original's slot goes to the next frame, while its duplicate carri
     with scenarios {
   with_workstation(() => {
     options = "--frames 1-4 --slots 1 --race-slots 1 --patience 1s --hang-limit 5s"
-    result = race("{options} --render 1,2.1=hang,2.1d=20")
+    result = run_shot("{options} --render 1,2.1=hang,2.1d=20")
     expect attempts_that("done", result.stderr) == "frame1 frame3 frame4 frame2-duplicate"
   })
 }
@@ -572,7 +513,7 @@ test "a failed original's slot goes to the next frame, while its duplicate carri
 test "an explosion in the middle of a shot isn't rendered twice in the race slots" with scenarios {
   with_workstation(() => {
     options = "--frames 1-12 --slots {each(2, 3)} --race-slots 3 --patience 2s"
-    result = race("{options} --render 2,4=20,5=26,6=30,7=24")
+    result = run_shot("{options} --render 2,4=20,5=26,6=30,7=24")
     expect result.exit_code == 0 and not result.stderr.contains("being raced")
   })
 }
@@ -586,7 +527,7 @@ test "a duplicate beyond the slots waits until as much memory is available as it
     }
 
     options = "--frames 1-2 --slots 1 --race-slots 1 --patience 1s --render 1,2.1=spin@900"
-    process = start_command(command(options))
+    process = start_shot(options)
     wait(30s)  // By now it's due a last resort too.
     expect raced_frames(process.stderr()) == ""
     write_file("/proc/meminfo", "MemAvailable: 900 kB")
@@ -598,7 +539,7 @@ test "a duplicate that keeps within the slots needs no memory" with scenarios {
   with_workstation(() => {
     if each(true, false) { remove_file("/proc/meminfo") }
     options = "--frames 1-2 --slots 2 --race-slots {each(0, 1)} --patience 1s --timeout 1m"
-    expect race("{options} --render 1,2.1=spin@900").exit_code == 0 and winners() == "1.1 2.1d"
+    expect run_shot("{options} --render 1,2.1=spin@900").exit_code == 0 and winners() == "1.1 2.1d"
   })
 }
 
@@ -606,15 +547,15 @@ test "a frame that's short of memory blocks no other, even from the last resort"
   with_workstation(() => {
     plan = each("hang", "spin")
     options = "--frames 1-3 --slots 2 --race-slots 1 --patience 1s --timeout 1m"
-    result = race("{options} --render 1,2.1={plan}@900,3.1={plan}")
+    result = run_shot("{options} --render 1,2.1={plan}@900,3.1={plan}")
     expect raced_frames(result.stderr) == "frame3 frame2" and winners() == "1.1 2.1d 3.1d"
   })
 }
 
 // Runs a shot with one race slot and no memory, so that its stuck frames line up for a while.
-fn race_after_lining_up(options: Str) -> Text {
+fn run_after_lining_up(options: Str) -> Text {
   write_file("/proc/meminfo", "MemAvailable: 0 kB")
-  process = start_command(command("{options} --race-slots 1 --patience 1s --retry-delay 0s"))
+  process = start_shot("{options} --race-slots 1 --patience 1s --retry-delay 0s")
   wait(30s)
   expect raced_frames(process.stderr()) == ""
   write_file("/proc/meminfo", "MemAvailable: 500 kB")
@@ -627,7 +568,7 @@ test "stalled and runaway frames that have had no duplicate go first, and then t
   with_workstation(() => {
     (older, newer) = each(("hang", "spin"), ("spin", "hang"))
     plans = "1,2.1={older},2.1d=fail/1,4.1={newer},4.1d=fail/1"
-    log = race_after_lining_up("--frames 1-9 --slots 2 --render {plans}")
+    log = run_after_lining_up("--frames 1-9 --slots 2 --render {plans}")
     expect raced_frames(log) == "frame2 frame4 frame2 frame4"
   })
 }
@@ -635,7 +576,7 @@ test "stalled and runaway frames that have had no duplicate go first, and then t
 test "a stalled frame goes before a last resort, even for its second duplicate" with scenarios {
   with_workstation(() => {
     plans = "1,2.1=spin,3.1=spin,5.1=hang,5.1d=fail/1"
-    log = race_after_lining_up("--frames 1-15 --slots 3 --render {plans}")
+    log = run_after_lining_up("--frames 1-15 --slots 3 --render {plans}")
     expect raced_frames(log) == "frame5 frame5 frame2 frame3"
   })
 }
@@ -645,7 +586,7 @@ test "a stuck duplicate is called off for a frame that has had none, and is foll
   with_workstation(() => {
     options = "--frames 1-6 {each("--slots 2 --race-slots 1", "--slots 3")} --patience 1s"
     plans = "1,2.1=spin,2.1d={each("hang", "spin")}/1,5.1=spin"
-    result = race("{options} --retries 0 --retry-delay 0s --timeout 1m --render {plans}")
+    result = run_shot("{options} --retries 0 --retry-delay 0s --timeout 1m --render {plans}")
     expect attempts_that("called off", result.stderr) == "frame2-duplicate"
     expect raced_frames(result.stderr) == "frame2 frame5 frame2"
     expect result.exit_code == 0 and winners() == "1.1 2.1d 3.1 4.1 5.1d 6.1" and is_swept()
@@ -657,7 +598,7 @@ test "a stuck duplicate is called off for a frame that has had none, and is foll
 // Frames 2 and 4 hang, and want the one race slot.
 fn compete(options: Str, plans: Str) -> Text {
   all_options = "--frames 1-9 --slots 2 --race-slots 1 --patience 1s --retry-delay 0s {options}"
-  race("{all_options} --render 1,2.1=hang,4.1=hang,{plans}").stderr
+  run_shot("{all_options} --render 1,2.1=hang,4.1=hang,{plans}").stderr
 }
 
 test "a duplicate that's only slow isn't called off" with scenarios {
@@ -695,7 +636,7 @@ test "a duplicate whose original has failed isn't called off" with scenarios {
 test "a last resort calls nothing off" with scenarios {
   with_workstation(() => {
     plans = "1,2.1=hang,2.1d=40,4.1=spin,5.1=spin"
-    log = race("--frames 1-9 --slots 3 --race-slots 1 --patience 1s --render {plans}").stderr
+    log = run_shot("--frames 1-9 --slots 3 --race-slots 1 --patience 1s --render {plans}").stderr
     expect attempts_that("called off", log) == "" and raced_frames(log) == "frame2 frame4 frame5"
   })
 }
@@ -705,14 +646,14 @@ test "of two stuck duplicates, only the longest-running is called off" with scen
     // Frame 4 is raced before frame 2, and frame 6 only sticks in its second round.
     plans = "1,2.1=spin,2.1d=hang/1,4.1=hang,4.1d=hang/1,6.1=fail,6.2=hang"
     options = "--frames 1-6 --slots 3 --race-slots 2 --patience 1s --retry-delay 10s"
-    log = race("{options} --hang-limit 40s --render {plans}").stderr
+    log = run_shot("{options} --hang-limit 40s --render {plans}").stderr
     expect raced_frames(log) == "frame4 frame2 frame6 frame4 frame2"
     expect attempts_that("called off", log) == "frame4-duplicate"
   })
 }
 
 fn waits_in(options: Str) -> Text? {
-  race(options).stdout.lines().first_where(line => line.starts_with("Waited"))
+  run_shot(options).stdout.lines().first_where(line => line.starts_with("Waited"))
 }
 
 test "a frame waits from when it deserves a duplicate until it's stopped, for a slot or for memory"
@@ -752,8 +693,7 @@ test "a frame doesn't wait while anything else keeps it from a duplicate" with s
 test "waits for a last resort count too, and are reported after Ctrl-C" with scenarios {
   sim.set_max_delay(0ms)  // Otherwise the looks drift off the whole seconds.
   with_workstation(() => {
-    process =
-      start_command(command("--frames 1-6 --slots 2 --patience 1s --render 1,3=spin,4=spin"))
+    process = start_shot("--frames 1-6 --slots 2 --patience 1s --render 1,3=spin,4=spin")
     wait(32s)
     process.signal(:int)
     expect process.wait_for_exit(5s) == 130
@@ -772,7 +712,7 @@ test "--rejects is refused before any render, without a check or a folder that c
       "--check check --rejects shot",
       "--check check --rejects /tmp/another-mount",
     )
-    result = race("--frames 1-2 --slots 2 --render 1 {options}")
+    result = run_shot("--frames 1-2 --slots 2 --render 1 {options}")
     expect result.exit_code == 2 and result.stderr.contains("--rejects")
     expect Exec.start_settings.is_empty() and read_file("notes.txt") == "mine"
   })
@@ -780,13 +720,13 @@ test "--rejects is refused before any render, without a check or a folder that c
 
 test "the folder for rejects is made at the start, with its parents" with scenarios {
   with_workstation(() => {
-    result = race("--frames 1 --slots 1 --render 1 --check check --rejects review/bad")
+    result = run_shot("--frames 1 --slots 1 --render 1 --check check --rejects review/bad")
     expect result.exit_code == 0 and main_host().edit_disk(disk => disk.is_folder("review/bad"))
   })
 }
 
-fn race_with_rejects(options: Str) -> CommandResult {
-  race("{options} --check check --rejects review/bad")
+fn run_with_rejects(options: Str) -> CommandResult {
+  run_shot("{options} --check check --rejects review/bad")
 }
 
 // Returns each name in the folder for rejects, with the attempt that it came from.
@@ -804,15 +744,15 @@ test "each frame's latest reject is kept, even if it then succeeds, but no faile
     with scenarios {
   with_workstation(() => {
     write_file("review/bad/notes", "mine")
-    result = race_with_rejects("--frames 1-4 --slots 2 --render 1,2=black,3.1=black,4=fail")
+    result = run_with_rejects("--frames 1-4 --slots 2 --render 1,2=black,3.1=black,4=fail")
     expect result.exit_code == 1 and winners() == "1.1 3.2" and is_swept()
     expect rejects() == "f2=2.3 f3=3.1 notes=mine"
     expect result.stdout.contains("\nRejects kept: 2-3\nLogs: ")
 
     // A report only lists its own run's.
-    rerun = race_with_rejects("--frames 1-3 --slots 2 --retries 1 --render black")
+    rerun = run_with_rejects("--frames 1-3 --slots 2 --retries 1 --render black")
     expect rejects() == "f2=2.2 f3=3.1 notes=mine" and rerun.stdout.contains("\nRejects kept: 2\n")
-    expect not race_with_rejects("--frames 1-4 --slots 2 --render 1").stdout.contains("Rejects")
+    expect not run_with_rejects("--frames 1-4 --slots 2 --render 1").stdout.contains("Rejects")
     expect rejects() == "f2=2.2 f3=3.1 notes=mine"
   })
 }
@@ -820,7 +760,7 @@ test "each frame's latest reject is kept, even if it then succeeds, but no faile
 test "a duplicate's reject is kept, and a loser's output isn't" with scenarios {
   with_workstation(() => {
     plans = "1,2.1=hang,4.1=20,4.1d=black"
-    result = race_with_rejects("--frames 1-4 --slots 4 --patience 2s --retries 0 --render {plans}")
+    result = run_with_rejects("--frames 1-4 --slots 4 --patience 2s --retries 0 --render {plans}")
     expect result.exit_code == 0 and winners() == "1.1 2.1d 3.1 4.1" and is_swept()
     expect rejects() == "f4=4.1d" and result.stdout.contains("\nRejects kept: 4\n")
   })
@@ -829,7 +769,7 @@ test "a duplicate's reject is kept, and a loser's output isn't" with scenarios {
 test "a check that the runner stops rejects nothing" with scenarios {
   with_workstation(() => {
     options = "--frames 1 --slots 1 --retries 0 --timeout 10s --rejects review/bad"
-    process = start_command(command("{options} --render black --check stuck-check"))
+    process = start_shot("{options} --render black --check stuck-check")
     wait(5s)
     is_interrupted = each(false, true)
     if is_interrupted { process.signal(:int) }
@@ -844,7 +784,7 @@ test "a run goes the same way whether its rejects are kept, can't be kept or are
     fate = each("kept", "blocked", "unwanted")
     option = if fate == "unwanted" { "" } else { "--rejects review/bad" }
     options = "--frames 1-2 --slots 1 --retries 1 --check check {option}"
-    process = start_command(command("{options} --render 1,1.1=black,2=black"))
+    process = start_shot("{options} --render 1,1.1=black,2=black")
     wait(500ms)
     if fate == "blocked" {
       main_host().edit_disk(disk => disk.denied.push("review/bad"))
@@ -863,7 +803,7 @@ test "whatever fails, a reject is whole and stays out of the shot folder" with s
   set_time_limit(120s)
   with_workstation(() => {
     options = "--frames 1 --slots 1 --retry-delay 0s --render 1,1.1=black"
-    _ = simulate(() => race_with_rejects(options))
+    _ = simulate(() => run_with_rejects(options))
 
     // A fault can make the check fail on a later round's good frame too.
     if read_file("review/bad/f1") is some(reject) and reject != "1.1 top, " {
@@ -872,7 +812,7 @@ test "whatever fails, a reject is whole and stays out of the shot folder" with s
     }
 
     expect winners() is "" | "1.2" | "1.3"
-    expect race_with_rejects(options).exit_code == 0 and is_swept()
+    expect run_with_rejects(options).exit_code == 0 and is_swept()
   })
 }
 
@@ -903,9 +843,7 @@ test "however a run is paused, only what hangs is stopped, and nothing looks slo
   with_workstation(() => {
     // Unpaused, each good frame takes 4 seconds with its check, and the run takes 15.
     limits = "--hang-limit 4s --timeout 7s --retries 0"
-    process = start_command(
-      command("--frames 1-6 --slots 2 {limits} --render 3,3=hang,4=spin --check check")
-    )
+    process = start_shot("--frames 1-6 --slots 2 {limits} --render 3,3=hang,4=spin --check check")
 
     for (running, paused) in pauses {
       wait(10ms + 40ms * running)
@@ -924,7 +862,7 @@ test "a pause doesn't put off a later race, in that run or the next" with scenar
   with_workstation(() => {
     is_rerun = each(false, true)
     options = "--slots 2 --patience 1s --render 2,2.1=hang"
-    process = start_command(command("--frames {if is_rerun { "1" } else { "1-2" }} {options}"))
+    process = start_shot("--frames {if is_rerun { "1" } else { "1-2" }} {options}")
     wait(each(500ms, 1900ms))
     pause(process, each(5s, 1h), stops_renders: each(false, true))
     if is_rerun {
