@@ -69,7 +69,7 @@ test "Ctrl-C stops and sweeps the attempts, and keeps the finished frames" with 
   })
 }
 
-test "options that make no sense are refused" with scenarios {
+test "a backward range, no slots or no --frames is refused" with scenarios {
   with_workstation(() => {
     options = each("--frames 2-1 --slots 1", "--frames 1 --slots 0", "--slots 1")
     expect run_shot("{options} --render 10").exit_code == 2 and winners() == ""
@@ -116,7 +116,7 @@ test "an explosion isn't rendered twice, even with slots to spare" with scenario
   })
 }
 
-test "nor is an explosion whose time goes to the GPU" with scenarios {
+test "an explosion whose time goes to the GPU isn't raced" with scenarios {
   with_workstation(() => {
     plans = "10,4=gpu200,5=gpu260,6=gpu300,7=gpu240"
     result = run_shot("--frames 1-8 --slots {each(4, 8, 16)} --render {plans}")
@@ -124,7 +124,7 @@ test "nor is an explosion whose time goes to the GPU" with scenarios {
   })
 }
 
-test "nor is an effect on twos" with scenarios {
+test "an effect on twos isn't raced" with scenarios {
   set_time_limit(120s)
   with_workstation(() => {
     var plans = "1"
@@ -144,7 +144,7 @@ test "a frame that crawls alone is raced, and so is one that hangs in an explosi
   })
 }
 
-test "a stuck frame is raced in a free slot while another waits for its retry" with scenarios {
+test "a hung frame is raced in a free slot while another waits for its retry" with scenarios {
   with_workstation(() => {
     plans = "10,1.1=fail,3.1=hang"
     result = run_shot("--frames 1-4 --slots {each(3, 8)} --retry-delay 1h --render {plans}")
@@ -277,7 +277,8 @@ test "runaways are each raced if two finished frames lie between them" with scen
   })
 }
 
-test "with one between them, they wait for the last resort" with scenarios {
+test "two spinning frames with one finished frame between them wait for the last resort"
+    with scenarios {
   with_workstation(() => {
     result = run_shot("--frames 1-5 --slots {each(3, 8)} --render 10,2.1=spin,4.1=spin")
     expect result.exit_code == 0 and winners() == "1.1 2.1d 3.1 4.1d 5.1" and is_swept()
@@ -301,7 +302,7 @@ test "a spinning frame whose duplicate fails gets another" with scenarios {
   })
 }
 
-test "a stuck frame gets duplicates until one wins or the retries are spent, however they fail"
+test "a slow frame gets duplicates until one wins or the retries are spent, however they fail"
     with scenarios {
   set_time_limit(120s)
   with_workstation(() => {
@@ -334,7 +335,7 @@ test "a duplicate that follows a failed one waits for the retry delay" with scen
   })
 }
 
-test "a frame that no longer looks stuck gets no further duplicate" with scenarios {
+test "a frame that's no longer a runaway gets no further duplicate" with scenarios {
   with_workstation(() => {
     // Frame 3 fails at first, and then proves as heavy as frame 2.
     plans = "10,2.1=140,2.1d=fail,3.1=fail,3.2=100"
@@ -350,7 +351,8 @@ test "two adjacent frames that spin are both won by duplicates" with scenarios {
   })
 }
 
-test "whichever frames are stuck, duplicates win them once any frame has finished" with scenarios {
+test "whichever frames spin or crawl, duplicates win them once any frame has finished"
+    with scenarios {
   set_time_limit(120s)
   with_workstation(() => {
     // Each bit says whether one of the four frames is stuck.
@@ -483,7 +485,8 @@ test "race slots have to be a whole number from 0 up" with scenarios {
   })
 }
 
-test "with a race slot, a stuck frame is raced while others are waiting" with scenarios {
+test "with a race slot, a frame that hangs or spins is raced while others are waiting"
+    with scenarios {
   with_workstation(() => {
     plans = "1,2.1={each("hang", "spin")}"
     result = run_shot("--frames 1-4 --slots 1 --race-slots 1 --patience 1s --render {plans}")
@@ -615,7 +618,7 @@ test "frames whose duplicates all stick don't keep calling each other's off" wit
   })
 }
 
-test "a frame that's short of memory too calls nothing off" with scenarios {
+test "a frame that lacks memory as well as a slot calls nothing off" with scenarios {
   with_workstation(() => {
     expect attempts_that("called off", compete("", "2.1d=30,4.1=hang@900")) == ""
   })
@@ -656,7 +659,7 @@ fn waits_in(options: Str) -> Text? {
   run_shot(options).stdout.lines().first_where(line => line.starts_with("Waited"))
 }
 
-test "a frame waits from when it deserves a duplicate until it's stopped, for a slot or for memory"
+test "a frame waits for a slot or for memory from when it deserves a duplicate until it's stopped"
     with scenarios {
   sim.set_max_delay(0ms)  // Otherwise the looks drift off the whole seconds.
   with_workstation(() => {
@@ -667,7 +670,7 @@ test "a frame waits from when it deserves a duplicate until it's stopped, for a 
   })
 }
 
-test "a frame's wait ends when it's raced, or when it finishes" with scenarios {
+test "a frame's wait for room ends when it's raced, or when it finishes" with scenarios {
   sim.set_max_delay(0ms)  // Otherwise the looks drift off the whole seconds.
   with_workstation(() => {
     // The race slot is next seen free at 12 seconds. Frame 5 starts at 3, and is a runaway by 8.
@@ -678,7 +681,7 @@ test "a frame's wait ends when it's raced, or when it finishes" with scenarios {
   })
 }
 
-test "a frame doesn't wait while anything else keeps it from a duplicate" with scenarios {
+test "a frame doesn't wait for room while anything else keeps it from a duplicate" with scenarios {
   with_workstation(() => {
     plans = each(
       "2.1=hang,2.1d=fail,4.1=hang,4.1d=gpu20 --retries 0",
@@ -690,7 +693,7 @@ test "a frame doesn't wait while anything else keeps it from a duplicate" with s
   })
 }
 
-test "waits for a last resort count too, and are reported after Ctrl-C" with scenarios {
+test "waits for room for a last resort are reported, even after Ctrl-C" with scenarios {
   sim.set_max_delay(0ms)  // Otherwise the looks drift off the whole seconds.
   with_workstation(() => {
     process = start_shot("--frames 1-6 --slots 2 --patience 1s --render 1,3=spin,4=spin")

@@ -16,7 +16,7 @@ test "a frame that's idle or crawling is suspected once it's overdue" {
   expect verdict(Cost { wall: 121s, cpu: 3m }, load) == :stalled
 }
 
-test "a lone frame that spins is suspected later" {
+test "a lone frame that spins is suspected at four times its neighbors' processor time" {
   expect verdict(busy_for(240s), 1000) is none
   expect verdict(busy_for(241s), 1000) == :runaway
 }

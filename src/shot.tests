@@ -444,7 +444,7 @@ test "a reject is kept unless it could change a frame" (layout: Layout, is_folde
   expect_frames_are_safe(layout, is_folder)
 }
 
-test "that holds when a frame leads to the rejects by way of another link" {
+test "a reject can't change a frame that leads to the rejects by way of another link" {
   (hop, end) = (each(Spot.outside, :outside_pass, :other_reject), each(Spot.reject, :reject_pass))
   expect_frames_are_safe(
     [
