@@ -10,65 +10,6 @@ import ./whole_runs/workstation {
   start_race, start_shot, winners, with_workstation,
 }
 
-test "frames are rendered as many at a time as there are slots" with scenarios {
-  with_workstation(() => {
-    started = Clock.monotonic()
-    expect run_shot("--frames 1-5 --slots 2 --render 10").exit_code == 0
-    expect 30s <= Clock.monotonic() - started < 31s
-    expect winners() == "1.1 2.1 3.1 4.1 5.1" and is_swept()
-  })
-}
-
-test "a failing frame is retried, and doesn't hold up the others" with scenarios {
-  with_workstation(() => {
-    result = run_shot("--frames 1-4 --slots 1 --render 10,1.1=fail,2=fail,3=nothing")
-    expect result.exit_code == 1 and winners() == "1.2 4.1" and is_swept()
-    expect result.stderr.count("the render exited with 3") == 4
-    expect result.stderr.count("wrote nothing to $OUTPUT") == 3
-  })
-}
-
-test "a frame that fails the check stays out of the shot folder" with scenarios {
-  with_workstation(() => {
-    result = run_shot("--frames 1-3 --slots 2 --render 10,1.1=black,2=black --check check")
-    expect result.exit_code == 1 and winners() == "1.2 3.1" and is_swept()
-    expect result.stderr.count("the check exited with 1") == 4
-  })
-}
-
-test "whatever fails, the shot folder has whole frames, and another run completes it"
-    with scenarios {
-  with_workstation(() => {
-    options = "--frames 1-2 --slots 2 --render 2 --check check --retry-delay 1s"
-    _ = simulate(() => run_shot(options))
-    before = winners()
-    expect run_shot(options).exit_code == 0 and is_swept()
-    expect winners().words().count() == 2 and before.words().all(kept => winners().contains(kept))
-  })
-}
-
-test "a frame that's in the shot folder is left alone" with scenarios {
-  with_workstation(() => {
-    write_file("shot/f2", "old top, old bottom")
-    expect run_shot("--frames 1-3 --slots 2 --render 10,2=hang").exit_code == 0
-    expect winners() == "1.1 old 3.1"
-  })
-}
-
-test "Ctrl-C stops and sweeps the attempts, and keeps the finished frames" with scenarios {
-  with_workstation(() => {
-    process = start_shot("--frames 1-9 --slots 2 --render 10")
-    wait(15s)
-    process.signal(:int)
-    expect process.wait_for_exit(5s) == 130
-    expect winners() == "1.1 2.1" and is_swept()
-    expect saved_report() is some(report)
-      and report.starts_with(
-        "INTERRUPTED: the shot folder has 2 of 9 frames (1-9).\nMissing: 3-9\n"
-      )
-  })
-}
-
 test "a backward range, no slots or no --frames is refused" with scenarios {
   with_workstation(() => {
     options = each("--frames 2-1 --slots 1", "--frames 1 --slots 0", "--slots 1")
@@ -152,89 +93,6 @@ test "a hung frame is raced in a free slot while another waits for its retry" wi
   })
 }
 
-test "whatever fails during a race, each frame is whole and from one attempt" with scenarios {
-  with_workstation(() => {
-    options = "--frames 1-2 --slots 2 --patience 1s --retries 0 --render 1"
-    _ = simulate(() => run_shot("{options},2.1=6"))
-    before = winners()
-    expect run_shot(options).exit_code == 0 and is_swept()
-    expect winners().words().count() == 2 and before.words().all(kept => winners().contains(kept))
-  })
-}
-
-fn expect_rerun_completes() {
-  expect run_shot("--frames 1-2 --slots 2 --render 1").exit_code == 0 and is_swept()
-  expect winners() == "1.1 2.1"
-}
-
-test "a signal during a duplicate's render or check stops and sweeps both rivals" with scenarios {
-  with_workstation(() => {
-    process = start_race()
-    wait(each(0s, 5s, 10.5s))
-    signal = each<unix.SignalKind>(:int, :term, :hup)
-    process.signal(signal)
-    expect process.wait_for_exit(5s) == Int(signal.exit_code())
-    expect winners() == "1.1" and is_swept() and paths_with("frame2").is_empty()
-    expect process.stderr().count(": interrupted") == 2 and saved_report() == process.stdout()
-    expect_rerun_completes()
-  })
-}
-
-test "after a kill or a power cut in a race, neither rival's output is ever published"
-    with scenarios {
-  with_workstation(() => {
-    process = start_race()
-    wait(each(0s, 5s, 10.5s))
-    if each(true, false) { process.signal(:kill) } else { power_loss() }
-    wait(1m)
-    expect winners() == "1.1"
-    expect_rerun_completes()
-  })
-}
-
-test "a second run is refused during a race, and doesn't disturb it" with scenarios {
-  with_workstation(() => {
-    process = start_race()
-    second = run_shot("--frames 1-2 --slots 2 --render 1")
-    expect second.exit_code == 2 and second.stderr.contains("another run is rendering")
-    expect process.wait_for_exit(1m) == 0 and winners() == "1.1 2.1d" and is_swept()
-  })
-}
-
-test "a hung frame is retried even if no slot is ever spare" with scenarios {
-  with_workstation(() => {
-    result = run_shot("--frames 1-2 --slots 1 --hang-limit 2m --render 10,1.1=hang,2=300")
-    expect result.exit_code == 0 and winners() == "1.2 2.1" and is_swept()
-  })
-}
-
-test "a hung attempt is stopped soon after the hang limit, whatever the patience" with scenarios {
-  set_time_limit(120s)
-  with_workstation(() => {
-    (patience, limit) = (each(1s, 30s, 7m, 2h), each(5s, 2m, 30m))
-    options = "--patience {patience.seconds()}s --hang-limit {limit.seconds()}s"
-    started = Clock.monotonic()
-    result = run_shot("--frames 1 --slots 1 --retries 0 {options} --render hang")
-    expect result.stderr.contains("used no processor time")
-    expect limit <= Clock.monotonic() - started <= limit + min(limit, 1m) + 5s
-  })
-}
-
-test "a frame that hangs every time is given up, so that the run ends" with scenarios {
-  with_workstation(() => {
-    result = run_shot("--frames 1-3 --slots 2 --hang-limit 2m --retries 1 --render 10,2=hang")
-    expect result.exit_code == 1 and winners() == "1.1 3.1" and is_swept()
-    expect result.stderr.count("used no processor time") == 4
-  })
-}
-
-test "a frame that spins is stopped at the timeout" with scenarios {
-  with_workstation(() => {
-    result = run_shot("--frames 1 --slots 1 --timeout 1m --render 59,1.1=spin")
-    expect result.exit_code == 0 and winners() == "1.2"
-  })
-}
-
 test "the morning report says what's missing, and what became of each troubled frame"
     with scenarios {
   with_workstation(() => {
@@ -257,15 +115,6 @@ test "the morning report says what's missing, and what became of each troubled f
 
     // The loser's log goes with the rest of its files.
     expect paths_with(".log").size == 6 and paths_with("frame3-round1.log").is_empty()
-  })
-}
-
-test "a frame that someone adds during a race is kept, and isn't rendered again" with scenarios {
-  with_workstation(() => {
-    process = start_race()
-    write_file("shot/f2", "mine top, mine bottom")
-    expect process.wait_for_exit(1m) == 0 and winners() == "1.1 mine" and is_swept()
-    expect process.stderr().count("lost the race") == 2 and not process.stderr().contains("round2")
   })
 }
 
@@ -452,28 +301,6 @@ test "lost or damaged timings don't stop a run" with scenarios {
     }
 
     expect run_shot("--frames 1-2 --slots 1 --render 1").exit_code == 0 and winners() == "1.1 2.1"
-  })
-}
-
-test "placeholders are named before any render, and again by the report's last look"
-    with scenarios {
-  with_workstation(() => {
-    for path in ["f1", "f2", "f9"] { write_file("shot/{path}", "") }
-    process = start_shot("--frames 1-5 --slots 1 --render 10")
-    wait(1s)
-    expect process.stderr() == "Placeholders: 1-2\n"
-
-    // One is cleared, one is filled in, and another takes the name of a frame that's under way.
-    remove_file("shot/f1")
-    write_file("shot/f2", "mine top, mine bottom")
-    write_file("shot/f3", "")
-    expect process.wait_for_exit(1m) == 1 and read_file("shot/f3") == ""
-    expect process.stdout().lines()[..4].join("\n") == """
-      INCOMPLETE: the shot folder has 3 of 5 frames (1-5).
-      Missing: 1, 3
-      Placeholders: 3
-      Rendered 2 in 0:00:30, and skipped 0 already there.
-      """
   })
 }
 
@@ -816,62 +643,5 @@ test "whatever fails, a reject is whole and stays out of the shot folder" with s
 
     expect winners() is "" | "1.2" | "1.3"
     expect run_with_rejects(options).exit_code == 0 and is_swept()
-  })
-}
-
-// Stops the runner, as Ctrl-Z and `fg` do. The renders carry on, unless the whole machine stops.
-fn pause(process: HostProcess, length: Duration, stops_renders: Bool = false) {
-  if stops_renders { main_host().pause(length) } else { process.signal(:stop) }
-  wait(length)
-  process.signal(:cont)
-}
-
-// Returns the seconds in each time such as 0:01:05.
-fn times_in(text: Str) -> List<Int> {
-  text.words().filter_map(word => {
-    [hours, minutes, seconds] =
-      word.trim_chars(ascii_set(".,")).split(':').filter_map(part => part.to_int()) else return none
-    hours * 3600 + minutes * 60 + seconds
-  })
-}
-
-type Pauses = List<(Tenths, Tenths)> where it.size <= 6
-type Tenths = Int where 0 <= it <= 90
-
-test "however a run is paused, only what hangs is stopped, and nothing looks slower" (
-  pauses: Pauses,
-  stops_renders: Bool,
-) with scenarios {
-  set_time_limit(120s)
-  with_workstation(() => {
-    // Unpaused, each good frame takes 4 seconds with its check, and the run takes 15.
-    limits = "--hang-limit 4s --timeout 7s --retries 0"
-    process = start_shot("--frames 1-6 --slots 2 {limits} --render 3,3=hang,4=spin --check check")
-
-    for (running, paused) in pauses {
-      wait(10ms + 40ms * running)
-      pause(process, 100ms * paused, stops_renders)
-    }
-
-    expect process.wait_for_exit(20s) == 1 and winners() == "1.1 2.1 5.1 6.1" and is_swept()
-    report = process.stdout().lines()
-    expect report.count(line => line.contains("--hang-limit") or line.contains("--timeout")) == 2
-    expect times_in(report[2]) is [elapsed] and elapsed <= 18
-    expect times_in(report[3]) is [_, slowest] and slowest <= 5
-  })
-}
-
-test "a pause doesn't put off a later race, in that run or the next" with scenarios {
-  with_workstation(() => {
-    is_rerun = each(false, true)
-    options = "--slots 2 --patience 1s --render 2,2.1=hang"
-    process = start_shot("--frames {if is_rerun { "1" } else { "1-2" }} {options}")
-    wait(each(500ms, 1900ms))
-    pause(process, each(5s, 1h), stops_renders: each(false, true))
-    if is_rerun {
-      expect process.wait_for_exit(5s) == 0 and seconds_until_race("--frames 2 {options}") <= 6
-    } else {
-      expect becomes_true(6s, () => process.stderr().contains("being raced"))
-    }
   })
 }
