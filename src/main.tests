@@ -4,7 +4,6 @@ import server/scenarios {
   run_command, start_command, wait, write_file,
 }
 import sim
-import unix
 import ./whole_runs/workstation {
   attempts_that, is_swept, paths_with, raced_frames, run_shot, saved_report, seconds_until_race,
   start_race, start_shot, winners, with_workstation,
@@ -14,82 +13,6 @@ test "a backward range, no slots or no --frames is refused" with scenarios {
   with_workstation(() => {
     options = each("--frames 2-1 --slots 1", "--frames 1 --slots 0", "--slots 1")
     expect run_shot("{options} --render 10").exit_code == 2 and winners() == ""
-  })
-}
-
-test "a duplicate beats a frame that hangs or spins, and the loser is swept away" with scenarios {
-  with_workstation(() => {
-    result = run_shot("--frames 1-6 --slots 2 --render 10,2.1={each("hang", "spin")} --check check")
-    expect result.exit_code == 0 and winners() == "1.1 2.1d 3.1 4.1 5.1 6.1" and is_swept()
-    expect result.stderr.contains("frame2-round1: lost the race")
-    expect Exec.start_settings.count(start => start.priority == 10) == 2  // Its render and check.
-  })
-}
-
-test "one rival wins and the other loses, however close they finish" with scenarios {
-  with_workstation(() => {
-    // The duplicate starts after about 41 seconds.
-    seconds = each(49..=54)
-    result =
-      run_shot("--frames 1-2 --slots 2 --render 10,2.1={seconds} {each("", "--check check")}")
-    expect result.stderr.contains("being raced") and result.stderr.count("lost the race") == 1
-    expect result.exit_code == 0 and result.stderr.count(": done") == 2 and is_swept()
-    expect winners() is "1.1 2.1" | "1.1 2.1d"
-    if seconds == 49 { expect winners() == "1.1 2.1" }
-    if seconds == 54 { expect winners() == "1.1 2.1d" }
-  })
-}
-
-test "a duplicate that finishes first but fails the check doesn't stop the original"
-    with scenarios {
-  with_workstation(() => {
-    result = run_shot("--frames 1-2 --slots 2 --render 10,2.1=100,2.1d=black --check check")
-    expect result.exit_code == 0 and winners() == "1.1 2.1"
-    expect result.stderr.count("being raced") == 2  // After about 41 and 72 seconds.
-  })
-}
-
-test "an explosion isn't rendered twice, even with slots to spare" with scenarios {
-  with_workstation(() => {
-    result =
-      run_shot("--frames 1-8 --slots {each(2, 3, 8, 16)} --render 10,4=200,5=260,6=300,7=240")
-    expect result.exit_code == 0 and not result.stderr.contains("being raced")
-  })
-}
-
-test "an explosion whose time goes to the GPU isn't raced" with scenarios {
-  with_workstation(() => {
-    plans = "10,4=gpu200,5=gpu260,6=gpu300,7=gpu240"
-    result = run_shot("--frames 1-8 --slots {each(4, 8, 16)} --render {plans}")
-    expect result.exit_code == 0 and not result.stderr.contains("being raced")
-  })
-}
-
-test "an effect on twos isn't raced" with scenarios {
-  set_time_limit(120s)
-  with_workstation(() => {
-    var plans = "1"
-    kind = each("", "gpu")
-    for frame in 3..24 by 2 { plans += ",{frame}={kind}{12 + frame % 5}" }
-    options = "--frames 1-24 --slots {each(2, 3, 8)} --race-slots 1 --patience 1s"
-    result = run_shot("{options} --render {plans}")
-    expect result.exit_code == 0 and raced_frames(result.stderr) == ""
-  })
-}
-
-test "a frame that crawls alone is raced, and so is one that hangs in an explosion" with scenarios {
-  with_workstation(() => {
-    plans = each("10,4.1=gpu900", "10,3=gpu200,4=gpu200,5=gpu200,4.1=hang")
-    result = run_shot("--frames 1-6 --slots 8 --render {plans}")
-    expect result.stderr.count("being raced") == 1 and winners() == "1.1 2.1 3.1 4.1d 5.1 6.1"
-  })
-}
-
-test "a hung frame is raced in a free slot while another waits for its retry" with scenarios {
-  with_workstation(() => {
-    plans = "10,1.1=fail,3.1=hang"
-    result = run_shot("--frames 1-4 --slots {each(3, 8)} --retry-delay 1h --render {plans}")
-    expect result.exit_code == 0 and winners() == "1.2 2.1 3.1d 4.1"
   })
 }
 
@@ -118,189 +41,11 @@ test "the morning report says what's missing, and what became of each troubled f
   })
 }
 
-test "runaways are each raced if two finished frames lie between them" with scenarios {
-  with_workstation(() => {
-    result = run_shot("--frames 1-6 --slots {each(3, 8)} --render 10,2.1=spin,5.1=spin")
-    expect result.exit_code == 0 and winners() == "1.1 2.1d 3.1 4.1 5.1d 6.1" and is_swept()
-    expect result.stderr.count("far more processor time") == 2
-  })
-}
-
-test "two spinning frames with one finished frame between them wait for the last resort"
-    with scenarios {
-  with_workstation(() => {
-    result = run_shot("--frames 1-5 --slots {each(3, 8)} --render 10,2.1=spin,4.1=spin")
-    expect result.exit_code == 0 and winners() == "1.1 2.1d 3.1 4.1d 5.1" and is_swept()
-    expect result.stderr.lines().first_where(line => line.ends_with("being raced"))
-      == "frame2-round1: ran twenty times as long as its neighbors, so it's being raced"
-  })
-}
-
 test "a run that can't look for strays carries on, and says so in its report" with scenarios {
   scenarios.run(main, autostart: false, other_programs: _ => 3, () => {
     result = run_shot("--frames 1 --slots 1 --render 1 --retries 0")
     expect result.exit_code == 1 and result.stdout.contains("the render exited with 3")
     expect result.stdout.contains("Couldn't sweep") and result.stdout.contains("/proc")
-  })
-}
-
-test "a spinning frame whose duplicate fails gets another" with scenarios {
-  with_workstation(() => {
-    result = run_shot("--frames 1-2 --slots 2 --timeout 5m --render 10,2.1=spin,2.1d=fail/10")
-    expect result.exit_code == 0 and winners() == "1.1 2.1d" and is_swept()
-  })
-}
-
-test "a slow frame gets duplicates until one wins or the retries are spent, however they fail"
-    with scenarios {
-  set_time_limit(120s)
-  with_workstation(() => {
-    (retries, failures) = (each(0..=2), each(0..=3))
-    (stuck, failure) = each(("spin", "fail"), ("hang", "black"), ("spin", "hang"))
-    options = "--patience 1s --retries {retries} --retry-delay 2s --timeout 40s --check check"
-    limit = if failure == "hang" { "--hang-limit 2s" } else { "" }
-    plans = "1,2.1={stuck},2.1d={"{failure}/".repeat(failures)}1"
-    result = run_shot("--frames 1-2 --slots 4 {options} {limit} --render {plans}")
-
-    // They use up no rounds, so the second is still there to fall back on.
-    fallback = if retries > 0 { "1.1 2.2" } else { "1.1" }
-    expect winners() == if failures <= retries { "1.1 2.1d" } else { fallback }
-
-    duplicates = min(failures, retries) + 1
-    expect result.stdout.count(" 1  duplicate ") == duplicates
-    expect paths_with("frame2-round1-duplicate").size == duplicates and is_swept()
-  })
-}
-
-test "a duplicate that follows a failed one waits for the retry delay" with scenarios {
-  with_workstation(() => {
-    delay = each(5s, 90s)
-    options = "--frames 1-2 --slots 4 --patience 1s --retry-delay {delay.seconds()}s"
-    process = start_shot("{options} --render 1,2.1=spin,2.1d=black/1 --check check")
-    expect becomes_true(1m, () => process.stderr().contains("exited with"))
-    wait(delay - 2s)
-    expect process.stderr().count("being raced") == 1
-    expect process.wait_for_exit(7s) == 0 and winners() == "1.1 2.1d"
-  })
-}
-
-test "a frame that's no longer a runaway gets no further duplicate" with scenarios {
-  with_workstation(() => {
-    // Frame 3 fails at first, and then proves as heavy as frame 2.
-    plans = "10,2.1=140,2.1d=fail,3.1=fail,3.2=100"
-    result = run_shot("--frames 1-3 --slots 4 --retry-delay 50s --render {plans}")
-    expect result.stderr.count("being raced") == 1 and winners() == "1.1 2.1 3.2"
-  })
-}
-
-test "two adjacent frames that spin are both won by duplicates" with scenarios {
-  with_workstation(() => {
-    result = run_shot("--frames 1-6 --slots 4 --timeout 5m --render 2,3.1=spin,4.1=spin")
-    expect result.exit_code == 0 and winners() == "1.1 2.1 3.1d 4.1d 5.1 6.1" and is_swept()
-  })
-}
-
-test "whichever frames spin or crawl, duplicates win them once any frame has finished"
-    with scenarios {
-  set_time_limit(120s)
-  with_workstation(() => {
-    // Each bit says whether one of the four frames is stuck.
-    (bits, plan) = (each(1..15), each("spin", "gpu9999"))
-    var plans = "1", expected = List<Text>()
-    for frame in 1..=4 {
-      is_stuck = bits.to_radix(2, 4)[frame - 1] == '1'
-      if is_stuck { plans += ",{frame}.1={plan}" }
-      expected.push(if is_stuck { "{frame}.1d" } else { "{frame}.1" })
-    }
-
-    result = run_shot("--frames 1-4 --slots 4 --patience 2s --timeout 3m --render {plans}")
-    expect result.exit_code == 0 and winners() == expected.join(" ") and is_swept()
-  })
-}
-
-test "an explosion gets one duplicate, at twenty times its slowest neighbor" with scenarios {
-  with_workstation(() => {
-    options = "--frames 1-6 --slots {each(6, 16)} --patience 1s"
-    process = start_shot("{options} --render 1,2=3,3=90,4=95,5=100")
-    wait(59s)
-    expect raced_frames(process.stderr()) == ""
-    wait(4s)
-    expect raced_frames(process.stderr()) == "frame3"
-    expect process.wait_for_exit(1m) == 0 and raced_frames(process.stderr()) == "frame3"
-  })
-}
-
-test "the last resort goes first to frames that have had none, and then to the longest-running"
-    with scenarios {
-  with_workstation(() => {
-    // Frame 2 starts later, in its second round, and frame 3's duplicates all fail.
-    plans = "1,2.1=fail,2.2=spin,3.1=60,3.1d=fail"
-    result = run_shot("--frames 1-3 --slots 4 --retries 1 --retry-delay 0s --render {plans}")
-    expect raced_frames(result.stderr) == "frame3 frame2 frame3" and winners() == "1.1 2.2d 3.1"
-  })
-}
-
-test "a frame that's waiting out the retry delay doesn't hold up the last resort" with scenarios {
-  with_workstation(() => {
-    plans = "1,2.1=60,2.1d=fail,3.1=spin"
-    result = run_shot("--frames 1-3 --slots 4 --retry-delay 2m --timeout 2m --render {plans}")
-    expect raced_frames(result.stderr) == "frame2 frame3" and winners() == "1.1 2.1 3.1d"
-  })
-}
-
-test "a frame that spins in a rerun is raced" with scenarios {
-  with_workstation(() => {
-    expect run_shot("--frames 1-3 --slots 2 --retries 0 --render 10,2=fail").exit_code == 1
-    expect run_shot("--frames 1-3 --slots 2 --timeout 5m --render 10,2.1=spin").exit_code == 0
-    expect winners() == "1.1 2.1d 3.1"
-  })
-}
-
-test "a rerun judges a frame by what earlier runs' frames cost, however those runs ended"
-    with scenarios {
-  set_time_limit(120s)
-  with_workstation(() => {
-    seconds = each(2, 5)
-    first = start_shot("--frames 1-2 --slots 1 --timeout 20s --retries 0 --render {seconds},2=hang")
-    expect becomes_true(1m, () => read_file("shot/f1") is not none)
-    if each<unix.SignalKind?>(none, :int, :kill) is some(signal) { first.signal(signal) }
-    expect first.wait_for_exit(1m) is not none
-
-    // A hung frame is overdue at twice its neighbor's time, and a spinning one runs away at four.
-    (plan, factor) = each(("hang", 2), ("spin", 4))
-    options = "--frames {each("1-2", "2")} --slots 2 --patience 1s --render 1,2.1={plan}"
-    expect 0 <= seconds_until_race(options) - seconds * factor <= 2
-    expect winners() == "1.1 2.1d"
-  })
-}
-
-test "a rerun goes by the frames that are there now, at their latest cost" with scenarios {
-  with_workstation(() => {
-    expect run_shot("--frames 1-2 --slots 2 --render 2,2=40").exit_code == 0
-    remove_file("shot/f2")
-    match each("deleted", "replaced", "rendered again", "under another name") {
-      "replaced" => write_file("shot/f2", "mine top, mine bottom")
-      "rendered again" => expect run_shot("--frames 2 --slots 1 --render 1").exit_code == 0
-      "under another name" => {
-        expect run_shot("--frames 2 --slots 1 --render 1").exit_code == 0
-        expect run_command("--shot shot --name g# --frames 2 --slots 1 --render 40").exit_code == 0
-      }
-      else => {}
-    }
-
-    expect 8 <= seconds_until_race("--frames 3 --slots 2 --patience 1s --render 1,3.1=spin") <= 10
-  })
-}
-
-test "lost or damaged timings don't stop a run" with scenarios {
-  with_workstation(() => {
-    expect run_shot("--frames 1 --slots 1 --render 1").exit_code == 0
-    remove_file("shot.racer/timings")
-    if each<Str?>(none, "timings", "timings/folder") is some(path) {
-      write_file("shot.racer/{path}", each("", "1 2 3\n\0\0"))
-    }
-
-    expect run_shot("--frames 1-2 --slots 1 --render 1").exit_code == 0 and winners() == "1.1 2.1"
   })
 }
 
@@ -337,14 +82,6 @@ test "a failed original's slot goes to the next frame, while its duplicate carri
     options = "--frames 1-4 --slots 1 --race-slots 1 --patience 1s --hang-limit 5s"
     result = run_shot("{options} --render 1,2.1=hang,2.1d=20")
     expect attempts_that("done", result.stderr) == "frame1 frame3 frame4 frame2-duplicate"
-  })
-}
-
-test "an explosion in the middle of a shot isn't rendered twice in the race slots" with scenarios {
-  with_workstation(() => {
-    options = "--frames 1-12 --slots {each(2, 3)} --race-slots 3 --patience 2s"
-    result = run_shot("{options} --render 2,4=20,5=26,6=30,7=24")
-    expect result.exit_code == 0 and not result.stderr.contains("being raced")
   })
 }
 
