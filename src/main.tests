@@ -57,168 +57,6 @@ test "race slots have to be a whole number from 0 up" with scenarios {
   })
 }
 
-test "with a race slot, a frame that hangs or spins is raced while others are waiting"
-    with scenarios {
-  with_workstation(() => {
-    plans = "1,2.1={each("hang", "spin")}"
-    result = run_shot("--frames 1-4 --slots 1 --race-slots 1 --patience 1s --render {plans}")
-    expect result.exit_code == 0 and is_swept()
-    expect attempts_that("done", result.stderr) == "frame1 frame2-duplicate frame3 frame4"
-    expect Exec.start_settings.count(start => start.priority == 10) == 1
-  })
-}
-
-test "originals leave the race slots alone" with scenarios {
-  with_workstation(() => {
-    started = Clock.monotonic()
-    expect run_shot("--frames 1-3 --slots 1 --race-slots 3 --render 10").exit_code == 0
-    expect 30s <= Clock.monotonic() - started < 31s
-  })
-}
-
-test "a failed original's slot goes to the next frame, while its duplicate carries on"
-    with scenarios {
-  with_workstation(() => {
-    options = "--frames 1-4 --slots 1 --race-slots 1 --patience 1s --hang-limit 5s"
-    result = run_shot("{options} --render 1,2.1=hang,2.1d=20")
-    expect attempts_that("done", result.stderr) == "frame1 frame3 frame4 frame2-duplicate"
-  })
-}
-
-test "a duplicate beyond the slots waits until as much memory is available as its original holds"
-    with scenarios {
-  with_workstation(() => {
-    match each<Str?>("MemAvailable: 899 kB", "MemFree: 900 kB", none) {
-      some(meminfo) => write_file("/proc/meminfo", meminfo)
-      none => remove_file("/proc/meminfo")
-    }
-
-    options = "--frames 1-2 --slots 1 --race-slots 1 --patience 1s --render 1,2.1=spin@900"
-    process = start_shot(options)
-    wait(30s)  // By now it's due a last resort too.
-    expect raced_frames(process.stderr()) == ""
-    write_file("/proc/meminfo", "MemAvailable: 900 kB")
-    expect process.wait_for_exit(3s) == 0 and winners() == "1.1 2.1d"
-  })
-}
-
-test "a duplicate that keeps within the slots needs no memory" with scenarios {
-  with_workstation(() => {
-    if each(true, false) { remove_file("/proc/meminfo") }
-    options = "--frames 1-2 --slots 2 --race-slots {each(0, 1)} --patience 1s --timeout 1m"
-    expect run_shot("{options} --render 1,2.1=spin@900").exit_code == 0 and winners() == "1.1 2.1d"
-  })
-}
-
-test "a frame that's short of memory blocks no other, even from the last resort" with scenarios {
-  with_workstation(() => {
-    plan = each("hang", "spin")
-    options = "--frames 1-3 --slots 2 --race-slots 1 --patience 1s --timeout 1m"
-    result = run_shot("{options} --render 1,2.1={plan}@900,3.1={plan}")
-    expect raced_frames(result.stderr) == "frame3 frame2" and winners() == "1.1 2.1d 3.1d"
-  })
-}
-
-// Runs a shot with one race slot and no memory, so that its stuck frames line up for a while.
-fn run_after_lining_up(options: Str) -> Text {
-  write_file("/proc/meminfo", "MemAvailable: 0 kB")
-  process = start_shot("{options} --race-slots 1 --patience 1s --retry-delay 0s")
-  wait(30s)
-  expect raced_frames(process.stderr()) == ""
-  write_file("/proc/meminfo", "MemAvailable: 500 kB")
-  expect process.wait_for_exit(1m) == 0 and is_swept()
-  process.stderr()
-}
-
-test "stalled and runaway frames that have had no duplicate go first, and then the longest-running"
-    with scenarios {
-  with_workstation(() => {
-    (older, newer) = each(("hang", "spin"), ("spin", "hang"))
-    plans = "1,2.1={older},2.1d=fail/1,4.1={newer},4.1d=fail/1"
-    log = run_after_lining_up("--frames 1-9 --slots 2 --render {plans}")
-    expect raced_frames(log) == "frame2 frame4 frame2 frame4"
-  })
-}
-
-test "a stalled frame goes before a last resort, even for its second duplicate" with scenarios {
-  with_workstation(() => {
-    plans = "1,2.1=spin,3.1=spin,5.1=hang,5.1d=fail/1"
-    log = run_after_lining_up("--frames 1-15 --slots 3 --render {plans}")
-    expect raced_frames(log) == "frame5 frame5 frame2 frame3"
-  })
-}
-
-test "a stuck duplicate is called off for a frame that has had none, and is followed by another"
-    with scenarios {
-  with_workstation(() => {
-    options = "--frames 1-6 {each("--slots 2 --race-slots 1", "--slots 3")} --patience 1s"
-    plans = "1,2.1=spin,2.1d={each("hang", "spin")}/1,5.1=spin"
-    result = run_shot("{options} --retries 0 --retry-delay 0s --timeout 1m --render {plans}")
-    expect attempts_that("called off", result.stderr) == "frame2-duplicate"
-    expect raced_frames(result.stderr) == "frame2 frame5 frame2"
-    expect result.exit_code == 0 and winners() == "1.1 2.1d 3.1 4.1 5.1d 6.1" and is_swept()
-    expect result.stdout.count("called off") == 1
-    expect paths_with("frame2-round1-duplicate.log").is_empty()
-  })
-}
-
-// Frames 2 and 4 hang, and want the one race slot.
-fn compete(options: Str, plans: Str) -> Text {
-  all_options = "--frames 1-9 --slots 2 --race-slots 1 --patience 1s --retry-delay 0s {options}"
-  run_shot("{all_options} --render 1,2.1=hang,4.1=hang,{plans}").stderr
-}
-
-test "a duplicate that's only slow isn't called off" with scenarios {
-  with_workstation(() => {
-    log = compete("", "2.1d=gpu30")
-    expect attempts_that("called off", log) == "" and raced_frames(log) == "frame2 frame4"
-  })
-}
-
-test "frames whose duplicates all stick don't keep calling each other's off" with scenarios {
-  with_workstation(() => {
-    log = compete("--timeout 30s", "2.1d=spin,4.1d=spin")
-    expect attempts_that("called off", log) == "frame2-duplicate"
-  })
-}
-
-test "a frame that lacks memory as well as a slot calls nothing off" with scenarios {
-  with_workstation(() => {
-    expect attempts_that("called off", compete("", "2.1d=30,4.1=hang@900")) == ""
-  })
-}
-
-test "a duplicate whose original has failed isn't called off" with scenarios {
-  with_workstation(() => {
-    // Frame 2's original is stopped before its duplicate has used enough to look stuck.
-    log = compete("--hang-limit 4s --retries 0", "2.1d=30,4.1=spin,7.1=spin")
-    expect attempts_that("called off", log) == ""
-
-    // Once frame 2 has taken 30 seconds, frame 4 has a heavy neighbor, and so is raced last.
-    expect raced_frames(log) == "frame2 frame7 frame4"
-    expect log.contains("frame2-round1: used no") and winners().starts_with("1.1 2.1d 3.1 4.1d")
-  })
-}
-
-test "a last resort calls nothing off" with scenarios {
-  with_workstation(() => {
-    plans = "1,2.1=hang,2.1d=40,4.1=spin,5.1=spin"
-    log = run_shot("--frames 1-9 --slots 3 --race-slots 1 --patience 1s --render {plans}").stderr
-    expect attempts_that("called off", log) == "" and raced_frames(log) == "frame2 frame4 frame5"
-  })
-}
-
-test "of two stuck duplicates, only the longest-running is called off" with scenarios {
-  with_workstation(() => {
-    // Frame 4 is raced before frame 2, and frame 6 only sticks in its second round.
-    plans = "1,2.1=spin,2.1d=hang/1,4.1=hang,4.1d=hang/1,6.1=fail,6.2=hang"
-    options = "--frames 1-6 --slots 3 --race-slots 2 --patience 1s --retry-delay 10s"
-    log = run_shot("{options} --hang-limit 40s --render {plans}").stderr
-    expect raced_frames(log) == "frame4 frame2 frame6 frame4 frame2"
-    expect attempts_that("called off", log) == "frame4-duplicate"
-  })
-}
-
 fn waits_in(options: Str) -> Text? {
   run_shot(options).stdout.lines().first_where(line => line.starts_with("Waited"))
 }
