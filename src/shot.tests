@@ -11,15 +11,64 @@ fn open_shot(run_name: Str = "monday", folder: Path = "shot") -> Shot {
 // Writes without syncing, as a renderer does.
 fn write(path: Path, contents: Str) { io.save(path, contents, durable: false) }
 
-fn rendered(shot: Shot, round: Int, contents: Str) -> Scratch {
-  scratch = shot.make_scratch(Ticket { frame: 7, round })
-  write(scratch.output, contents)
+// Writes a file, or a folder with one pass that's named after its contents.
+fn write_output(path: Path, contents: Str, is_folder: Bool) {
+  if is_folder { io.make_folders(path, durable: false) }
+  write(if is_folder { "{path}/{contents}" } else { path }, contents)
+}
+
+// Returns what `write_output` was given, and checks that a folder has just that one pass.
+fn read_output(path: Path) -> Text {
+  if io.stat_no_follow(path)?.kind != :folder { return io.read_text(path) }
+  [pass] = io.list_names(path) else panic("passes were mixed or lost")
+  expect io.read_text("{path}/{pass}") == pass
+  pass
+}
+
+// Returns the scratch folder of an attempt that has written its output.
+fn rendered(
+  shot: Shot,
+  contents: Str = "pixels",
+  is_folder: Bool = false,
+  frame: FrameNumber = 7,
+  round: Int = 1,
+) -> Scratch {
+  scratch = shot.make_scratch(Ticket { frame, round })
+  write_output(scratch.output, contents, is_folder)
   scratch
+}
+
+// Puts a frame in the shot folder, with a timing that goes by its number.
+fn finish(shot: Shot, frame: FrameNumber, is_folder: Bool = false) {
+  scratch = rendered(shot, is_folder: is_folder, frame: frame)
+  shot.save_timing(scratch, Cost { wall: 1s * frame, cpu: 1ms * frame })
+  expect shot.publish(scratch)
+}
+
+fn timed_frames(shot: Shot) -> List<FrameNumber> {
+  shot.earlier_timings().finished.map(timed => {
+    expect timed.cost == Cost { wall: 1s * timed.frame, cpu: 1ms * timed.frame }
+    timed.frame
+  })
+}
+
+// Returns all that a viewer would find at the paths and below them, wherever links lead.
+fn contents_of(paths: [Path]) -> List<Text> {
+  var contents = List<Text>(), seen = Set<Int>(), unvisited = copy paths
+  while unvisited.pop() is some(path) {
+    stat = (io.stat(path) catch _ { none }) else continue
+    if stat.kind is :file { contents.push("{path}: {io.read_text(path)}") }
+    if stat.kind is :folder and seen.add(stat.inode) {
+      unvisited.extend(io.walk(path, enter: _ => false).map(entry => entry.path.any_links()))
+    }
+  }
+
+  contents
 }
 
 test "the first output to be published stays, and the second is refused" {
   shot = open_shot()
-  (first, second) = (rendered(shot, 1, "first"), rendered(shot, 2, "second"))
+  (first, second) = (rendered(shot, "first"), rendered(shot, "second", round: 2))
   expect shot.gaps(FrameRange { first: 6, last: 7 }).all() == [6, 7]
   expect shot.publish(first) and not shot.publish(second)
   expect shot.gaps(FrameRange { first: 6, last: 7 }).all() == [6]
@@ -60,7 +109,7 @@ test "a frame of several files is whole or absent, whenever the power fails" {
 
 test "a sweep removes one attempt's files, even from a read-only folder" {
   shot = open_shot()
-  (loser, other) = (rendered(shot, 1, "half"), rendered(shot, 2, "half"))
+  (loser, other) = (rendered(shot, "half"), rendered(shot, "half", round: 2))
   io.make_folders("{loser.folder}/cache")
   write("{loser.folder}/cache/texture", "texels")
   file_details.chmod("{loser.folder}/cache", 0o500)
@@ -69,7 +118,7 @@ test "a sweep removes one attempt's files, even from a read-only folder" {
 }
 
 test "a later run doesn't reuse an earlier run's scratch folders, and can sweep them" {
-  left = rendered(open_shot(), 1, "half")
+  left = rendered(open_shot(), "half")
   shot = open_shot("tuesday")
   expect shot.make_scratch(Ticket { frame: 7, round: 1 }).flaw() == :missing
   shot.sweep_all()
@@ -96,7 +145,7 @@ test "the work folder is beside the shot folder, however that's spelled" {
 
 test "a frame that counts as present survives a power failure, even if its move was cut short" {
   shot = open_shot()
-  scratch = rendered(shot, 1, "pixels")
+  scratch = rendered(shot)
   io.sync(scratch.output)
   io.rename(scratch.output, "shot/f.07", durable: false)
   expect shot.gaps(FrameRange { first: 7, last: 7 }).all().is_empty()
@@ -106,26 +155,11 @@ test "a frame that counts as present survives a power failure, even if its move 
 
 test "a sweep doesn't follow a link that a renderer made to the shot folder" {
   shot = open_shot()
-  expect shot.publish(rendered(shot, 1, "pixels"))
-  loser = rendered(shot, 2, "half")
+  expect shot.publish(rendered(shot))
+  loser = rendered(shot, "half", round: 2)
   file_details.make_symlink("../../../shot", "{loser.folder}/earlier frames")
   if each(true, false) { loser.sweep() } else { shot.sweep_all() }
   expect not io.exists(loser.folder) and io.read_text("shot/f.07") == "pixels"
-}
-
-fn finish(shot: Shot, frame: FrameNumber, is_folder: Bool = false) {
-  scratch = shot.make_scratch(Ticket { frame, round: 1 })
-  if is_folder { io.make_folders(scratch.output) }
-  write(if is_folder { "{scratch.output}/beauty" } else { scratch.output }, "pixels")
-  shot.save_timing(scratch, Cost { wall: 1s * frame, cpu: 1ms * frame })
-  expect shot.publish(scratch)
-}
-
-fn timed_frames(shot: Shot) -> List<FrameNumber> {
-  shot.earlier_timings().finished.map(timed => {
-    expect timed.cost == Cost { wall: 1s * timed.frame, cpu: 1ms * timed.frame }
-    timed.frame
-  })
 }
 
 test "a timing counts while its file or folder is there" {
@@ -133,7 +167,7 @@ test "a timing counts while its file or folder is there" {
   for frame in [3, 1, 2] { finish(shot, frame, is_folder) }
   expect timed_frames(shot) == [1, 2, 3]
   io.remove_tree("shot/f.01")
-  write(if is_folder { "shot/f.02/beauty" } else { "shot/f.02" }, each("", "other pixels"))
+  write(if is_folder { "shot/f.02/pixels" } else { "shot/f.02" }, each("", "other pixels"))
   expect timed_frames(shot) == [3]
 }
 
@@ -154,7 +188,7 @@ test "what can't be looked into doesn't pass for a frame" {
 
 test "an attempt's temporary folder is a short link to its scratch folder, until it's swept" {
   shot = open_shot(folder: "a/very/deep/folder/for/the/second/version/of/the/tenth/shot")
-  (first, second) = (rendered(shot, 1, "first"), rendered(shot, 2, "second"))
+  (first, second) = (rendered(shot, "first"), rendered(shot, "second", round: 2))
   expect first.temp_folder().display().size <= 60
   expect io.read_text("{first.temp_folder()}/f.07") == "first"
   first.sweep()
@@ -165,7 +199,7 @@ test "an attempt's temporary folder is a short link to its scratch folder, until
 
 test "without /tmp, the temporary folder is the scratch folder itself" {
   io.remove_tree("/tmp")
-  scratch = rendered(open_shot(), 1, "pixels")
+  scratch = rendered(open_shot())
   expect scratch.temp_folder().display() == scratch.folder.display()
   scratch.sweep()
 }
@@ -241,26 +275,6 @@ test "a folder for rejects that can't be written is refused" {
   expect open_shot().open_rejects("bad") fails io.Error { reason: :denied, .. }
 }
 
-// Writes a file, or a folder with one pass that's named after its contents.
-fn write_output(path: Path, contents: Str, is_folder: Bool) {
-  if is_folder { io.make_folders(path, durable: false) }
-  write(if is_folder { "{path}/{contents}" } else { path }, contents)
-}
-
-// Returns what `write_output` was given, and checks that a folder has just that one pass.
-fn read_output(path: Path) -> Text {
-  if io.stat_no_follow(path)?.kind != :folder { return io.read_text(path) }
-  [pass] = io.list_names(path) else panic("passes were mixed or lost")
-  expect io.read_text("{path}/{pass}") == pass
-  pass
-}
-
-fn rejected(shot: Shot, is_folder: Bool) -> Scratch {
-  scratch = shot.make_scratch(Ticket { frame: 7, round: 1 })
-  write_output(scratch.output, "new", is_folder)
-  scratch
-}
-
 test "a reject replaces whatever has its name, and touches nothing else" {
   Fs.supports_swaps = each(true, false)
   shot = open_shot()
@@ -278,7 +292,7 @@ test "a reject replaces whatever has its name, and touches nothing else" {
     else => {}
   }
 
-  scratch = rejected(shot, is_folder: each(false, true))
+  scratch = rendered(shot, "new", is_folder: each(false, true))
   shot.keep_reject(scratch, rejects)
   scratch.sweep()
   expect io.list_names("bad") == ["f.07", "notes"] and read_output("bad/f.07") == "new"
@@ -290,7 +304,7 @@ test "a reject never replaces the shot folder, the work folder or one that holds
   (folder, pattern) = each<(Path, Str)>(("v7", "v#"), ("v7/shot", "v#"), ("v7", "v#.racer"))
   shot = Shot.open(folder, NamePattern.read(pattern) else panic("it's a pattern"), "monday")
   finish(shot, 1)
-  expect shot.keep_reject(rejected(shot, false), shot.open_rejects(".")) fails error.Error { .. }
+  expect shot.keep_reject(rendered(shot, "new"), shot.open_rejects(".")) fails error.Error { .. }
   expect timed_frames(shot) == [1]
 }
 
@@ -299,13 +313,13 @@ test "a reject doesn't follow a link to the shot folder that's made during the r
   rejects = shot.open_rejects("bad")
   io.remove("bad")
   file_details.make_symlink("shot", "bad")
-  expect shot.keep_reject(rejected(shot, false), rejects) fails error.Error { .. }
+  expect shot.keep_reject(rendered(shot, "new"), rejects) fails error.Error { .. }
   expect io.list_names("shot").is_empty()
 }
 
 test "the earlier reject stays if a check removes its output, or leaves a link there" {
   shot = open_shot()
-  (rejects, scratch) = (shot.open_rejects("bad"), rejected(shot, false))
+  (rejects, scratch) = (shot.open_rejects("bad"), rendered(shot, "new"))
   write_output("bad/f.07", "old", is_folder: each(false, true))
   io.remove(scratch.output)
   if each(false, true) { file_details.make_symlink("elsewhere", scratch.output) }
@@ -315,7 +329,8 @@ test "the earlier reject stays if a check removes its output, or leaves a link t
 
 test "a disk fault or a power cut leaves the earlier reject or the new one, and whole" {
   shot = open_shot()
-  (rejects, scratch) = (shot.open_rejects("bad"), rejected(shot, is_folder: each(false, true)))
+  (rejects, scratch) =
+    (shot.open_rejects("bad"), rendered(shot, "new", is_folder: each(false, true)))
   write_output("bad/f.07", "old", is_folder: each(false, true))
   io.sync_tree("bad")
 
@@ -332,22 +347,8 @@ test "a disk fault or a power cut leaves the earlier reject or the new one, and 
   expect read_output("bad/f.07") == "new" or (not is_kept and read_output("bad/f.07") == "old")
 }
 
-// Returns all that a viewer would find at the paths and below them, wherever links lead.
-fn contents_of(paths: [Path]) -> List<Text> {
-  var contents = List<Text>(), seen = Set<Int>(), unvisited = copy paths
-  while unvisited.pop() is some(path) {
-    stat = (io.stat(path) catch _ { none }) else continue
-    if stat.kind is :file { contents.push("{path}: {io.read_text(path)}") }
-    if stat.kind is :folder and seen.add(stat.inode) {
-      unvisited.extend(io.walk(path, enter: _ => false).map(entry => entry.path.any_links()))
-    }
-  }
-
-  contents
-}
-
 fn is_kept(shot: Shot, folder: Path, is_folder: Bool) -> Bool {
-  scratch = rejected(shot, is_folder)
+  scratch = rendered(shot, "new", is_folder)
   shot.keep_reject(scratch, shot.open_rejects(folder)) catch _ { return false }
   scratch.sweep()
   true
@@ -519,7 +520,7 @@ test "whatever its modes, an output is kept as a frame or a reject, and keeps th
 ) {
   Fs.supports_swaps = each(true, false)
   shot = open_shot()
-  (rejects, scratch) = (shot.open_rejects("bad"), rejected(shot, is_folder))
+  (rejects, scratch) = (shot.open_rejects("bad"), rendered(shot, "new", is_folder))
   write_output("bad/f.07", "old", is_old_folder)
   file_details.chmod("bad/f.07", old_mode)
   file_details.chmod(scratch.output, mode)
@@ -535,7 +536,7 @@ test "whatever its modes, an output is kept as a frame or a reject, and keeps th
 
 test "whichever change fails, a read-only output is published whole or left as it was" {
   shot = open_shot()
-  scratch = rejected(shot, is_folder: true)
+  scratch = rendered(shot, "new", is_folder: true)
   file_details.chmod(scratch.output, 0o555)
   Fs.failing_changes = [each(0..10)]
   is_published = shot.publish(scratch) catch _ { false }
@@ -546,7 +547,7 @@ test "whichever change fails, a read-only output is published whole or left as i
 test "a read-only folder that loses the race leaves the winner's mode alone" {
   shot = open_shot()
   finish(shot, 7, is_folder: true)
-  scratch = rejected(shot, is_folder: true)
+  scratch = rendered(shot, "new", is_folder: true)
   file_details.chmod(scratch.output, 0o555)
   expect not shot.publish(scratch) and mode_of("shot/f.07") == 0o755
 }
