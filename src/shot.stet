@@ -5,7 +5,7 @@
 //   SHOT.racer/RUN/            the logs and the report of one run
 //   SHOT.racer/timings         what the frames of every run cost
 //   /tmp/frame-racer-*         a short link to each scratch folder
-part read_only, rejects, routes
+part shot/read_only, shot/rejects, shot/routes
 
 import codec
 import error
