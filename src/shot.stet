@@ -5,7 +5,7 @@
 //   SHOT.racer/RUN/            the logs and the report of one run
 //   SHOT.racer/timings         what the frames of every run cost
 //   /tmp/frame-racer-*         a short link to each scratch folder
-part shot/read_only, shot/rejects, shot/routes
+part shot/gaps, shot/publishing, shot/read_only, shot/rejects, shot/routes, shot/timings
 
 import codec
 import error
@@ -48,9 +48,6 @@ const lock_wait = 5s
 
 // How far from its end a log is searched for its last line.
 const log_tail_bytes = 65_536
-
-// A line of the timings that's longer than this is damage, and isn't worth the memory.
-const max_timing_bytes = 1_000_000
 
 // Makes the folders and locks them. `run_name` has to differ from that of any earlier run, so that
 // even a process that outlived one can't write to this run's outputs.
@@ -141,130 +138,6 @@ pub fn Shot.save_report(self, report: Str) {
   io.save(below(@run_folder(), "report.txt"), report)
 }
 
-// The frames that the shot folder lacks, in order. `absent` has those whose names are free.
-pub data Gaps { absent: List<FrameNumber> = [], placeholders: List<FrameNumber> = [] }
-
-pub fn Gaps.is_empty(self) -> Bool { @absent.is_empty() and @placeholders.is_empty() }
-
-pub fn Gaps.all(self) -> List<FrameNumber> { (@absent + @placeholders).sorted() }
-
-pub fn Shot.gaps(self, range: FrameRange) -> Gaps {
-  claim never uses files except [files.read, io.sync]
-  claim if succeeds {
-    any io.list_names(listed) returned present {
-      listed == @folder and every frame: FrameNumber {
-        result.absent.has(frame)
-          == (range.first <= frame <= range.last and not present.has(@names.name_of(frame)))
-      }
-    }
-  }
-
-  // Any other frame is a placeholder, unless it was looked into and had something in it.
-  claim if succeeds {
-    every frame: FrameNumber {
-      if range.first <= frame <= range.last and not result.absent.has(frame) {
-        result.placeholders.has(frame) or Shot.has_contents(_, frame) returned true
-      }
-    }
-  }
-
-  claim if succeeds {
-    every frame in result.placeholders {
-      not result.absent.has(frame) and Shot.has_contents(_, frame) returned false
-    }
-  }
-
-  claim if succeeds {
-    every i in 0..result.absent.size {
-      every j in 0..i { result.absent[j] < result.absent[i] }
-    }
-  }
-
-  claim before io.list_names(listed) { io.sync(listed) returned _ }
-
-  // A move that was cut short may have left a name that a power failure would still take away.
-  io.sync(@folder)
-  present = Set.of(io.list_names(@folder))
-  var absent = List<FrameNumber>(), placeholders = List<FrameNumber>()
-  for frame in range.first..=range.last {
-    if not present.has(@names.name_of(frame)) {
-      absent.push(frame)
-    } else if not @has_contents(frame) {
-      placeholders.push(frame)
-    }
-  }
-
-  Gaps { absent, placeholders }
-}
-
-// Whether a file that isn't empty is at the frame's name or below it, wherever links lead.
-fn Shot.has_contents(self, frame: FrameNumber) -> Bool {
-  claim if succeeds and result {
-    any io.stat(_) returned some(found) { found.kind is :file and found.size > 0 }
-  }
-
-  var unvisited: List<Path> = [@path_of(frame).any_links()], seen = Set<(Int, Int)>()
-  while unvisited.pop() is some(path) {
-    {
-      stat = io.stat(path) else continue
-      if stat.kind is :file and stat.size > 0 { return true }
-
-      // Links can make a cycle of folders.
-      if stat.kind is :folder and seen.add((stat.device, stat.inode)) {
-        unvisited.extend(io.walk(path, enter: _ => false).map(entry => entry.path.any_links()))
-      }
-    } catch e {
-      if e.reason is :canceled { fail e }
-      Log.line("couldn't look into {e}")
-    }
-  }
-
-  false
-}
-
-// Notes what an output cost, for later runs. It isn't synced, since a kill can't lose it.
-pub fn Shot.save_timing(self, scratch: Scratch, cost: Cost) {
-  claim never uses files except [files.read, file_details.append]
-  claim before file_details.append(path, _, _) { is_inside(path, @work) }
-
-  entry = ledger.Entry { frame: scratch.ticket.frame, size: size_of(scratch.output), cost }
-
-  // A line begins with its break, so that half of an earlier one can't spoil it.
-  file_details.append(below(@work, "timings"), "\n{entry.line(@names)}", 0o666)
-}
-
-// Returns what earlier runs' frames cost, for those that are still there and can be found out.
-pub fn Shot.earlier_timings(self) -> Timings {
-  var latest = Map<FrameNumber, ledger.Entry>()
-  io.reader(below(@work, "timings")).each_line(max_timing_bytes, line => {
-    if ledger.parse(line, @names) is some(entry) { latest[entry.frame] = entry }
-  }) catch e {
-    if e.reason is not :missing { Log.line("couldn't read earlier timings from {e}") }
-  }
-
-  var timings = Timings.new()
-  for entry in latest.values().sorted_by(entry => entry.frame) {
-    size = size_of(@path_of(entry.frame).any_links()) catch _ { continue }
-    if size == entry.size { timings.add(entry.frame, entry.cost) }
-  }
-
-  timings
-}
-
-// Returns how many bytes there are in a file, or in the files below a folder.
-fn size_of(path: Path) -> Int {
-  stat = io.stat(path) else fail io.error(path, :missing)
-  if stat.kind is not :folder { return stat.size }
-
-  var total = 0
-  for entry in io.walk(path, enter: _ => true) {
-    if entry.stat.kind is not :file { continue }
-    total = total.checked_add(entry.stat.size) else fail io.error(path, :too_large)
-  }
-
-  total
-}
-
 pub fn Shot.make_scratch(self, ticket: Ticket) -> Scratch {
   claim never uses files except [io.make_folders, Shot.make_link]
   claim before io.make_folders(made, _) { is_inside(made, @work) }
@@ -313,64 +186,6 @@ fn Shot.make_link(self, folder: Path) -> Path {
 
 // The attempt's $TMPDIR.
 pub fn Scratch.temp_folder(self) -> Path { (@link else @folder).any_links() }
-
-// Why an output can't be a frame.
-pub table Flaw | description: Str {
-  missing      | "wrote nothing to $OUTPUT"
-  empty        | "left $OUTPUT empty"
-  not_files    | "left a link or a special file in $OUTPUT"
-  hard_link    | "left a hard link in $OUTPUT, where it needs a copy"
-}
-
-// An output is a file, or a folder of them. A link might lead back into the scratch folder, and so
-// to nothing once that's swept. A file with a second name could be rewritten by way of that.
-pub fn Scratch.flaw(self) -> Flaw? {
-  output = io.stat_no_follow(@output) else return :missing
-  paths: List<Path> = if output.kind is :folder {
-    io.walk(@output, enter: _ => true).map(entry => entry.path)
-  } else {
-    [@output]
-  }
-
-  parts = paths.map(path => {
-    file_details.metadata(path, follow: false) else fail io.error(path, :missing)
-  })
-
-  if parts.any(part => part.kind is :file and part.links > 1) { return :hard_link }
-  if parts.any(part => part.kind is not :file | :folder) { return :not_files }
-  if parts.any(part => part.kind is :file and part.size > 0) { none } else { :empty }
-}
-
-// Moves an output into the shot folder, by one rename that can't replace anything. Returns false
-// if the frame is already there.
-pub fn Shot.publish(self, scratch: Scratch) -> Bool {
-  claim never uses files except [files.read, io.sync_tree, io.rename_new, unlock, relock]
-  claim before unlock(path) { path == scratch.folder or path == scratch.output }
-  claim io.rename_new.calls.size <= 1
-
-  // The attempt's own output goes to its own frame's name, and is on the disk before it does.
-  claim before io.rename_new(from, to, durable) {
-    from == scratch.output and is_at(to, @folder, @names.name_of(scratch.ticket.frame)) and durable
-  }
-
-  // A folder's files are synced first too.
-  claim before io.rename_new(from, _, _) {
-    io.sync_tree(from) returned _
-      or any io.stat_no_follow(asked) returned stat { asked == from and stat?.kind != :folder }
-  }
-
-  // True means that it was moved, and false that the name was taken.
-  claim (succeeds and result) == (io.rename_new returned _)
-  claim (succeeds and not result) == (io.rename_new failed io.Error { reason: :exists, .. })
-
-  // A rename syncs a file's contents first, but not those of the files in a folder.
-  if io.stat_no_follow(scratch.output)?.kind == :folder { io.sync_tree(scratch.output) }
-  place = @path_of(scratch.ticket.frame)
-  while_writable([scratch.folder, scratch.output], () => {
-    io.rename_new(scratch.output, place) catch io.Error { reason: :exists, .. } { return false }
-    true
-  })
-}
 
 // Returns the last line of the attempt's log.
 pub fn Scratch.last_words(self) -> Text {

@@ -66,47 +66,6 @@ fn contents_of(paths: [Path]) -> List<Text> {
   contents
 }
 
-test "the first output to be published stays, and the second is refused" {
-  shot = open_shot()
-  (first, second) = (rendered(shot, "first"), rendered(shot, "second", round: 2))
-  expect shot.gaps(FrameRange { first: 6, last: 7 }).all() == [6, 7]
-  expect shot.publish(first) and not shot.publish(second)
-  expect shot.gaps(FrameRange { first: 6, last: 7 }).all() == [6]
-  expect io.read_text("shot/f.07") == "first"
-}
-
-test "an output has to be a file, or a folder of files, with something in it" {
-  scratch = open_shot().make_scratch(Ticket { frame: 7, round: 1 })
-  expect scratch.flaw() == :missing
-  write(scratch.output, "")
-  expect scratch.flaw() == :empty
-  write(scratch.output, "pixels")
-  expect scratch.flaw() is none
-
-  io.remove(scratch.output)
-  io.make_folders("{scratch.output}/passes")
-  expect scratch.flaw() == :empty
-  write("{scratch.output}/passes/depth", "pixels")
-  expect scratch.flaw() is none
-  file_details.make_symlink("passes/depth", "{scratch.output}/z")
-  expect scratch.flaw() == :not_files
-}
-
-test "a frame of several files is whole or absent, whenever the power fails" {
-  shot = open_shot()
-  scratch = shot.make_scratch(Ticket { frame: 7, round: 1 })
-  io.make_folders(scratch.output, durable: false)
-  for pass in ["beauty", "depth"] { write("{scratch.output}/{pass}", pass) }
-
-  Disk.power_loss_after = each(0..10)
-  is_published = shot.publish(scratch) catch _ { false }
-  Disk.restart(each(0..10))
-
-  if is_published or io.exists("shot/f.07") {
-    for pass in ["beauty", "depth"] { expect io.read_text("shot/f.07/{pass}") == pass }
-  }
-}
-
 test "a sweep removes one attempt's files, even from a read-only folder" {
   shot = open_shot()
   (loser, other) = (rendered(shot, "half"), rendered(shot, "half", round: 2))
@@ -143,16 +102,6 @@ test "the work folder is beside the shot folder, however that's spelled" {
   expect io.exists("shot.racer") and io.list_names("shot").is_empty()
 }
 
-test "a frame that counts as present survives a power failure, even if its move was cut short" {
-  shot = open_shot()
-  scratch = rendered(shot)
-  io.sync(scratch.output)
-  io.rename(scratch.output, "shot/f.07", durable: false)
-  expect shot.gaps(FrameRange { first: 7, last: 7 }).all().is_empty()
-  Disk.restart(each(0..10))
-  expect io.read_text("shot/f.07") == "pixels"
-}
-
 test "a sweep doesn't follow a link that a renderer made to the shot folder" {
   shot = open_shot()
   expect shot.publish(rendered(shot))
@@ -160,30 +109,6 @@ test "a sweep doesn't follow a link that a renderer made to the shot folder" {
   file_details.make_symlink("../../../shot", "{loser.folder}/earlier frames")
   if each(true, false) { loser.sweep() } else { shot.sweep_all() }
   expect not io.exists(loser.folder) and io.read_text("shot/f.07") == "pixels"
-}
-
-test "a timing counts while its file or folder is there" {
-  (shot, is_folder) = (open_shot(), each(false, true))
-  for frame in [3, 1, 2] { finish(shot, frame, is_folder) }
-  expect timed_frames(shot) == [1, 2, 3]
-  io.remove_tree("shot/f.01")
-  write(if is_folder { "shot/f.02/pixels" } else { "shot/f.02" }, each("", "other pixels"))
-  expect timed_frames(shot) == [3]
-}
-
-test "damage among the timings spoils none that come after it" (damage: List<u8>) {
-  shot = open_shot()
-  finish(shot, 1)
-  file_details.append("shot.racer/timings", concat(["\n", damage]), 0o666)
-  finish(shot, 2)
-  expect timed_frames(shot) == [1, 2]
-}
-
-test "what can't be looked into doesn't pass for a frame" {
-  shot = open_shot()
-  for frame in [1, 2] { finish(shot, frame, is_folder: true) }
-  Fs.denied = ["shot/f.01"]
-  expect shot.gaps(FrameRange { first: 1, last: 3 }) == Gaps { absent: [3], placeholders: [1] }
 }
 
 test "an attempt's temporary folder is a short link to its scratch folder, until it's swept" {
@@ -245,42 +170,4 @@ test "colors never change what's quoted" (pieces: List<(Piece, Color, u8)>) {
 test "a code that was cut short is dropped, and a long line is quoted by its end" {
   expect last_words_of("oops\n\u{1b}{each("", "[", "[3", "(")}") == "oops"
   expect last_words_of("{"a".repeat(100_000)}\u{1b}[31m!\u{1b}[0m\n") == "{"a".repeat(199)}!"
-}
-
-// How a render came by a file of its output. `moved` had a second name, which is gone.
-type Origin = written | copied | moved | hard_link | linked_to | symbolic_link
-type Passes = List<(Origin, Bool)> where 1 <= it.size <= 4
-
-fn make_pass(path: Path, origin: Origin, cache: Path) {
-  write(cache, "pixels")
-  if origin is :written | :linked_to { write(path, "pixels") }
-  if origin is :hard_link | :moved { file_details.make_hard_link(cache, path) }
-  if origin is :linked_to | :moved { io.remove(cache) }
-  match origin {
-    :copied => io.copy_file(cache, path)
-    :linked_to => file_details.make_hard_link(path, cache)
-    :symbolic_link => file_details.make_symlink(cache.any_links(), path)
-    else => {}
-  }
-}
-
-test "an output has a flaw exactly if writing elsewhere can change it" (
-  passes: Passes,
-  is_folder: Bool,
-) {
-  scratch = open_shot().make_scratch(Ticket { frame: 7, round: 1 })
-  io.make_folders("cache")
-  if is_folder {
-    io.make_folders("{scratch.output}/deep/deeper")
-    for index, (origin, is_deep) in passes {
-      folder: Path = if is_deep { "{scratch.output}/deep/deeper" } else { scratch.output }
-      make_pass("{folder}/{index}", origin, "/here/cache/{index}")
-    }
-  } else {
-    make_pass(scratch.output, passes[0].0, "/here/cache/0")
-  }
-
-  (flaw, before) = (scratch.flaw(), contents_of([scratch.output.any_links()]))
-  for entry in io.walk("cache", enter: _ => true) { io.open_to_write(entry.path).add("later") }
-  expect (flaw is none) == (contents_of([scratch.output.any_links()]) == before)
 }
