@@ -3,8 +3,8 @@ stet 55 sha384:26ddffcae810c9e652173bd82c143449b901fbec22662ef3d37be99e9c436ea6b
 // All that this program may access. If its code needs more, stet check says what to add.
 limits src/main.stet
   // The work folder is beside wherever the shot folder's links lead. No list can name that place,
-  // since `$--shot/..` is the folder that holds the link. The claims in src/main.stet and
-  // src/shot.stet say what may change.
+  // since `$--shot/..` is the folder that holds the link. The claims in src/main.stet,
+  // src/shot.stet and its parts say what may change.
   may edit anything
   may run /bin/sh -c *
   only src/shot may use files except files.read

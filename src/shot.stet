@@ -1,11 +1,16 @@
-// The shot folder, and the work folder beside it. No other module changes a file.
+// The shot folder, and the other places where a run keeps files. No other module changes a file.
+// This file opens and locks a shot, and each place is looked after by the parts in shot/.
 //
-//   SHOT/                      whole frames, and nothing else
-//   SHOT.racer/scratch/RUN.*/  a folder for each attempt that's under way
-//   SHOT.racer/RUN/            the logs and the report of one run
-//   SHOT.racer/timings         what the frames of every run cost
-//   /tmp/frame-racer-*         a short link to each scratch folder
-part shot/gaps, shot/publishing, shot/read_only, shot/rejects, shot/routes, shot/timings
+//   SHOT/                      whole frames, and nothing else               gaps, publishing
+//   SHOT.racer/scratch/RUN.*/  a folder for each attempt that's under way   scratch
+//   SHOT.racer/RUN/            the logs and the report of one run           logs
+//   SHOT.racer/timings         what the frames of every run cost            timings
+//   /tmp/frame-racer-*         a short link to each scratch folder          temp_links
+//   the --rejects folder       the outputs that the check rejected          rejects
+//
+// SHOT.racer is called the work folder.
+part shot/gaps, shot/publishing, shot/scratch, shot/logs, shot/timings, shot/temp_links
+part shot/rejects, shot/read_only, shot/routes
 
 import codec
 import error
@@ -32,22 +37,8 @@ pub type Shot {
   link_prefix: Text,
 }
 
-// The files of one attempt at a frame.
-pub type Scratch {
-  pub readonly ticket: Ticket,
-  pub readonly folder: Path,
-  pub readonly output: Path,
-  // It's outside the scratch folder, so that it can be kept.
-  pub readonly log: Path,
-  // Leads to the folder, unless it couldn't be made.
-  link: Path?,
-}
-
 // A run that was killed holds the lock until it's gone, which takes a moment.
 const lock_wait = 5s
-
-// How far from its end a log is searched for its last line.
-const log_tail_bytes = 65_536
 
 // Makes the folders and locks them. `run_name` has to differ from that of any earlier run, so that
 // even a process that outlived one can't write to this run's outputs.
@@ -128,127 +119,3 @@ fn mount_of(folder: io.File) -> (Int, Int?) {
 }
 
 fn Shot.path_of(self, frame: FrameNumber) -> Path { below(@folder, @names.name_of(frame)) }
-
-pub fn Shot.run_folder(self) -> Path { below(@work, @run_name) }
-
-pub fn Shot.save_report(self, report: Str) {
-  claim never uses files except [io.save]
-  claim before io.save(path, _, _) { is_inside(path, @work) }
-
-  io.save(below(@run_folder(), "report.txt"), report)
-}
-
-pub fn Shot.make_scratch(self, ticket: Ticket) -> Scratch {
-  claim never uses files except [io.make_folders, Shot.make_link]
-  claim before io.make_folders(made, _) { is_inside(made, @work) }
-  claim if succeeds {
-    result.ticket == ticket
-      and is_inside(result.folder, @work)
-      and is_inside(result.log, @work)
-      and is_inside(result.output, result.folder)
-      and if result.link is some(link) { @is_own_link(link) }
-  }
-
-  folder = below(@work, "scratch/{@run_name}.{ticket.label()}")
-  io.make_folders(folder, durable: false)
-  output = below(folder, @names.name_of(ticket.frame))
-  log = below(@run_folder(), "{ticket.label()}.log")
-
-  // Most renders can do without the link, so a full /tmp needn't cost the night.
-  link = some(@make_link(folder)) catch e {
-    Log.line("$TMPDIR may be too long for a socket, since there's no link at {e}")
-    none
-  }
-
-  Scratch { ticket, folder, output, log, link }
-}
-
-// It's never the runner's own $TMPDIR, which may be long.
-fn link_folder() -> Path { "/tmp" }
-
-spec fn Shot.is_own_link(self, path: Path) -> Bool {
-  any name: Text {
-    name.starts_with(@link_prefix) and is_at(path, link_folder(), name)
-  }
-}
-
-// Makes a link of at most 60 bytes, which leaves room for the name of a Unix socket below it. Other
-// users share /tmp, so it can't be guessed.
-fn Shot.make_link(self, folder: Path) -> Path {
-  claim never uses files except [file_details.make_symlink]
-  claim before file_details.make_symlink(_, at) { @is_own_link(at) }
-  claim if succeeds { @is_own_link(result) }
-
-  link = below(link_folder(), @link_prefix + codec.hex(Random.bytes(6)))
-  file_details.make_symlink(folder.any_links(), link)
-  link
-}
-
-// The attempt's $TMPDIR.
-pub fn Scratch.temp_folder(self) -> Path { (@link else @folder).any_links() }
-
-// Returns the last line of the attempt's log.
-pub fn Scratch.last_words(self) -> Text {
-  log = io.open(@log)
-  tail = log.reader(at: max(log.size() - log_tail_bytes, 0), max_bytes: log_tail_bytes).read_all()
-  quote.last_line(tail.utf8_lossy())
-}
-
-pub fn Scratch.sweep(self) {
-  claim never uses files except [remove_all, remove_link]
-  claim before remove_all(removed) { removed == @folder }
-  claim before remove_link(removed) { removed == @link }
-  claim if succeeds {
-    remove_all returned _ and (@link is none or remove_link returned _)
-  }
-
-  remove_all(@folder)
-  if @link is some(link) { remove_link(link) }
-}
-
-pub fn Scratch.discard_log(self) {
-  claim never uses files except [io.remove]
-  claim before io.remove(removed, _) { removed == @log }
-
-  io.remove(@log, durable: false)
-}
-
-// Removes every scratch folder and its link, including those of a run that was killed.
-pub fn Shot.sweep_all(self) {
-  claim never uses files except [files.read, remove_all, remove_link]
-  claim before remove_all(removed) { is_at(removed, @work, "scratch") }
-  claim before remove_link(removed) { @is_own_link(removed) }
-
-  remove_all(below(@work, "scratch"))
-  names = io.list_names(link_folder()) catch io.Error { reason: :missing, .. } { return }
-  for name in names {
-    if name.starts_with(@link_prefix) { remove_link(below(link_folder(), name)) }
-  }
-}
-
-// A render may have put a folder in the link's place. Unlike `remove_all`, this changes no modes,
-// since what's denied in /tmp may be another user's trap.
-fn remove_link(link: Path) {
-  claim never uses files except [io.remove_tree]
-  claim before io.remove_tree(removed, _) { removed == link }
-
-  io.remove_tree(link, durable: false)
-}
-
-fn remove_all(folder: Path) {
-  claim never uses files except [files.read, io.remove_tree, file_details.chmod]
-  claim before io.remove_tree(removed, _) { removed == folder }
-  claim before file_details.chmod(changed, _) { is_inside(changed, folder) }
-  claim if succeeds { io.remove_tree returned _ }
-
-  io.remove_tree(folder, durable: false) catch io.Error { reason: :denied, .. } {
-    // A renderer may have made read-only folders, as by unpacking an archive.
-    file_details.chmod(folder, 0o700)
-    _ = io.walk(folder, enter: relative => {
-      if folder.inside(relative) is some(subfolder) { file_details.chmod(subfolder, 0o700) }
-      true
-    })
-
-    io.remove_tree(folder, durable: false)
-  }
-}

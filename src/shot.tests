@@ -1,4 +1,4 @@
-import file_details
+// The tests of the parts in shot/ share these helpers.
 import io
 import system { FakeDisk }
 
@@ -66,108 +66,12 @@ fn contents_of(paths: [Path]) -> List<Text> {
   contents
 }
 
-test "a sweep removes one attempt's files, even from a read-only folder" {
-  shot = open_shot()
-  (loser, other) = (rendered(shot, "half"), rendered(shot, "half", round: 2))
-  io.make_folders("{loser.folder}/cache")
-  write("{loser.folder}/cache/texture", "texels")
-  file_details.chmod("{loser.folder}/cache", 0o500)
-  loser.sweep()
-  expect not io.exists(loser.folder) and io.exists(other.output)
-}
-
-test "a later run doesn't reuse an earlier run's scratch folders, and can sweep them" {
-  left = rendered(open_shot(), "half")
-  shot = open_shot("tuesday")
-  expect shot.make_scratch(Ticket { frame: 7, round: 1 }).flaw() == :missing
-  shot.sweep_all()
-  expect not io.exists(left.folder)
-}
-
 test "a second run is refused, however it spells the shot folder" {
   _first = open_shot()
   expect open_shot("tuesday", each<Path>("shot", "shot/", "./shot/.")) fails error.Error { .. }
 }
 
-test "the last words of a log are its last line, even that of a progress bar" {
-  scratch = open_shot().make_scratch(Ticket { frame: 7, round: 1 })
-  write(scratch.log, "")
-  expect scratch.last_words() == ""
-  write(scratch.log, "{"loading\n".repeat(100)}10%\r20%\r\n\n")
-  expect scratch.last_words() == "20%"
-}
-
 test "the work folder is beside the shot folder, however that's spelled" {
   _ = open_shot(folder: each<Path>("shot", "shot/", "./shot/."))
   expect io.exists("shot.racer") and io.list_names("shot").is_empty()
-}
-
-test "a sweep doesn't follow a link that a renderer made to the shot folder" {
-  shot = open_shot()
-  expect shot.publish(rendered(shot))
-  loser = rendered(shot, "half", round: 2)
-  file_details.make_symlink("../../../shot", "{loser.folder}/earlier frames")
-  if each(true, false) { loser.sweep() } else { shot.sweep_all() }
-  expect not io.exists(loser.folder) and io.read_text("shot/f.07") == "pixels"
-}
-
-test "an attempt's temporary folder is a short link to its scratch folder, until it's swept" {
-  shot = open_shot(folder: "a/very/deep/folder/for/the/second/version/of/the/tenth/shot")
-  (first, second) = (rendered(shot, "first"), rendered(shot, "second", round: 2))
-  expect first.temp_folder().display().size <= 60
-  expect io.read_text("{first.temp_folder()}/f.07") == "first"
-  first.sweep()
-  expect io.list_names("/tmp").size == 1 and io.read_text("{second.temp_folder()}/f.07") == "second"
-  shot.sweep_all()
-  expect io.list_names("/tmp").is_empty()
-}
-
-test "without /tmp, the temporary folder is the scratch folder itself" {
-  io.remove_tree("/tmp")
-  scratch = rendered(open_shot())
-  expect scratch.temp_folder().display() == scratch.folder.display()
-  scratch.sweep()
-}
-
-fn last_words_of(log: Str) -> Text {
-  scratch = open_shot().make_scratch(Ticket { frame: 7, round: 1 })
-  write(scratch.log, log)
-  scratch.last_words()
-}
-
-test "a colored error is quoted without its colors" {
-  expect last_words_of("\u{1b}[31mERROR: no license\u{1b}[0m\n\u{1b}[0m\n") == "ERROR: no license"
-}
-
-// These are what renderers, compilers and tput write to set colors.
-table Color | code: Str {
-  red       | "\u{1b}[1;31m"
-  reset     | "\u{1b}[m"
-  exact     | "\u{1b}[38;2;255;128;0m"
-  by_colons | "\u{1b}[38:5:208m"
-  erasing   | "\u{1b}[01m\u{1b}[K"
-  tput      | "\u{1b}(B\u{1b}[m"
-}
-
-table Piece   | text: Str {
-  word        | "mañana"
-  like_a_code | "[31m"
-  space       | " "
-  line_break  | "\n"
-  rewind      | "\r"
-}
-
-test "colors never change what's quoted" (pieces: List<(Piece, Color, u8)>) {
-  var plain = "", colored = ""
-  for (piece, color, times) in pieces.first_items(12) {
-    plain += piece.text
-    colored += piece.text + color.code.repeat(Int(times))
-  }
-
-  expect last_words_of(colored) == last_words_of(plain)
-}
-
-test "a code that was cut short is dropped, and a long line is quoted by its end" {
-  expect last_words_of("oops\n\u{1b}{each("", "[", "[3", "(")}") == "oops"
-  expect last_words_of("{"a".repeat(100_000)}\u{1b}[31m!\u{1b}[0m\n") == "{"a".repeat(199)}!"
 }
