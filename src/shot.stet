@@ -45,35 +45,32 @@ const lock_wait = 5s
 pub fn Shot.open(folder: Path, names: NamePattern, run_name: Str) -> Shot {
   claim never uses files except [files.read, io.make_folders, io.lock]
   claim before io.make_folders(made, _) {
-    made == folder or any io.real_path(asked) returned real {
+    made == folder or any resolve(asked) returned real {
       asked == folder and (made == work_folder(real) or is_at(made, work_folder(real), run_name))
     }
   }
 
   claim before io.lock(locked, _, is_shared) {
     not is_shared
-      and any io.real_path(asked) returned real { asked == folder and locked == work_folder(real) }
+      and any resolve(asked) returned real { asked == folder and locked == work_folder(real) }
   }
 
   // Frames go to the folder that was locked, wherever a link to it may lead later.
   claim if succeeds {
-    io.lock returned _ and result.names == names and any io.real_path(asked) returned real {
-      asked == folder
-        and result.folder == system.any_path(real)
-        and result.work == work_folder(real)
+    io.lock returned _ and result.names == names and any resolve(asked) returned real {
+      asked == folder and result.folder == real and result.work == work_folder(real)
     }
   }
 
   io.make_folders(folder)
 
   // Every way to spell the shot folder has to lead to the same lock.
-  real_path = io.real_path(folder)
-  real_folder = system.any_path(real_path)
-  work = work_folder(real_path)
+  real_folder = resolve(folder)
+  work = work_folder(real_folder)
 
   // A rename can't cross mounts, and it's better to learn that before the first frame is rendered.
-  origin = if io.exists(work) { work } else { system.any_path("{real_path}/..") }
-  if real_path == "/" or not is_same_mount(origin, real_folder) {
+  origin = if io.exists(work) { work } else { system.any_path("{real_folder.display()}/..") }
+  if is_root(real_folder) or not is_same_mount(origin, real_folder) {
     fail error.other("frames can't be moved in atomically from {work}, so use a subfolder")
   }
 
@@ -89,7 +86,7 @@ pub fn Shot.open(folder: Path, names: NamePattern, run_name: Str) -> Shot {
   Shot { folder: real_folder, work, names, run_name, lock, id, link_prefix }
 }
 
-fn work_folder(real_shot_folder: Str) -> Path { system.any_path("{real_shot_folder}.racer") }
+fn work_folder(resolved: Path) -> Path { system.any_path("{resolved.display()}.racer") }
 
 // Whether `path` is reached from `folder` by `relative`, which only goes down. The invalid path
 // "\0" is allowed too, since no file call accepts it.

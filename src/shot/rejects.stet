@@ -15,15 +15,13 @@ pub fn Shot.open_rejects(self, folder: Path) -> Rejects {
   }
 
   claim if succeeds {
-    io.make_folders returned _ and any io.real_path(asked) returned real {
-      asked == folder and result.folder == system.any_path(real)
-    }
+    io.make_folders returned _
+      and any resolve(asked) returned real { asked == folder and result.folder == real }
   }
 
   @refuse_unsafe_folder(folder)
   io.make_folders(folder)
-  real_path = io.real_path(folder)
-  real_folder = system.any_path(real_path)
+  real_folder = resolve(folder)
   if not is_same_mount(@work, real_folder) {
     fail error.other("{folder} has to be on the same mount as the shot folder")
   }
@@ -34,28 +32,27 @@ pub fn Shot.open_rejects(self, folder: Path) -> Rejects {
     }
   }
 
-  reach = @reach_into(real_path) catch e { Reach.all("a frame can't be looked into: {e}") }
+  reach = @reach_into(real_folder) catch e { Reach.all("a frame can't be looked into: {e}") }
   Rejects { folder: real_folder, reach }
 }
 
 // Follows every link in every frame. One that leads to nothing counts too, since a reject could
 // then pass for that frame.
-fn Shot.reach_into(self, real_folder: Str) -> Reach {
+fn Shot.reach_into(self, real_folder: Path) -> Reach {
   // Whatever has a number in its name may be a frame, of another range or another --name.
   frames = io.list_names(@folder).filter(name => name.bytes.any(byte => byte.is_digit()))
-  var unvisited = frames.map(name => Step { folder: @folder.display(), name })
+  var unvisited = frames.map(name => Lookup { folder: @folder, name })
   var names = Set<Text>(), seen = Set<Text>()
   while unvisited.pop() is some(first) {
     route = route_from(first.folder, first.name)
-    for step in route.steps {
-      if step.folder == real_folder { names.add(step.name) }
+    for lookup in route.lookups {
+      if lookup.folder.display() == real_folder.display() { names.add(lookup.name) }
     }
 
     end = route.end else continue
-    path = system.any_path(end)
-    if io.stat(path)?.kind != :folder or not seen.add(end) { continue }
-    if io.is_within(system.any_path(real_folder), path) { return :all("a frame leads to {path}") }
-    for name in io.list_names(path) { unvisited.push(Step { folder: end, name }) }
+    if io.stat(end)?.kind != :folder or not seen.add(end.display()) { continue }
+    if io.is_within(real_folder, end) { return :all("a frame leads to {end}") }
+    for name in io.list_names(end) { unvisited.push(Lookup { folder: end, name }) }
   }
 
   :names(names)
@@ -72,9 +69,9 @@ fn Shot.refuse_unsafe_folder(self, folder: Path) {
   }
 
   spelled = folder.display()
-  start = if spelled.starts_with("/") { "/" } else { io.real_path(".") }
+  start = if spelled.starts_with("/") { root() } else { resolve(".") }
   var path = route_from(start, spelled).end else fail io.error(folder, :invalid)
-  while path != "/" {
+  while not is_root(path) {
     if is_shot_folder(path) {
       fail error.other("{folder} has to be outside {path}, which is another shot's folder")
     }
@@ -83,15 +80,15 @@ fn Shot.refuse_unsafe_folder(self, folder: Path) {
   }
 }
 
-fn is_shot_folder(real_path: Str) -> Bool {
+fn is_shot_folder(resolved: Path) -> Bool {
   // A name may be too long to have a work folder.
-  work = io.stat(work_folder(real_path)) catch io.Error { reason: :invalid, .. } { none }
+  work = io.stat(work_folder(resolved)) catch io.Error { reason: :invalid, .. } { none }
   work?.kind == :folder
 }
 
 // What can't be read is passed over, or an earlier reject's modes could make it stay for good.
 fn is_or_holds_shot(folder: Path) -> Bool {
-  if is_shot_folder(folder.display()) { return true }
+  if is_shot_folder(folder) { return true }
 
   entries = io.walk(folder, enter: _ => true, on_failure: (_, e) => {
     if e.reason is not :denied { fail e }
@@ -99,7 +96,7 @@ fn is_or_holds_shot(folder: Path) -> Bool {
     return false
   }
 
-  entries.any(entry => entry.stat.kind is :folder and is_shot_folder(entry.path.display()))
+  entries.any(entry => entry.stat.kind is :folder and is_shot_folder(entry.path))
 }
 
 // Whether the path is the frame's name among the rejects, and the system has said that a change

@@ -1,48 +1,60 @@
-// Follows a path a name at a time, as the system does, to tell what it depends on. The paths here
-// are absolute, and have no link before their last name.
+// Resolves paths. A resolved path is absolute and has no link in it, so a place has only one.
 part of shot
 
 // Linux gives up on a path after this many.
 const max_links = 40
 
-// A name that's looked up in a folder.
-data Step { folder: Text, name: Text }
+// This needs the path to exist. `route_from` doesn't, and also tells how it got there.
+fn resolve(path: Path) -> Path {
+  claim if succeeds {
+    any io.real_path(asked) returned real { asked == path and result == system.any_path(real) }
+  }
 
-// There's no `end` if the links go in a circle.
-data Route { steps: List<Step>, end: Text? }
+  system.any_path(io.real_path(path))
+}
 
-// Follows the names in `path` from the folder `start`. One that's missing is taken for a folder
-// that's yet to be made.
-fn route_from(start: Str, path: Str) -> Route {
-  var at: Text = start, ahead = names_in(path).reversed(), steps = List<Step>(), links = 0
+// A name that's looked up in a resolved folder.
+data Lookup { folder: Path, name: Text }
+
+// What a path depends on, and what it resolves to. There's no `end` if the links go in a circle.
+data Route { lookups: List<Lookup>, end: Path? }
+
+// Follows `names`, such as a/../b, from a resolved folder. It takes one at a time, as the system
+// does, but one that's missing is taken for a folder that's yet to be made.
+fn route_from(start: Path, names: Str) -> Route {
+  var at: Path = start, ahead = names_in(names).reversed(), lookups = List<Lookup>(), links = 0
   while ahead.pop() is some(name) {
     if name == ".." {
       at = parent_of(at)
       continue
     }
 
-    steps.push(Step { folder: at, name })
-    next = "{at.trim_suffix("/")}/{name}"
-    if file_details.metadata(system.any_path(next), follow: false)?.kind != :link {
+    next = system.any_path("{at.display().trim_suffix("/")}/{name}")
+    lookups.push(Lookup { folder: at, name })
+    if file_details.metadata(next, follow: false)?.kind != :link {
       at = next
       continue
     }
 
-    if links >= max_links { return Route { steps, end: none } }
+    if links >= max_links { return Route { lookups, end: none } }
     links += 1
-    target = system.decode_file_name(file_details.link_target(system.any_path(next)))
-    if target.starts_with("/") { at = "/" }
+    target = system.decode_file_name(file_details.link_target(next))
+    if target.starts_with("/") { at = root() }
     ahead.extend(names_in(target).reversed())
   }
 
-  Route { steps, end: at }
+  Route { lookups, end: at }
 }
 
 fn names_in(path: Str) -> List<Text> {
   path.split('/').filter(name => name is not "" | ".").map(name => copy name)
 }
 
-fn parent_of(path: Str) -> Text {
-  parent = path.cut_last('/').0
-  if parent.is_empty() { "/" } else { parent }
+fn root() -> Path { "/" }
+
+fn is_root(resolved: Path) -> Bool { resolved.display() == "/" }
+
+fn parent_of(resolved: Path) -> Path {
+  parent = resolved.display().cut_last('/').0
+  if parent.is_empty() { root() } else { system.any_path(parent) }
 }
