@@ -10,7 +10,7 @@
 //
 // SHOT.racer is called the work folder.
 part shot/gaps, shot/publishing, shot/scratch, shot/logs, shot/timings, shot/temp_links
-part shot/rejects, shot/read_only, shot/routes
+part shot/rejects, shot/reject_rules, shot/read_only, shot/routes
 
 import codec
 import error
