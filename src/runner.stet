@@ -1,5 +1,6 @@
-// The loop that owns the schedule and the attempts, and renders a shot.
-part racing, call_offs
+// The loop that owns the schedule and the attempts, and renders a shot. Its parts pick the frames
+// to race and the duplicates to call off, guard the memory, and clear up after attempts.
+part runner/racing, runner/call_offs, runner/memory, runner/clearing
 
 import sockets { SignalQueue }
 import system
@@ -7,7 +8,6 @@ import tasks
 import ./attempts { Attempt, Outcome, Setup, is_delivered }
 import ./frames { FrameNumber }
 import ./jobs { Launcher }
-import ./memory { Memory }
 import ./meter { Cost }
 import ./pace { FrameCost, Suspicion, Timings }
 import ./proc { Snapshot }
@@ -155,38 +155,7 @@ fn Runner.measure(edit self) {
   processes = Snapshot.read()
   elapsed = @stopwatch.read()
   for edit attempt in @attempts { attempt.measure(processes, elapsed) }
-
-  // Without race slots, the attempts never outnumber `--slots`.
-  if @schedule.allowance.race_slots > 0 { @memory = measure_memory(@attempts, processes) }
-}
-
-fn measure_memory(attempts: [Attempt], processes: Snapshot) -> Memory {
-  var resident_kb = Map<Ticket, Int>()
-  for attempt in attempts {
-    if attempt.ticket().is_duplicate() { continue }
-    resident = processes.resident_kb_of_job(attempt.job.pid()) else continue
-    resident_kb[attempt.ticket()] = resident
-  }
-
-  Memory { available_kb: proc.available_kb(), resident_kb }
-}
-
-// Whether there's the memory for the original's duplicate to run beside so many other attempts.
-// The artist has already allowed for `--slots` of them.
-fn Runner.has_memory_beside(self, others: Int, original: Ticket) -> Bool {
-  others < @schedule.allowance.slots or @memory.fits_duplicate_of(original)
-}
-
-// Whether there's both a slot and the memory for the original's duplicate.
-fn Runner.has_room_for(self, original: Ticket) -> Bool {
-  claim result
-    == (@schedule.has_slot_to_race()
-      and (@attempts.size + 1 <= @schedule.allowance.slots
-        or (@memory.available_kb is some(available)
-          and @memory.resident_kb.get(original) is some(resident)
-          and available >= resident)))
-
-  @schedule.has_slot_to_race() and @has_memory_beside(@attempts.size, original)
+  @measure_memory(processes)
 }
 
 // Starts an attempt, if there's room and the schedule allows it. Returns false if not.
@@ -330,59 +299,19 @@ fn stop_rivals(edit attempts: List<Attempt>, frame: FrameNumber, elapsed: Durati
   }
 }
 
-// Removes an attempt's files, apart from a reject and the log of one that won or failed.
-fn clear_away(ended: Attempt, outcome: Outcome, setup: Setup) -> Record {
-  claim result.ticket == ended.scratch.ticket and result.outcome == outcome
-  claim result.cost == ended.meter.reading.cost and result.killed_helpers == ended.killed_helpers
-  claim Scratch.sweep called
-  claim before Scratch.sweep(swept) { identical(swept, ended.scratch) }
-
-  // If rejects are wanted, each one's move is tried before the sweep, and no other output's is.
-  claim (Shot.keep_reject called) == (setup.rejects is not none and outcome.is_rejection())
-  claim before Shot.keep_reject(_, scratch, rejects) {
-    identical(scratch, ended.scratch)
-      and identical(some(rejects), setup.rejects)
-      and Scratch.sweep never called
-  }
-
-  claim result.kept_reject == (Shot.keep_reject returned _)
-
-  var record = Record {
-    ticket: ended.ticket(),
-    outcome,
-    cost: ended.meter.reading.cost,
-    killed_helpers: ended.killed_helpers,
-    waited: ended.waited,
-  }
-
-  if outcome.is_rejection() and setup.rejects is some(rejects) {
-    tasks.uncanceled(forever, () => {
-      setup.shot.keep_reject(ended.scratch, rejects)
-      record.kept_reject = true
-    }) catch e {
-      announce(record.ticket, "couldn't keep its reject: {e}")
-    }
-  }
-
-  tasks.uncanceled(forever, () => {
-    ended.scratch.sweep()
-    if outcome is not :won { record.last_words = ended.scratch.last_words() }
-    if outcome is :lost | :called_off | :interrupted { ended.scratch.discard_log() }
-  }) catch e {
-    announce(record.ticket, "couldn't clear away {e}")
-  }
-
-  record
-}
-
-// Notes what became of an attempt, and frees its slot.
+// Notes what became of an attempt, and frees its slot. It isn't a method, since a Runner's claims
+// don't hold while the schedule has a slot for an attempt that's gone.
 fn conclude(record: Record, edit schedule: Schedule, edit history: History) {
+  // `Runner.start` calls this for an attempt that couldn't start, and has to show that no other
+  // frame loses its turn to be raced. So this adds no duplicate, and only a call-off gives one
+  // back.
   claim identical(schedule.raced, old schedule.raced)
   claim every other: Ticket {
     record.outcome is :called_off
       or schedule.call_offs_of(other) == (old schedule).call_offs_of(other)
   }
 
+  // For the same reason, other frames' races are left as they were.
   claim every other: Ticket {
     if other.frame != record.ticket.frame {
       schedule.next_race.get(other) == (old schedule.next_race).get(other)
@@ -390,9 +319,14 @@ fn conclude(record: Record, edit schedule: Schedule, edit history: History) {
     }
   }
 
+  // An attempt's end wins no frame by itself, and doesn't change how many may run.
   claim schedule.won == old schedule.won and schedule.allowance == old schedule.allowance
+
+  // The report and the schedule hear of the same attempt, so the report can't leave out a round.
   claim history.records == old history.records + [record]
     and schedule.finished == old schedule.finished + [record.ticket]
+
+  // Only its own slot is freed. The rest keep their order, which is that of the runner's attempts.
   claim any i, ticket in old schedule.running {
     ticket == record.ticket and schedule.running == (old schedule.running).without(i)
   }
@@ -419,16 +353,4 @@ fn Runner.wind_down(edit self) {
   }
 
   @sweep_all()
-}
-
-fn Runner.sweep_all(edit self) {
-  // This would kill a live attempt, and pull the folder from under it.
-  proved require @attempts.is_empty()
-  claim @attempts.is_empty() and Launcher.kill_strays called and Shot.sweep_all called
-
-  @history.sweep_failure = none
-
-  // Strays go first, or they could write again to what has been swept.
-  @setup.launcher.kill_strays() catch e { @history.sweep_failure = "{e}" }
-  @setup.shot.sweep_all() catch e { @history.sweep_failure = "{e}" }
 }
