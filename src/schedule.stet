@@ -11,6 +11,14 @@ pub data Ticket { frame: FrameNumber, round: Int, duplicate: Int = 0, is_last_re
 
 pub fn Ticket.is_duplicate(self) -> Bool { @duplicate != 0 }
 
+// Returns the ticket of the original in the same round, which may be this one.
+pub fn Ticket.original(self) -> Ticket {
+  claim result.frame == @frame and result.round == @round
+  claim not result.is_duplicate() and not result.is_last_resort
+
+  Ticket { frame: @frame, round: @round }
+}
+
 pub fn Ticket.label(self) -> Text {
   match @duplicate {
     0 => "frame{@frame}-round{@round}"
@@ -60,11 +68,7 @@ pub type Schedule {
   }
   // Only an original that has been raced has a duplicate running, or a delay to wait out.
   claim every ticket in @running {
-    if ticket.is_duplicate() {
-      @raced.has(Ticket { frame: ticket.frame, round: ticket.round })
-    } else {
-      not ticket.is_last_resort
-    }
+    if ticket.is_duplicate() { @raced.has(ticket.original()) } else { not ticket.is_last_resort }
   }
   claim every original, _ in @next_race { @raced.has(original) }
   claim every _, count in @called_off { count >= 1 }
@@ -267,7 +271,7 @@ pub fn Schedule.finish(
   claim if @running.any(rival => rival.frame == ticket.frame) { @waiting == old @waiting }
   claim every time: MonotonicTime {
     if ticket.is_duplicate() and time < now + @allowance.retry_delay {
-      not @may_race(Ticket { frame: ticket.frame, round: ticket.round }, time)
+      not @may_race(ticket.original(), time)
     }
   }
 
@@ -288,9 +292,7 @@ pub fn Schedule.finish(
 
   // A call-off gives its own original one duplicate back, and nothing else does.
   claim every original: Ticket {
-    is_refunded = was_called_off
-      and ticket.is_duplicate()
-      and original == Ticket { frame: ticket.frame, round: ticket.round }
+    is_refunded = was_called_off and ticket.is_duplicate() and original == ticket.original()
     @call_offs_of(original) == (old self).call_offs_of(original) + if is_refunded { 1 } else { 0 }
   }
 
@@ -298,7 +300,7 @@ pub fn Schedule.finish(
   _ = @running.remove(position)
   @finished = proof_only(@finished + [ticket])
   if ticket.is_duplicate() {
-    original = Ticket { frame: ticket.frame, round: ticket.round }
+    original = ticket.original()
     @next_race[original] = now + @allowance.retry_delay
     if was_called_off { @called_off.get_or_insert(original, 0) += 1 }
   }
