@@ -8,7 +8,8 @@ import ./schedule { Ticket }
 import ./shot { Gaps }
 
 // `last_words` is the last line in the log of an attempt that didn't win. `waited` is how long it
-// waited for room to race.
+// waited for room to race. An original that was raced has the `suspicion` behind its last
+// duplicate.
 pub data Record {
   ticket: Ticket,
   outcome: Outcome,
@@ -17,12 +18,11 @@ pub data Record {
   kept_reject: Bool = false,
   last_words: Text = "",
   waited: Duration = 0s,
+  suspicion: Suspicion? = none,
 }
 
 pub data History {
   records: List<Record> = [],
-  // Why each original that had a duplicate was given its last one.
-  raced: Map<Ticket, Suspicion> = Map(),
   sweep_failure: Text? = none,
   // How long the run took, apart from pauses.
   elapsed: Duration = 0s,
@@ -90,14 +90,15 @@ fn Report.summary(self) -> List<Text> {
     lines.push("The median frame took {median}, and the slowest was {worst}.")
   }
 
-  if not @history.raced.is_empty() {
+  races = @history.records.count(record => record.suspicion is not none)
+  if races > 0 {
     wins = winners.count(record => record.ticket.is_duplicate())
     var wasted = 0s
     for record in @history.records {
       if record.outcome is :lost | :called_off { wasted += record.cost.cpu }
     }
 
-    score = "{wins} of {@history.raced.size.with_noun("race", "races")}"
+    score = "{wins} of {races.with_noun("race", "races")}"
     lines.push("Duplicates won {score}. Losers used {as_clock(wasted)} of processor time.")
   }
 
@@ -153,17 +154,17 @@ fn History.troubles(self) -> Text {
       role,
       as_clock(record.cost.wall),
       as_clock(record.cost.cpu),
-      @story_of(record),
+      record.story(),
     ])
   }
 
   "\n{unicode.format_table(rows, [:right, :right, :left, :right, :right])}"
 }
 
-fn History.story_of(self, record: Record) -> Text {
-  var story = "{record.outcome}"
-  if @raced.get(record.ticket) is some(suspicion) { story = "{suspicion.description}; {story}" }
-  if not record.last_words.is_empty() { story += "; last said: {record.last_words}" }
+fn Record.story(self) -> Text {
+  var story = "{@outcome}"
+  if @suspicion is some(suspicion) { story = "{suspicion.description}; {story}" }
+  if not @last_words.is_empty() { story += "; last said: {@last_words}" }
   story
 }
 

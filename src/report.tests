@@ -27,9 +27,8 @@ test "a duplicate that was called off counts with the losers" {
     records: [
       Record { ticket: Ticket { ..original, duplicate: 1 }, outcome: :called_off, cost },
       Record { ticket: Ticket { ..original, duplicate: 2 }, outcome: :won, cost },
-      Record { ticket: original, outcome: :lost, cost },
+      Record { ticket: original, outcome: :lost, cost, suspicion: :runaway },
     ],
-    raced: Map.of_pairs([(original, Suspicion.runaway)]),
   })
 
   expect lines.has("Duplicates won 1 of 1 race. Losers used 0:01:20 of processor time.")

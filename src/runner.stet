@@ -26,8 +26,6 @@ type Runner {
   attempts: List<Attempt> = [],
   timings: Timings,
   memory: Memory = Memory {},
-  // The originals that have had another frame's duplicate called off.
-  caused_call_off: Set<Ticket> = Set(),
   next_measurement: MonotonicTime,
   stopwatch: Stopwatch,
 }
@@ -50,7 +48,9 @@ type Runner {
     }
   }
   claim every method {
-    every original in old @caused_call_off { @caused_call_off.has(original) }
+    every original: Ticket {
+      if (old @schedule).has_caused_call_off(original) { @schedule.has_caused_call_off(original) }
+    }
   }
   // A frame only counts as won once it's in the shot folder.
   claim every method {
@@ -219,14 +219,12 @@ fn Runner.start(edit self, work: Work, now: MonotonicTime) -> Bool {
   granted = match work {
     :next_frame => @schedule.start_next(now)
     :race(original, _) if not @has_room_for(original) => none
-    :race(original, suspicion) =>
-      @schedule.start_duplicate(original, now, suspicion is :last_resort)
+    :race(original, suspicion) => @schedule.start_duplicate(original, suspicion, now)
   }
 
   ticket = granted else return false
   if work is :race(original, suspicion) {
     announce(original, "{suspicion.description}, so it's being raced")
-    @history.raced[original] = suspicion
   }
 
   attempt = Attempt.start(@setup, ticket, @stopwatch.read()) catch e {
@@ -270,7 +268,8 @@ fn Runner.advance_attempt(edit self, position: Size) -> Bool {
   }
 
   outcome = @attempts[position].advance(@setup, @stopwatch.read()) else return false
-  record = clear_away(@attempts.remove(position), outcome, @setup)
+  var record = clear_away(@attempts.remove(position), outcome, @setup)
+  record.suspicion = @schedule.race_of(record.ticket).suspicion
   frame = record.ticket.frame
   if outcome is :won { @timings.add(frame, record.cost) }
   if outcome is :won | :lost and not @schedule.won.has(frame) {
@@ -302,10 +301,12 @@ fn stop_rivals(edit attempts: List<Attempt>, frame: FrameNumber, elapsed: Durati
 // Notes what became of an attempt, and frees its slot. It isn't a method, since a Runner's claims
 // don't hold while the schedule has a slot for an attempt that's gone.
 fn conclude(record: Record, edit schedule: Schedule, edit history: History) {
-  // `Runner.start` calls this for an attempt that couldn't start, and has to show that no other
-  // frame loses its turn to be raced. So this adds no duplicate, and only a call-off gives one
-  // back.
-  claim identical(schedule.raced, old schedule.raced)
+  // `Runner.start` calls this if an attempt can't start, and has to show that no other frame loses
+  // its turn to be raced. So this adds no duplicate, and only a call-off gives one back.
+  claim every other: Ticket {
+    schedule.duplicates_of(other) == (old schedule).duplicates_of(other)
+  }
+
   claim every other: Ticket {
     record.outcome is :called_off
       or schedule.call_offs_of(other) == (old schedule).call_offs_of(other)
@@ -314,13 +315,22 @@ fn conclude(record: Record, edit schedule: Schedule, edit history: History) {
   // For the same reason, other frames' races are left as they were.
   claim every other: Ticket {
     if other.frame != record.ticket.frame {
-      schedule.next_race.get(other) == (old schedule.next_race).get(other)
-        and schedule.call_offs_of(other) == (old schedule).call_offs_of(other)
+      schedule.race_of(other) == (old schedule).race_of(other)
     }
+  }
+
+  // An original that has caused a call-off mustn't get to cause another.
+  claim every other: Ticket {
+    schedule.has_caused_call_off(other) == (old schedule).has_caused_call_off(other)
   }
 
   // An attempt's end wins no frame by itself, and doesn't change how many may run.
   claim schedule.won == old schedule.won and schedule.allowance == old schedule.allowance
+
+  // Its frame isn't forgotten, even if this was the last attempt that was running for it.
+  claim every frame: FrameNumber {
+    if (old schedule).accounts_for(frame) { schedule.accounts_for(frame) }
+  }
 
   // The report and the schedule hear of the same attempt, so the report can't leave out a round.
   claim history.records == old history.records + [record]

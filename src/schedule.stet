@@ -1,6 +1,7 @@
 // Decides what each slot does next. It knows nothing about processes or folders, so its rules can
 // be proved.
 import ./frames { FrameNumber }
+import ./pace { Suspicion }
 
 // Only duplicates may use the race slots.
 pub data Allowance { slots: Size, race_slots: Size, retries: Size, retry_delay: Duration }
@@ -32,16 +33,26 @@ type Turn { frame: FrameNumber, round: Int, not_before: MonotonicTime }
 
 fn Turn.ticket(self) -> Ticket { Ticket { frame: @frame, round: @round } }
 
+// How far one original's race has come.
+pub data Race {
+  // How many duplicates it has had, and why it was given the latest.
+  duplicates: Int = 0,
+  suspicion: Suspicion? = none,
+  // How many of those were called off, and so don't count toward the retries.
+  call_offs: Int = 0,
+  // When the next may start, once one has ended.
+  next_due: MonotonicTime? = none,
+  // Whether another frame's duplicate was called off, to make room for its first.
+  has_caused_call_off: Bool = false,
+}
+
 pub type Schedule {
   pub readonly allowance: Allowance,
   // Every retry has the same delay, so the turn at the front is the first to be due.
   waiting: Deque<Turn> = Deque(),
   pub readonly running: List<Ticket> = [],
-  // How many duplicates each original has had, and when one that has ended may be followed.
-  pub readonly raced: Map<Ticket, Int> = Map(),
-  pub readonly next_race: Map<Ticket, MonotonicTime> = Map(),
-  // How many of those duplicates were called off, and so don't count toward the retries.
-  pub readonly called_off: Map<Ticket, Int> = Map(),
+  // These are by their originals. Most have none, so ask `race_of`.
+  races: Map<Ticket, Race> = Map(),
   pub readonly won: Set<FrameNumber> = Set(),
   given_up: Set<FrameNumber> = Set(),
   pub readonly finished: ProofOnly<List<Ticket>> = proof_only([]),
@@ -68,13 +79,21 @@ pub type Schedule {
   }
   // Only an original that has been raced has a duplicate running, or a delay to wait out.
   claim every ticket in @running {
-    if ticket.is_duplicate() { @raced.has(ticket.original()) } else { not ticket.is_last_resort }
+    if ticket.is_duplicate() {
+      @races.get(ticket.original()) is some(race) and race.duplicates >= 1
+    } else {
+      not ticket.is_last_resort
+    }
   }
-  claim every original, _ in @next_race { @raced.has(original) }
-  claim every _, count in @called_off { count >= 1 }
-  claim every original, count in @raced {
-    1 <= count <= @allowance.retries + 1 + (@called_off.get(original) else 0)
+  claim every _, race in @races {
+    if race.next_due is not none { race.duplicates >= 1 }
   }
+  // An original has at most `retries` duplicates after its first, apart from those called off.
+  claim every _, race in @races {
+    race.call_offs >= 0 and 0 <= race.duplicates <= @allowance.retries + 1 + race.call_offs
+  }
+  // The report knows that an original was raced by its suspicion.
+  claim every _, race in @races { (race.suspicion is none) == (race.duplicates == 0) }
   // A frame waits once, and only while it's neither running nor won.
   claim every i, a in @waiting {
     every j, b in @waiting {
@@ -91,6 +110,11 @@ pub type Schedule {
   claim every method { @allowance == old @allowance }
   claim every method {
     every ticket: Ticket { @duplicates_of(ticket) >= (old self).duplicates_of(ticket) }
+  }
+  claim every method {
+    every original: Ticket {
+      if (old self).has_caused_call_off(original) { @has_caused_call_off(original) }
+    }
   }
   // No frame is forgotten.
   claim every method {
@@ -149,6 +173,8 @@ pub fn Schedule.start_next(edit self, now: MonotonicTime) -> Ticket? {
     started == (old @waiting)[0].ticket() and @running == old @running + [started]
   }
 
+  claim identical(@races, old @races)
+
   next = try @waiting.first()
   originals = @running.count(other => not other.is_duplicate())
   if originals >= @allowance.slots or now < next.not_before { return none }
@@ -158,9 +184,20 @@ pub fn Schedule.start_next(edit self, now: MonotonicTime) -> Ticket? {
   ticket
 }
 
-pub fn Schedule.duplicates_of(self, original: Ticket) -> Int { @raced.get(original) else 0 }
+pub fn Schedule.race_of(self, original: Ticket) -> Race { @races.get(original) else Race {} }
 
-pub fn Schedule.call_offs_of(self, original: Ticket) -> Int { @called_off.get(original) else 0 }
+pub fn Schedule.duplicates_of(self, original: Ticket) -> Int { @race_of(original).duplicates }
+
+pub fn Schedule.call_offs_of(self, original: Ticket) -> Int { @race_of(original).call_offs }
+
+pub fn Schedule.has_caused_call_off(self, original: Ticket) -> Bool {
+  @race_of(original).has_caused_call_off
+}
+
+// Notes that another frame's duplicate has been called off for the original's sake.
+pub fn Schedule.note_call_off_for(edit self, original: Ticket) {
+  @races.get_or_insert(original, Race {}).has_caused_call_off = true
+}
 
 // Whether an attempt may be given a duplicate now, if there's a slot for it.
 pub fn Schedule.may_race(self, original: Ticket, now: MonotonicTime) -> Bool {
@@ -168,15 +205,16 @@ pub fn Schedule.may_race(self, original: Ticket, now: MonotonicTime) -> Bool {
   claim if @running.has(original)
       and not original.is_duplicate()
       and not @won.has(original.frame)
-      and not @raced.has(original) {
+      and @duplicates_of(original) == 0 {
     result
   }
 
-  if @next_race.get(original) is some(due) and now < due { return false }
+  race = @race_of(original)
+  if race.next_due is some(due) and now < due { return false }
   @running.has(original)
     and not @won.has(original.frame)
     and not @running.any(rival => rival.frame == original.frame and rival.is_duplicate())
-    and @duplicates_of(original) - @call_offs_of(original) <= @allowance.retries
+    and race.duplicates - race.call_offs <= @allowance.retries
 }
 
 // Whether an original that the `earlier` schedule could have raced has had a duplicate since.
@@ -195,29 +233,40 @@ pub fn Schedule.has_last_resort(self) -> Bool { @running.any(ticket => ticket.is
 pub fn Schedule.start_duplicate(
   edit self,
   original: Ticket,
+  suspicion: Suspicion,
   now: MonotonicTime,
-  is_last_resort: Bool = false,
 ) -> Ticket? {
   claim (result is not none)
     == old (@has_slot_to_race()
       and @may_race(original, now)
-      and not (is_last_resort and @has_last_resort()))
+      and not (suspicion is :last_resort and @has_last_resort()))
 
   // Each duplicate is counted, and a duplicate is never raced itself.
   claim if result is some(started) {
     not @won.has(started.frame)
       and not original.is_duplicate()
-      and started
-        == Ticket { ..original, duplicate: (old self).duplicates_of(original) + 1, is_last_resort }
+      and started == Ticket {
+        ..original,
+        duplicate: (old self).duplicates_of(original) + 1,
+        is_last_resort: suspicion is :last_resort,
+      }
+      and @race_of(original).suspicion == suspicion
       and @duplicates_of(original) == started.duplicate
       and @running == old @running + [started]
   }
 
+  // No other original's race changes.
+  claim every other: Ticket {
+    if result is none or other != original { @race_of(other) == (old self).race_of(other) }
+  }
+
   if not @has_slot_to_race() or not @may_race(original, now) { return none }
+  is_last_resort = suspicion is :last_resort
   if is_last_resort and @has_last_resort() { return none }
-  edit count = @raced.get_or_insert(original, 0)
-  count += 1
-  duplicate = Ticket { ..original, duplicate: count, is_last_resort }
+  edit race = @races.get_or_insert(original, Race {})
+  race.duplicates += 1
+  race.suspicion = suspicion
+  duplicate = Ticket { ..original, duplicate: race.duplicates, is_last_resort }
   @running.push(duplicate)
   duplicate
 }
@@ -300,9 +349,9 @@ pub fn Schedule.finish(
   _ = @running.remove(position)
   @finished = proof_only(@finished + [ticket])
   if ticket.is_duplicate() {
-    original = ticket.original()
-    @next_race[original] = now + @allowance.retry_delay
-    if was_called_off { @called_off.get_or_insert(original, 0) += 1 }
+    edit race = @races.get_or_insert(ticket.original(), Race {})
+    race.next_due = now + @allowance.retry_delay
+    if was_called_off { race.call_offs += 1 }
   }
 
   if @won.has(ticket.frame) or @running.any(rival => rival.frame == ticket.frame) { return }

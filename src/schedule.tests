@@ -41,17 +41,18 @@ test "a failed frame is retried after the others and after a delay, and then giv
 test "a duplicate waits for a slot that no frame wants, and there's only one at a time" {
   var schedule = schedule_of([1, 2, 3], slots: 3)
   (first, second) = (schedule.start(), schedule.start())
-  expect schedule.start_duplicate(first, Clock.monotonic()) is none
+  expect schedule.start_duplicate(first, :stalled, Clock.monotonic()) is none
   third = schedule.start()
-  expect schedule.start_duplicate(first, Clock.monotonic()) is none
+  expect schedule.start_duplicate(first, :stalled, Clock.monotonic()) is none
 
   for ticket in [second, third] {
     schedule.win(ticket.frame)
     schedule.finish(ticket, Clock.monotonic())
   }
 
-  duplicate = schedule.start_duplicate(first, Clock.monotonic()) else panic("there are spare slots")
-  expect schedule.start_duplicate(each(first, duplicate), Clock.monotonic()) is none
+  duplicate =
+    schedule.start_duplicate(first, :stalled, Clock.monotonic()) else panic("there are spare slots")
+  expect schedule.start_duplicate(each(first, duplicate), :stalled, Clock.monotonic()) is none
 }
 
 test "a race slot is only for duplicates, however many frames are waiting" {
@@ -59,42 +60,58 @@ test "a race slot is only for duplicates, however many frames are waiting" {
   now = Clock.monotonic()
   (first, second) = (schedule.start(), schedule.start())
   expect schedule.start_next(now) is none
-  duplicate = schedule.start_duplicate(first, now) else panic("the race slot is free")
-  expect schedule.start_duplicate(second, now) is none
+  duplicate = schedule.start_duplicate(first, :stalled, now) else panic("the race slot is free")
+  expect schedule.start_duplicate(second, :stalled, now) is none
 
   // The duplicate stays in the race slot when its original fails.
   schedule.finish(first, now)
-  expect schedule.start_duplicate(second, now) is none and schedule.start().frame == 3
+  expect schedule.start_duplicate(second, :stalled, now) is none and schedule.start().frame == 3
   schedule.finish(duplicate, now)
-  expect schedule.start_next(now) is none and schedule.start_duplicate(second, now) is not none
+  expect schedule.start_next(now) is none
+    and schedule.start_duplicate(second, :stalled, now) is not none
 }
 
 test "beyond the race slots, a duplicate needs a spare slot" {
   var schedule = schedule_of([1, 2, 3], slots: 4, race_slots: 1)
   originals = [schedule.start(), schedule.start(), schedule.start()]
-  raced = originals.filter_map(original => schedule.start_duplicate(original, Clock.monotonic()))
+  raced = originals.filter_map(
+    original => schedule.start_duplicate(original, :stalled, Clock.monotonic())
+  )
   expect raced.map(duplicate => duplicate.frame) == [1, 2]
 }
 
 test "a call-off doesn't count toward the retries, but is followed by the delay" {
   var schedule = schedule_of([1], slots: 2, retries: 0)
   (original, now) = (schedule.start(), Clock.monotonic())
-  first = schedule.start_duplicate(original, now) else panic("a slot is spare")
+  first = schedule.start_duplicate(original, :stalled, now) else panic("a slot is spare")
   schedule.finish(first, now, was_called_off: true)
-  expect schedule.start_duplicate(original, now + 29s) is none
-  second = schedule.start_duplicate(original, now + 30s) else panic("the delay is up")
+  expect schedule.start_duplicate(original, :stalled, now + 29s) is none
+  second = schedule.start_duplicate(original, :stalled, now + 30s) else panic("the delay is up")
   expect second.label() != first.label()
   schedule.finish(second, now + 30s)
-  expect schedule.start_duplicate(original, now + 1h) is none
+  expect schedule.start_duplicate(original, :stalled, now + 1h) is none
 }
 
 test "a round has failed if its original does while the duplicate is being called off" {
   var schedule = schedule_of([1], slots: 2)
   (original, now) = (schedule.start(), Clock.monotonic())
-  duplicate = schedule.start_duplicate(original, now) else panic("a slot is spare")
+  duplicate = schedule.start_duplicate(original, :stalled, now) else panic("a slot is spare")
   schedule.finish(original, now)
   schedule.finish(duplicate, now, was_called_off: true)
   expect schedule.start(after: 30s) == Ticket { frame: 1, round: 2 }
+}
+
+test "a race remembers the call-off that made room for it, and why its latest duplicate started" {
+  var schedule = schedule_of([1], slots: 2)
+  (original, now) = (schedule.start(), Clock.monotonic())
+  schedule.note_call_off_for(original)
+  expect schedule.race_of(original) == Race { has_caused_call_off: true }
+
+  first = schedule.start_duplicate(original, :stalled, now) else panic("a slot is spare")
+  schedule.finish(first, now)
+  second = schedule.start_duplicate(original, :runaway, now + 30s) else panic("the delay is up")
+  expect schedule.race_of(second.original())
+    == Race { duplicates: 2, suspicion: :runaway, next_due: now + 30s, has_caused_call_off: true }
 }
 
 type Event = start | race(u8, Bool) | succeed(u8) | crash(u8)
@@ -116,8 +133,10 @@ test "in any order of events, each frame is won or has all its rounds, with two 
     ticket = match event {
       :start => schedule.start_next(now)
       _ if running.is_empty() => none
-      :race(choice, is_last_resort) =>
-        schedule.start_duplicate(running[Int(choice) % running.size], now, is_last_resort)
+      :race(choice, is_last_resort) => {
+        suspicion: Suspicion = if is_last_resort { :last_resort } else { :stalled }
+        schedule.start_duplicate(running[Int(choice) % running.size], suspicion, now)
+      }
       :succeed(choice) | :crash(choice) => {
         ended = running.remove(Int(choice) % running.size)
         if event is :succeed(_) {

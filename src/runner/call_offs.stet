@@ -78,8 +78,8 @@ fn Runner.next_call_off(self) -> Size? {
 // Whether a stalled or runaway attempt that lacks a slot may have one freed.
 fn Runner.may_cause_call_off(self, original: Ticket, now: MonotonicTime) -> Bool {
   @schedule.may_race(original, now)
-    and not @schedule.raced.has(original)
-    and not @caused_call_off.has(original)
+    and @schedule.duplicates_of(original) == 0
+    and not @schedule.has_caused_call_off(original)
     // Its duplicate would run in place of the one that's called off.
     and @has_memory_beside(@attempts.size - 1, original)
 }
@@ -94,12 +94,14 @@ fn Runner.call_off_for(edit self, original: Ticket, now: MonotonicTime) {
   // An original causes one call-off at most, and only before its own first duplicate.
   claim Attempt.stop.calls.size <= 1
   claim if Attempt.stop called {
-    not (old @schedule).raced.has(original) and not (old @caused_call_off).has(original)
+    (old @schedule).duplicates_of(original) == 0
+      and not (old @schedule).has_caused_call_off(original)
   }
 
   claim every ticket: Ticket {
-    @caused_call_off.has(ticket)
-      == ((old @caused_call_off).has(ticket) or (ticket == original and Attempt.stop called))
+    @schedule.has_caused_call_off(ticket)
+      == ((old @schedule).has_caused_call_off(ticket)
+        or (ticket == original and Attempt.stop called))
   }
 
   // It does cause one if it may, and there's a duplicate to call off.
@@ -111,7 +113,7 @@ fn Runner.call_off_for(edit self, original: Ticket, now: MonotonicTime) {
   if not @may_cause_call_off(original, now) { return }
   position = @next_call_off() else return
   @attempts[position].stop(:called_off, @stopwatch.elapsed)
-  @caused_call_off.add(original)
+  @schedule.note_call_off_for(original)
 }
 
 // A duplicate never holds a waiting frame's slot, so calling off any one frees a slot to race in.

@@ -46,15 +46,15 @@ spec fn Runner.is_stuck(self, attempt: Attempt) -> Bool {
 
 // Those that have had no duplicate in this round go first, and then the longest-running.
 spec fn Runner.goes_before(self, attempt: Attempt, other: Attempt) -> Bool {
-  is_new = not @schedule.raced.has(attempt.scratch.ticket)
-  is_other_new = not @schedule.raced.has(other.scratch.ticket)
+  is_new = @schedule.duplicates_of(attempt.scratch.ticket) == 0
+  is_other_new = @schedule.duplicates_of(other.scratch.ticket) == 0
   if is_new != is_other_new { return is_new }
   attempt.meter.reading.cost.wall > other.meter.reading.cost.wall
 }
 
 // The lowest rank goes first.
 fn Runner.rank_of(self, attempt: Attempt) -> (Bool, Duration) {
-  (@schedule.raced.has(attempt.ticket()), -attempt.meter.reading.cost.wall)
+  (@schedule.duplicates_of(attempt.ticket()) > 0, -attempt.meter.reading.cost.wall)
 }
 
 data Suspect { ticket: Ticket, suspicion: Suspicion, rank: (Bool, Duration) }
