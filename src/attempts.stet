@@ -68,10 +68,10 @@ pub fn Outcome.is_rejection(self) -> Bool {
 // An attempt that's stopping already has its outcome.
 pub type Stage = running(Phase) | stopping(Outcome)
 
-type Step = check | publish | end(Outcome)
+type NextStep = check | publish | end(Outcome)
 
 // Decides what follows the end of an attempt's command.
-fn next_step(stage: Stage, ending: Ending, has_check: Bool) -> Step {
+fn next_step(stage: Stage, ending: Ending, has_check: Bool) -> NextStep {
   claim (result is :check)
     == (has_check and stage is :running(:render) and ending.status is :exited(0))
   claim (result is :publish)
@@ -259,7 +259,7 @@ pub fn Attempt.advance(edit self, setup: Setup, elapsed: Duration) -> Outcome? {
   }
 }
 
-// A race can't help if the duplicate is stuck too, or if stuck frames hold every slot.
+// A race can't help if the duplicate is stuck too, or if frames that never end hold every slot.
 fn Attempt.enforce_limits(edit self, setup: Setup, elapsed: Duration) {
   if @meter.reading.idle_for >= setup.hang_limit { @stop(:failed(:hung), elapsed) }
   if elapsed - @started >= setup.timeout { @stop(:failed(:timed_out), elapsed) }

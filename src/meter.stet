@@ -1,6 +1,7 @@
 // Follows how much processor time one attempt uses, in all and lately.
 
-// Time on the clock, and the processor time that was used in it.
+// `wall` is running time by the run's stopwatch, which leaves out pauses. `cpu` is all the
+// processor time that was used, even during one.
 pub data Cost { wall: Duration, cpu: Duration }
 
 // Thousandths of one core. Using more than one core counts as using one, since a heavy frame may

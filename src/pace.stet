@@ -25,7 +25,7 @@ const unmeasured_factor = 10
 
 pub data FrameCost { frame: FrameNumber, cost: Cost }
 
-// `running` has what the neighbors that are still at work have cost so far. They're the only
+// `running` has what the neighbors that are still running have cost so far. They're the only
 // witnesses to a heavy sequence until its first frame is finished.
 pub data Neighbors { finished: List<Cost>, running: List<Cost> }
 
@@ -194,7 +194,7 @@ pub fn suspect(reading: Reading, neighbors: Neighbors, patience: Duration) -> Su
   if has_company { none } else { :runaway }
 }
 
-// Frames that are stuck side by side look just like an explosion, so only the clock can tell.
+// Frames that spin side by side look just like an explosion, so only their running time can tell.
 pub fn needs_last_resort(wall: Duration, neighbors: Neighbors, patience: Duration) -> Bool {
   wall >= patience
     and not neighbors.finished.is_empty()

@@ -121,7 +121,8 @@ fn Runner.wait(edit self) {
   running = @attempts.map(attempt => attempt.job.id())
   deadline = Clock.monotonic() + tick
   loop {
-    _ = @stopwatch.read()
+    // Otherwise a pause would take most of this wait out of the attempts' time.
+    @stopwatch.catch_up()
     left = deadline - Clock.monotonic()
     if left <= 0s or jobs.wait_for_any(running, min(left, reading_interval)) { return }
   }
@@ -274,7 +275,7 @@ fn Runner.advance_attempt(edit self, position: Size) -> Bool {
   if outcome is :won { @timings.add(frame, record.cost) }
   if outcome is :won | :lost and not @schedule.won.has(frame) {
     @schedule.win(frame)
-    stop_rivals(edit @attempts, frame, @stopwatch.elapsed)
+    stop_rivals(edit @attempts, frame, @stopwatch.last_reading)
   }
 
   conclude(record, edit @schedule, edit @history)

@@ -1,9 +1,9 @@
 // Calls off a stuck duplicate, to free its slot for a frame that hasn't been raced yet.
 part of runner
 
-// Whether the attempt has run for the patience, and is idle or has used over four times the
-// processor time of every finished neighbor.
-spec fn Runner.is_getting_nowhere(self, attempt: Attempt) -> Bool {
+// What *stuck* means of a duplicate: it has run for the patience, and is idle or has used over four
+// times the processor time of every finished neighbor.
+spec fn Runner.is_stuck_duplicate(self, attempt: Attempt) -> Bool {
   reading = attempt.meter.reading
   is_spinning = not @timings.finished.is_empty() and every other in @timings.finished {
     if @timings.is_near(other.frame, attempt.scratch.ticket.frame) {
@@ -18,7 +18,7 @@ spec fn Runner.is_getting_nowhere(self, attempt: Attempt) -> Bool {
 spec fn Runner.is_expendable(self, attempt: Attempt) -> Bool {
   attempt.scratch.ticket.is_duplicate()
     and attempt.is_at_work()
-    and @is_getting_nowhere(attempt)
+    and @is_stuck_duplicate(attempt)
     and any original in @attempts {
       original.scratch.ticket.frame == attempt.scratch.ticket.frame
         and not original.scratch.ticket.is_duplicate()
@@ -112,7 +112,7 @@ fn Runner.call_off_for(edit self, original: Ticket, now: MonotonicTime) {
 
   if not @may_cause_call_off(original, now) { return }
   position = @next_call_off() else return
-  @attempts[position].stop(:called_off, @stopwatch.elapsed)
+  @attempts[position].stop(:called_off, @stopwatch.last_reading)
   @schedule.note_call_off_for(original)
 }
 

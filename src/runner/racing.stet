@@ -1,7 +1,8 @@
 // Picks the attempts that get a duplicate, by putting each to src/pace.stet with its neighbors.
 part of runner
 
-// Whether `other` is still at work on a frame next to the attempt's.
+// Whether `other` hasn't been told to stop, and has at most one finished frame between it and the
+// attempt. It counts even if its command has exited.
 spec fn Runner.is_running_beside(self, other: Attempt, attempt: Attempt) -> Bool {
   not other.is_stopping()
     and @timings.is_beside(other.scratch.ticket.frame, attempt.scratch.ticket.frame)
@@ -29,8 +30,10 @@ spec fn Runner.is_in_heavy_sequence(self, attempt: Attempt) -> Bool {
       or (load > 20 and @has_heavy_running_neighbor(attempt)))
 }
 
-// Whether the attempt is overdue, and is either idle or a lone runaway.
-spec fn Runner.is_stuck(self, attempt: Attempt) -> Bool {
+// Whether the attempt is overdue, and is either idle or a lone runaway. These are the suspects that
+// are proved to be raced. One that's stalled without being idle is raced too, but that's only
+// tested.
+spec fn Runner.is_idle_or_runaway(self, attempt: Attempt) -> Bool {
   reading = attempt.meter.reading
   not attempt.is_stopping()
     and reading.load is some(load)
@@ -74,7 +77,7 @@ fn Runner.suspects(self) -> List<Suspect> {
   }
 
   claim every attempt in @attempts {
-    if @is_stuck(attempt) {
+    if @is_idle_or_runaway(attempt) {
       any suspect in result { suspect.ticket == attempt.scratch.ticket }
     }
   }
@@ -100,7 +103,7 @@ fn Runner.running_costs(self) -> List<FrameCost> {
 fn Runner.suspicion_of(self, attempt: Attempt, running: [FrameCost]) -> Suspicion? {
   proved require running == @running_costs()
   claim if @is_in_heavy_sequence(attempt) { result is none }
-  claim if @is_stuck(attempt) { result is not none }
+  claim if @is_idle_or_runaway(attempt) { result is not none }
   claim result != :last_resort
 
   if attempt.is_stopping() { return none }
@@ -116,9 +119,9 @@ fn Runner.race_slow_frames(edit self, now: MonotonicTime) {
     }
   }
 
-  // A stuck original that may have a duplicate is given one, unless there's no room left for it.
+  // An idle or runaway original that may have a duplicate is given one, while there's room for it.
   claim every attempt in old @attempts {
-    if (old self).is_stuck(attempt) and @has_room_for(attempt.scratch.ticket) {
+    if (old self).is_idle_or_runaway(attempt) and @has_room_for(attempt.scratch.ticket) {
       @schedule.has_served(attempt.scratch.ticket, old @schedule, now)
     }
   }
@@ -126,7 +129,7 @@ fn Runner.race_slow_frames(edit self, now: MonotonicTime) {
   // It's never overtaken by one that's behind it in line, unless it's short of memory.
   claim every attempt in old @attempts {
     every other in old @attempts {
-      if (old self).is_stuck(attempt)
+      if (old self).is_idle_or_runaway(attempt)
           and @memory.fits_duplicate_of(attempt.scratch.ticket)
           and (old self).goes_before(attempt, other)
           and not @schedule.has_served(attempt.scratch.ticket, old @schedule, now) {
@@ -254,6 +257,6 @@ fn Runner.note_waits(edit self, now: MonotonicTime) {
   running = @running_costs()
   waiting = @attempts.map(attempt => @is_waiting(attempt, running, now))
   for position, edit attempt in @attempts {
-    attempt.set_waiting(waiting[position], @stopwatch.elapsed)
+    attempt.set_waiting(waiting[position], @stopwatch.last_reading)
   }
 }

@@ -71,13 +71,13 @@ test "whichever frames spin or crawl, duplicates win them once any frame has fin
     with scenarios {
   set_time_limit(120s)
   with_workstation(() => {
-    // Each bit says whether one of the four frames is stuck.
+    // Each bit says whether one of the four frames never ends.
     (bits, plan) = (each(1..15), each("spin", "gpu9999"))
     var plans = "1", expected = List<Text>()
     for frame in 1..=4 {
-      is_stuck = bits.to_radix(2, 4)[frame - 1] == '1'
-      if is_stuck { plans += ",{frame}.1={plan}" }
-      expected.push(if is_stuck { "{frame}.1d" } else { "{frame}.1" })
+      is_endless = bits.to_radix(2, 4)[frame - 1] == '1'
+      if is_endless { plans += ",{frame}.1={plan}" }
+      expected.push(if is_endless { "{frame}.1d" } else { "{frame}.1" })
     }
 
     result = run_shot("--frames 1-4 --slots 4 --patience 2s --timeout 3m --render {plans}")

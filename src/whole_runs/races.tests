@@ -71,10 +71,10 @@ test "a slow frame gets duplicates until one wins or the retries are spent, howe
   set_time_limit(120s)
   with_workstation(() => {
     (retries, failures) = (each(0..=2), each(0..=3))
-    (stuck, failure) = each(("spin", "fail"), ("hang", "black"), ("spin", "hang"))
+    (original, failure) = each(("spin", "fail"), ("hang", "black"), ("spin", "hang"))
     options = "--patience 1s --retries {retries} --retry-delay 2s --timeout 40s --check check"
     limit = if failure == "hang" { "--hang-limit 2s" } else { "" }
-    plans = "1,2.1={stuck},2.1d={"{failure}/".repeat(failures)}1"
+    plans = "1,2.1={original},2.1d={"{failure}/".repeat(failures)}1"
     result = run_shot("--frames 1-2 --slots 4 {options} {limit} --render {plans}")
 
     // They use up no rounds, so the second is still there to fall back on.
