@@ -50,7 +50,8 @@ fn names_in(path: Str) -> List<Text> {
   path.split('/').filter(name => name is not "" | ".").map(name => copy name)
 }
 
-fn root() -> Path { "/" }
+// Routes only start from here. As a literal, it would be listed among the folders that are written.
+fn root() -> Path { system.any_path("/") }
 
 fn is_root(resolved: Path) -> Bool { resolved.display() == "/" }
 
