@@ -22,100 +22,81 @@
 12. An attempt that's at work is never stopped because I paused the run.
 
 ## Other rules
-- A frame that's already in the shot folder isn't put to the `--check`. Links in its folder are
-  followed. A pipe, a device or something that can't be looked into counts as a placeholder.
-- A placeholder that's cleared during a run isn't rendered by that run. The report lists its frame
-  as missing, and the next run renders it.
-- An output fails if it's missing or empty, or has a link or a special file in it. A hard link
-  counts wherever the file's second name is, even in the output or its scratch folder. That's looked
-  at before the check, and again if the check passes.
-- A read-only folder is made writable for its move, as a frame or a reject, and then gets its mode
-  back. A kill or a power cut just then leaves it whole, but writable by its owner.
-- Helpers get 2 seconds to finish after their command exits, and are then killed. With no `--check`,
-  that fails the attempt, since a helper may have been writing the output. With one, the check
-  decides. The report of that run lists the frame if it's kept, even if the helper was the check's.
-- The check runs in its attempt's slot, at its priority, and counts toward its time.
-- A check that crashes, or that someone else kills, has failed by itself, so its output is a reject.
-  An output that fails for being missing, empty or linked isn't one.
-- A check that fails just as the runner stops its attempt rejects nothing. If a rival's win, a limit
-  or a signal comes before the runner has seen the check and its helpers end, the report gives that
-  as the outcome, and the output is swept.
-- A reject is kept as the check left it, even with a hard link that the check made. If that's no
-  longer a file or a folder, it can't be kept.
-- `--rejects` is refused if it's in the shot folder or SHOT.racer/scratch, is one of those, is on
-  another mount or can't be read and written. Its links are followed once, at the start, and it
-  isn't made again if it's removed during the run.
-- A link that has a reject's name is replaced, and not followed. A folder of that name that is or
-  holds SHOT.racer or any shot's folder stays, and the reject can't be kept.
-- Another shot's folder is known by where FOLDER's links lead, and counts even if only its `.racer`
-  folder is left. If FOLDER becomes a shot's during the run, no more rejects can be kept.
-- The links in frames are followed once, at the start. Any name in the shot folder that has a digit
-  counts as a frame there, whatever `--frames` and `--name` say, and so does a placeholder.
-- A reject can't be kept if a frame leads to its name or through it, even if nothing is there yet.
-  None can if a frame leads to FOLDER or a folder above it, or can't be looked into. Links from
-  other shots' frames aren't seen.
-- Running duplicates count against the race slots first, even one whose original has failed. Beyond
-  those, a duplicate needs a spare slot: there have to be more free slots than waiting frames.
-- A duplicate that would bring the running attempts above `--slots` needs MemAvailable to be at
-  least its original's resident memory. If either can't be read, the frame is passed over. Attempts
-  that are being stopped count as running, and memory never holds back an original.
-- No memory is set aside for a duplicate that's still loading, so those that start close together
-  all count on the same MemAvailable.
-- Stalled and runaway frames go before last resorts. Within each of those two kinds, originals that
-  have had no duplicate go first, and then the longest-running. One that was called off counts.
-- A frame that's waiting out `--retry-delay` is passed over, for the last resort too, so that it
-  doesn't keep another from its duplicate.
-- A stalled or runaway original that has had no duplicate, and lacks only a slot, has the
-  longest-running stuck duplicate called off, once at most. The slot isn't reserved for it, but goes
-  to whichever frame is first in line. The other frame's `--retry-delay` begins when it's freed.
-- A call-off doesn't count on the memory that it would free, so an original that's short of memory
-  calls nothing off.
-- A duplicate isn't called off while its own command or its original's has exited, and left helpers
-  to finish.
-- A frame's waits for room are added up over all of its rounds. They're looked at once a second.
-- All the frames that lack room for a last resort count as waiting, though only one could start.
-  While a last resort is running, none of them does.
-- A duplicate is 10 steps nicer than the runner, up to 19. It uses up no round, carries on if its
-  original fails, and is never raced itself.
-- Last resorts and other duplicates count toward the same `--retries`, unless they're called off.
-- A retry goes behind the frames that are waiting.
-- An earlier run's frame is a neighbor even if it's outside `--frames`. It's "still there" while the
-  shot folder has something of the same name and size. A power cut may lose the latest timings.
-- While there's no finished frame to go by, a frame is only raced after ten times `--patience` of
-  idleness.
-- "Idle" and "no processor time" mean under a thousandth of a core, measured over each 30 seconds,
-  or over each `--patience` or `--hang-limit` if that's shorter.
-- A pause is known by the SIGCONT that ends it, so a stop that sends none, as by a frozen control
-  group, counts as running time. It's timed to about a tenth of a second, but if the runner was
-  waiting for the disk, that wait is left out with it.
-- The report's total time and its waits leave pauses out too. `--retry-delay` and the seconds before
-  a SIGKILL run on through one.
-- Processor time that's used during a pause counts. A frame that carried on through one looks
-  quicker than it was, so its neighbors may be raced sooner.
-- Work that a daemon does for the render, as under Docker, isn't seen, so such a render looks
-  stalled when it's overdue, and needs a `--hang-limit` above its longest frame.
-- An attempt that's stopped gets SIGTERM, and SIGKILL 3 seconds later. It keeps its slot until then.
-  If even SIGKILL doesn't end it, as on a dead network mount, the slot is freed within seconds.
-- Once a run has had a signal it keeps no more frames, even one that has just finished, since a
-  shutdown signals the renderers too, and one may save half a frame and exit with 0. If only the
-  renderer is signaled, that looks like a clean exit, and it takes a `--check` to tell.
-- If the runner is killed, its attempts die with it. The next run sweeps their scratch folders,
-  and their links in /tmp.
-- Each command runs under a keeper process, stet-exec. If that's killed, the attempt fails and the
-  runner kills its helpers.
-- If the runner and its keepers all get SIGKILL, helpers live on until the next run for that shot,
-  which kills them before it starts.
-- Such strays are known by `$FRAME_RACER_MARK`, so one that has dropped it, as by `env -i`, is
-  missed. It can't block a later run or write to its outputs. Strays that won't die are reported.
-- If the link for `$TMPDIR` can't be made, as when /tmp is full, the runner says so, and the attempt
-  gets the scratch folder's own path, which may be over 60 bytes.
-- Logs are kept for attempts that won or failed. Of a loser's, only the last line is, in the report.
-- The report quotes up to 200 bytes of a log's last nonblank line, without color codes. It looks for
-  that in the last 64 KB.
-- A disk error during an attempt fails that attempt, and not the run.
+These add to SPEC.md and README.md.
+
+### The shot folder
 - One run at a time may use a shot folder. A second waits 5 seconds, and is then refused.
 - Links in `--shot` are followed once, at the start, and SHOT.racer is beside where they lead. So
-  there's no limit on which files the runner may edit, and it doesn't restart itself to get one.
-- Leave both folders alone during a run. Without its log folder, no more attempts can start.
-- The shot folder's parent has to be writable and on the same mount, since SHOT.racer goes there.
-- Frame numbers have at most seven digits, and may be negative.
+  that parent has to be writable and on the same mount. Leave both folders alone during a run, since
+  no attempt can start without its log folder.
+- A frame that's already there isn't put to the `--check`. Links in its folder are followed, and a
+  pipe, a device or something that can't be looked into is a placeholder. One that's cleared during
+  a run is reported as missing, and the next run renders it.
+
+### Attempts
+- An output fails if it's missing or empty, or has a special file in it. A hard link counts wherever
+  its second name is. This is looked at before the check, and again if the check passes.
+- A read-only folder is made writable for its move, as a frame or a reject, and then gets its mode
+  back. A kill or a power cut just then leaves it whole, but writable by its owner.
+- The check runs in its attempt's slot, at its priority, and counts toward its time.
+- Helpers get 2 seconds to finish after their command exits, and are then killed. With no `--check`,
+  that fails the attempt. With one, the check decides, and that run's report lists the frame if it's
+  kept, even if the helper was the check's.
+- An attempt that's stopped gets SIGTERM, and SIGKILL 3 seconds later. It keeps its slot until it
+  has ended, or until a second after SIGKILL if it won't, as on a dead network mount.
+- A disk error fails the attempt, and not the run. A retry goes behind the frames that are waiting.
+- If the link for `$TMPDIR` can't be made, as when /tmp is full, the runner says so, and the attempt
+  gets the scratch folder's own path, which may be over 60 bytes.
+
+### Races
+- "Idle" and "no processor time" mean under a thousandth of a core, measured over each 30 seconds,
+  or over each `--patience` or `--hang-limit` if that's shorter. While there's no finished frame to
+  go by, a frame is only raced after ten times `--patience` of idleness.
+- An earlier run's frame is a neighbor even if it's outside `--frames`. It's "still there" while the
+  shot folder has something of the same name and size. A power cut may lose the latest timings.
+- A duplicate is 10 steps nicer than the runner, up to 19. It uses up no round, carries on if its
+  original fails, and is never raced itself. Last resorts count toward the same `--retries`.
+- A slot is spare if there are more free slots than waiting frames. For slots and for memory, every
+  attempt counts as running until it has ended, even one that's being stopped or whose original has
+  failed.
+- A frame that's waiting out `--retry-delay` holds up no other, even from the last resort. One whose
+  duplicate was called off has its place in line as having had one, and its delay begins when that
+  slot is freed.
+- The slot that a call-off frees goes to whichever frame is first in line. A call-off doesn't count
+  on the memory that it would free, and spares a duplicate if its command or its original's has
+  exited and left helpers to finish.
+
+### Rejects
+- A check that crashes, or that someone else kills, has failed by itself. But if a rival's win, a
+  limit or a signal comes before the runner has seen the check and its helpers end, that's the
+  outcome, and there's no reject. Nor is there for an output that's missing, empty or linked.
+- A reject is kept as the check left it, even with a hard link that the check made, so long as it's
+  still a file or a folder. A link that has its name is replaced, and not followed. A folder of that
+  name that is or holds SHOT.racer or any shot's folder stays, and the reject isn't kept.
+- FOLDER has to be readable and writable. Its links are followed once, at the start, and it isn't
+  made again if it's removed. It's another shot's even if only that shot's `.racer` folder is left,
+  and if it becomes one during the run, no more rejects are kept.
+- A reject isn't kept if a frame leads to its name or through it, even if nothing is there yet. None
+  is if a frame leads to FOLDER or a folder above it, or can't be looked into. Any name in the shot
+  folder that has a digit counts as a frame for this, even a placeholder.
+
+### Signals, kills and pauses
+- Once a run has had a signal, it keeps no more frames, since a renderer that had it too may save
+  half a frame and exit with 0. A signal gets 20 ms to arrive. If only the renderer is signaled, it
+  takes a `--check` to tell.
+- Each command runs under a keeper process, stet-exec. If the runner is killed, its attempts die
+  with it, and the next run sweeps their scratch folders and links. If a keeper is killed, its
+  attempt fails and the runner kills its helpers. If both get SIGKILL, those *strays* live on until
+  the next run for that shot kills them. One that has dropped `$FRAME_RACER_MARK`, as by `env -i`,
+  is missed, but can't block a later run or write to its outputs. Any that won't die are reported.
+- A pause is known by the SIGCONT that ends it, so a frozen control group counts as running. It's
+  timed to about a tenth of a second, plus any wait for the disk that the runner was in. The
+  report's total and its waits leave it out, but `--retry-delay` and the seconds before a SIGKILL
+  run on. Processor time still counts, so a frame that carried on looks quicker than it was, and its
+  neighbors may be raced sooner.
+
+### The report
+- Waits for room are looked at once a second, and added up over all of a frame's rounds. All the
+  frames that lack room for a last resort count as waiting, unless one is running.
+- Logs are kept for attempts that won or failed. Of a loser's, the report only has the last line. It
+  quotes up to 200 bytes of the last nonblank line in a log's last 64 KB, without color codes.
