@@ -1,6 +1,7 @@
 // When a reject may be kept. It mustn't pass for a frame of any shot, change a finished frame or
 // take the place of a shot's files. `approve_folder` and `approve_move` have all of the rules, and
-// the functions after them only find things out.
+// the functions after them only find things out. Whether the disk will allow a move at all is for
+// `open_rejects` to ask.
 part of shot
 
 type Refusal =
